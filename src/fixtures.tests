@@ -1,5 +1,6 @@
 // Orbits and stations for the tests to share.
 import ./orbit { Orbit }
+import ./sky { Site }
 
 pub const new_year = 1_798_761_600  // 2027-01-01T00:00:00Z
 
@@ -22,4 +23,52 @@ pub const molniya: Orbit = Orbit {
   eccentricity: 0.74,
   inclination: 63.4,
   argument_of_perigee: 270.0,
+}
+
+// Hangs over the equator, at 0° of longitude.
+pub const geostationary: Orbit = Orbit {
+  ..low_orbit,
+  semi_major_axis_km: 42_164.17,
+  eccentricity: 0.0,
+  inclination: 0.0,
+  ascending_node: 0.0,
+  argument_of_perigee: 0.0,
+  mean_anomaly: 100.422,
+}
+
+pub const alps: Site = Site { latitude: 46.5, longitude: 8.0, altitude_m: 1_200.0 }
+
+// An orbit of any shape, from just above the air to beyond the Moon.
+pub data AnyOrbit {
+  perigee_km: u16,
+  stretch: u8,
+  inclination: u8,
+  node: u8,
+  perigee: u8,
+  anomaly: u8,
+}
+
+fn share(byte: u8, whole: F64) -> F64 { F64(byte) / 255.0 * whole }
+
+pub fn AnyOrbit.orbit(self) -> Orbit {
+  eccentricity = share(@stretch, 0.9)
+  Orbit {
+    ..low_orbit,
+    semi_major_axis_km: (6_479.0 + F64(@perigee_km)) / (1.0 - eccentricity),
+    eccentricity,
+    inclination: share(@inclination, 180.0),
+    ascending_node: share(@node, 360.0),
+    argument_of_perigee: share(@perigee, 360.0),
+    mean_anomaly: share(@anomaly, 360.0),
+  }
+}
+
+pub data AnySite { latitude: i8, longitude: i8 }
+
+pub fn AnySite.site(self) -> Site {
+  Site {
+    latitude: F64(@latitude) / 128.0 * 90.0,
+    longitude: F64(@longitude) / 128.0 * 180.0,
+    altitude_m: 0.0,
+  }
 }

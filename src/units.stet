@@ -4,3 +4,14 @@ pub const last_time = 253_402_300_799  // the end of the year 9999
 
 // Whole seconds since the start of 1970, in UTC.
 pub type Time = Int where 0 <= it <= last_time
+
+// Angles are whole hundredths of a degree, so the rules judge exactly the numbers that are sent.
+pub const full_turn = 36_000
+pub const half_turn = 18_000
+pub const quarter_turn = 9_000
+
+// Clockwise from true north.
+pub type Bearing = Int where 0 <= it < full_turn
+
+// Up from the level horizon.
+pub type Elevation = Int where -quarter_turn <= it <= quarter_turn
