@@ -1,6 +1,7 @@
 // Orbits and stations for the tests to share.
 import ./orbit { Orbit }
 import ./sky { Site }
+import ./skyline { Point, Skyline }
 
 pub const new_year = 1_798_761_600  // 2027-01-01T00:00:00Z
 
@@ -71,4 +72,10 @@ pub fn AnySite.site(self) -> Site {
     longitude: F64(@longitude) / 128.0 * 180.0,
     altitude_m: 0.0,
   }
+}
+
+// Takes each point's bearing and elevation, in whole degrees.
+pub fn hills(points: [(Int, Int)]) -> Skyline {
+  Skyline.of(points.map(point => Point { bearing: point.0 * 100, elevation: point.1 * 100 }))
+    else panic("the points are in order")
 }

@@ -15,3 +15,6 @@ pub type Bearing = Int where 0 <= it < full_turn
 
 // Up from the level horizon.
 pub type Elevation = Int where -quarter_turn <= it <= quarter_turn
+
+// An angle as the operator writes it, in degrees. Its `units` are hundredths.
+pub type WrittenAngle = Decimal(2)

@@ -1,0 +1,86 @@
+// The outline of the hills around a station.
+import ./units { Bearing, Elevation, WrittenAngle, full_turn }
+
+pub data Point { bearing: Bearing, elevation: Elevation }
+
+// A straight line joins each point to the next, and the last to the first, through north. So a
+// single point makes a level skyline.
+pub type Skyline { pub readonly points: List<Point>, pub readonly lowest: Elevation }
+  claim @points.size > 0
+  claim every j in 0..@points.size {
+    every i in 0..j { @points[i].bearing < @points[j].bearing }
+  }
+  claim every point in @points { @lowest <= point.elevation }
+
+// Returns none unless there's a point, and the bearings rise.
+pub fn Skyline.of(take points: List<Point>) -> Skyline? {
+  claim if result is some(skyline) { skyline.points == old points }
+
+  var lowest = (try points.first()).elevation
+  for at in 1..points.size {
+    invariant every j in 0..at {
+      every i in 0..j { points[i].bearing < points[j].bearing }
+    }
+
+    invariant every i in 0..at { lowest <= points[i].elevation }
+
+    if points[at - 1].bearing >= points[at].bearing { return none }
+    lowest = min(lowest, points[at].elevation)
+  }
+
+  Skyline { points, lowest }
+}
+
+pub Skyline is StandIn {
+  fn stand_in(self) -> List<(WrittenAngle, WrittenAngle)> {
+    @points.map(point => (WrittenAngle.units(point.bearing), WrittenAngle.units(point.elevation)))
+  }
+
+  rejection = "must have pairs of an azimuth, rising from 0 to 359.99, and an elevation, -90 to 90"
+
+  fn from_stand_in(take pairs: List<(WrittenAngle, WrittenAngle)>) -> Skyline? {
+    var points = List<Point>()
+    for (azimuth, elevation) in pairs {
+      points.push(Point {
+        bearing: try Bearing.of(azimuth.units),
+        elevation: try Elevation.of(elevation.units),
+      })
+    }
+
+    Skyline.of(points)
+  }
+}
+
+// True unless the slope that runs clockwise from `left` to `right` hides this direction.
+pub spec fn is_over_slope(left: Point, right: Point, bearing: Int, elevation: Int) -> Bool {
+  width = right.bearing - left.bearing + if right.bearing > left.bearing { 0 } else { full_turn }
+  along = bearing - left.bearing + if bearing >= left.bearing { 0 } else { full_turn }
+  along >= width or elevation * width > left.elevation * (width - along) + right.elevation * along
+}
+
+pub spec fn Skyline.is_below(self, bearing: Int, elevation: Int) -> Bool {
+  is_over_slope(@points[@points.size - 1], @points[0], bearing, elevation)
+    and every i in 1..@points.size {
+      is_over_slope(@points[i - 1], @points[i], bearing, elevation)
+    }
+}
+
+// A direction that only touches the skyline isn't clear.
+pub fn Skyline.is_clear(self, bearing: Bearing, elevation: Elevation) -> Bool {
+  claim result == @is_below(bearing, elevation)
+
+  // However the slopes are drawn, no surveyed point is aimed at, and open sky is never refused.
+  claim if result {
+    every point in @points { point.bearing != bearing or point.elevation < elevation }
+  }
+
+  claim if result { elevation > @lowest }
+  claim if @points.all(point => point.elevation < elevation) { result }
+
+  next = @points.partition_point(point => point.bearing <= bearing)
+  left = @points[if next == 0 { @points.size - 1 } else { next - 1 }]
+  right = @points[if next == @points.size { 0 } else { next }]
+  from = if next == 0 { left.bearing - full_turn } else { left.bearing }
+  to = if next == @points.size { right.bearing + full_turn } else { right.bearing }
+  (elevation - left.elevation) * (to - from) > (right.elevation - left.elevation) * (bearing - from)
+}
