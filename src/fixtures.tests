@@ -79,3 +79,13 @@ pub fn hills(points: [(Int, Int)]) -> Skyline {
   Skyline.of(points.map(point => Point { bearing: point.0 * 100, elevation: point.1 * 100 }))
     else panic("the points are in order")
 }
+
+// A skyline with up to 24 points, from a little below the level horizon to 42° above it.
+pub data AnyHills { first: u8, others: List<u8> }
+
+pub fn AnyHills.skyline(self) -> Skyline {
+  heights = [@first] + copy @others.first_items(23)
+  hills(
+    List.filled_by(heights.size, at => (7 + at * 360 / heights.size, Int(heights[at]) % 48 - 5))
+  )
+}

@@ -18,3 +18,14 @@ pub type Elevation = Int where -quarter_turn <= it <= quarter_turn
 
 // An angle as the operator writes it, in degrees. Its `units` are hundredths.
 pub type WrittenAngle = Decimal(2)
+
+// Where an antenna's azimuth axis stands. It's a bearing plus any whole turns of the cable.
+pub type Azimuth = Int where -3 * full_turn <= it <= 3 * full_turn
+
+pub data Sample { time: Time, azimuth: Azimuth, elevation: Elevation }
+
+pub spec fn is_in_time_order(samples: [Sample]) -> Bool {
+  every j in 0..samples.size {
+    every i in 0..j { samples[i].time < samples[j].time }
+  }
+}

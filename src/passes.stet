@@ -1,0 +1,77 @@
+// Finds when a satellite is clear of a station's skyline.
+import ./sky { View }
+import ./skyline { Skyline }
+import ./units { Sample, Time, full_turn }
+
+// Some satellites never set. The station asks again for the rest of a longer pass.
+pub const max_pass_seconds = 64_800
+
+// An unbroken run of whole seconds at which the satellite is clear of the skyline.
+pub type Pass {
+  pub readonly rise: Time,
+  pub readonly set: Time,
+  pub readonly samples: List<Sample>,  // one for each second, with its bearing as the azimuth
+  pub readonly is_cut_short: Bool,     // true if it wasn't seen to set
+}
+  claim @rise <= @set <= @rise + max_pass_seconds and @samples.size == @set - @rise + 1
+  claim every at, sample in @samples {
+    sample.time == @rise + at and 0 <= sample.azimuth < full_turn
+  }
+
+// Looks at every second at which the satellite might be clear, so that it can't miss a glimpse
+// through a notch in the hills.
+fn first_clear_time(view: View, skyline: Skyline, from: Int, until: Time) -> Time? {
+  require from >= 0
+  claim if result is some(time) { from <= time <= until and is_clear_at(view, skyline, time) }
+
+  var time = from
+  while time <= until {
+    look = view.look(time)
+    if skyline.is_clear(look.bearing, look.elevation) { return time }
+    time += 1 + view.seconds_below(look, skyline.lowest)
+  }
+
+  none
+}
+
+fn is_clear_at(view: View, skyline: Skyline, time: Time) -> Bool {
+  look = view.look(time)
+  skyline.is_clear(look.bearing, look.elevation)
+}
+
+// Returns the first pass that's under way at some time from `from` to `last_rise`, leaving out any
+// part of it that's before `from` or after `last_set`.
+pub fn next_pass(
+  view: View,
+  skyline: Skyline,
+  from: Int,
+  last_rise: Time,
+  last_set: Time,
+) -> Pass? {
+  require from >= 0, last_rise <= last_set
+  claim if result is some(pass) { from <= pass.rise <= last_rise and pass.set <= last_set }
+  claim if result is some(pass) {
+    every sample in pass.samples { skyline.is_below(sample.azimuth, sample.elevation) }
+  }
+
+  rise = try first_clear_time(view, skyline, from, last_rise)
+  end = min(rise + max_pass_seconds, last_set)
+  var samples = List<Sample>()
+  for time in rise..end + 1 {
+    invariant samples.size == time - rise
+    invariant every at, sample in samples {
+      sample.time == rise + at and 0 <= sample.azimuth < full_turn
+    }
+
+    invariant every sample in samples { skyline.is_below(sample.azimuth, sample.elevation) }
+
+    look = view.look(time)
+    if not skyline.is_clear(look.bearing, look.elevation) {
+      return Pass { rise, set: time - 1, samples, is_cut_short: false }
+    }
+
+    samples.push(Sample { time, azimuth: look.bearing, elevation: look.elevation })
+  }
+
+  Pass { rise, set: end, samples, is_cut_short: true }
+}
