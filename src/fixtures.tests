@@ -1,4 +1,5 @@
 // Orbits and stations for the tests to share.
+import ./antenna { Antenna }
 import ./orbit { Orbit }
 import ./sky { Site }
 import ./skyline { Point, Skyline }
@@ -88,4 +89,14 @@ pub fn AnyHills.skyline(self) -> Skyline {
   hills(
     List.filled_by(heights.size, at => (7 + at * 360 / heights.size, Int(heights[at]) % 48 - 5))
   )
+}
+
+// Takes the ends of each range, in whole degrees.
+pub fn limits(azimuths: (Int, Int), elevations: (Int, Int) = (0, 90)) -> Antenna {
+  Antenna {
+    min_azimuth: azimuths.0 * 100,
+    max_azimuth: azimuths.1 * 100,
+    min_elevation: elevations.0 * 100,
+    max_elevation: elevations.1 * 100,
+  }
 }

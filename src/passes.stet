@@ -18,6 +18,13 @@ pub type Pass {
     sample.time == @rise + at and 0 <= sample.azimuth < full_turn
   }
 
+// True if the sample points where the satellite is at its time, on any turn of the cable.
+pub spec fn Pass.is_aimed_at_by(self, sample: Sample) -> Bool {
+  @rise <= sample.time <= @set
+    and sample.elevation == @samples[sample.time - @rise].elevation
+    and sample.azimuth.floor_mod(full_turn) == @samples[sample.time - @rise].azimuth
+}
+
 // Looks at every second at which the satellite might be clear, so that it can't miss a glimpse
 // through a notch in the hills.
 fn first_clear_time(view: View, skyline: Skyline, from: Int, until: Time) -> Time? {
