@@ -1,0 +1,58 @@
+import ./fixtures { alps, hills, limits, low_orbit, molniya, new_year }
+import ./passes
+import ./sky { View }
+
+// Makes a sample for each second, from azimuths and elevations in whole degrees.
+fn table_of(angles: [(Int, Int)]) -> List<Sample> {
+  List.filled_by(angles.size, time => Sample {
+    time,
+    azimuth: angles[time].0 * 100,
+    elevation: angles[time].1 * 100,
+  })
+}
+
+fn kept_times(angles: [(Int, Int)], max_count: Int) -> List<Int> {
+  thin(table_of(angles), max_count).map(sample => sample.time)
+}
+
+test "the first, highest and last stay, even where they're the same sample" {
+  expect kept_times([(0, 1), (90, 2), (5, 3), (200, 2), (9, 1)], 3) == [0, 2, 4]
+  expect kept_times([(0, 9), (1, 8), (2, 7)], 3) == [0, 2]
+  expect kept_times([(0, 7), (1, 8), (2, 9)], 3) == [0, 2]
+  expect kept_times([(0, 7)], 3) == [0]
+}
+
+test "spare room goes to the sample that would be missed by most" {
+  expect kept_times([(0, 1), (90, 2), (5, 3), (200, 2), (9, 1)], 4) == [0, 2, 3, 4]
+  expect kept_times([(0, 9), (50, 8), (2, 7)], 3) == [0, 1, 2]
+}
+
+test "a satellite that stands still needs only the ones that have to stay" {
+  expect kept_times(List.filled(1_000, (180, 30)), 100).size <= 3
+}
+
+// Returns the most that either axis is off by, if the antenna moves steadily between samples.
+fn worst_error(thinned: [Sample], samples: [Sample]) -> Int {
+  var worst = 0
+  for sample in samples[1..] {
+    next = thinned.partition_point(kept => kept.time < sample.time)
+    (a, b) = (thinned[next - 1], thinned[next])
+    (before, after) = (sample.time - a.time, b.time - sample.time)
+    azimuth = (a.azimuth * after + b.azimuth * before) / (before + after)
+    elevation = (a.elevation * after + b.elevation * before) / (before + after)
+    worst = max(worst, max((azimuth - sample.azimuth).abs(), (elevation - sample.elevation).abs()))
+  }
+
+  worst
+}
+
+test "a full packet follows real passes to within three hundredths of a degree" {
+  view = View(each(low_orbit, molniya), alps)
+  end = new_year + 200_000
+  var from = new_year
+  while passes.next_pass(view, hills([(0, 0)]), from, end, end) is some(pass) {
+    samples = limits((-360, 360)).follow(pass)
+    expect worst_error(thin(samples, 146), samples) <= 3
+    from = pass.set + 1
+  }
+}
