@@ -1,6 +1,6 @@
 // An antenna's rotation limits, and how it follows a pass within them.
 import ./passes { Pass }
-import ./units { Azimuth, Elevation, Sample, full_turn, half_turn, is_in_time_order }
+import ./units { Azimuth, Elevation, Sample, WrittenAngle, full_turn, half_turn, is_in_time_order }
 
 // An azimuth range of over a full turn can reach some bearings in more than one way, and one of
 // less can't reach them all.
@@ -10,6 +10,33 @@ pub data Antenna {
   min_elevation: Elevation,
   max_elevation: Elevation,
 } where min_azimuth <= max_azimuth and min_elevation <= max_elevation
+
+pub data WrittenLimits {
+  azimuth: (WrittenAngle, WrittenAngle),
+  elevation: (WrittenAngle, WrittenAngle),
+}
+
+pub Antenna is StandIn {
+  fn stand_in(self) -> WrittenLimits {
+    WrittenLimits {
+      azimuth: (WrittenAngle.units(@min_azimuth), WrittenAngle.units(@max_azimuth)),
+      elevation: (WrittenAngle.units(@min_elevation), WrittenAngle.units(@max_elevation)),
+    }
+  }
+
+  rejection = "must have [min, max] for azimuth, within ±1080, and for elevation, within ±90"
+
+  fn from_stand_in(take limits: WrittenLimits) -> Antenna? {
+    WrittenLimits { azimuth, elevation } = limits
+    if azimuth.0 > azimuth.1 or elevation.0 > elevation.1 { return none }
+    Antenna {
+      min_azimuth: try Azimuth.of(azimuth.0.units),
+      max_azimuth: try Azimuth.of(azimuth.1.units),
+      min_elevation: try Elevation.of(elevation.0.units),
+      max_elevation: try Elevation.of(elevation.1.units),
+    }
+  }
+}
 
 pub spec fn Antenna.can_reach(self, sample: Sample) -> Bool {
   @min_azimuth <= sample.azimuth <= @max_azimuth
