@@ -32,8 +32,12 @@ pub data Orbit is Json {
     "must have its perigee at least 100 km above the equator"
 
 // The data is no better before its epoch than after it, so the limit applies on both sides.
+pub spec fn Orbit.is_within_age_limit(self, unix_micros: Int) -> Bool {
+  (unix_micros - @epoch.micros()).abs() <= @max_age_hours * 3_600_000_000
+}
+
 pub fn Orbit.is_fresh_at(self, moment: Moment) -> Bool {
-  claim result == ((moment.micros() - @epoch.micros()).abs() <= @max_age_hours * 3_600_000_000)
+  claim result == @is_within_age_limit(moment.micros())
 
   limit = @max_age_hours * 1h
   -limit <= moment - @epoch <= limit

@@ -1,0 +1,96 @@
+// Puts the rules together: from an orbit, a station and a time to a pointing table.
+import ./antenna { Antenna }
+import ./catalog { Station }
+import ./orbit { Orbit }
+import ./passes { Pass, max_pass_seconds }
+import ./sky { View }
+import ./thinning
+import ./units { Sample, Time, full_turn, is_in_time_order, last_time }
+
+// This bounds the work for one request. To look further ahead, the station asks again.
+const search_seconds = 86_400
+
+pub data Table {
+  rise: Time,
+  set: Time,
+  is_cut_short: Bool,  // the satellite may still be up after `set`
+  is_partial: Bool,    // the antenna can't reach all of the pass
+  samples: List<Sample>,
+}
+
+pub type Plan = pass(Table) | no_pass(until: Time) | stale_orbit
+
+pub spec fn Table.is_in_order(self) -> Bool {
+  @samples.size > 0
+    and is_in_time_order(@samples)
+    and @set <= @rise + max_pass_seconds
+    and every sample in @samples { @rise <= sample.time <= @set }
+}
+
+// Everything that has to be true of a sample that's sent.
+pub spec fn is_safe(sample: Sample, orbit: Orbit, station: Station) -> Bool {
+  station.skyline.is_below(sample.azimuth.floor_mod(full_turn), sample.elevation)
+    and station.antenna.can_reach(sample)
+    and orbit.is_within_age_limit(sample.time * 1_000_000)
+}
+
+// Returns none if the antenna can't reach any of the pass.
+fn table_for(pass: Pass, antenna: Antenna, max_samples: Int) -> Table? {
+  require max_samples >= 3
+  claim (result is none) == antenna.follow(pass).is_empty()
+  claim if result is some(table) {
+    table.rise == pass.rise
+      and table.set == pass.set
+      and table.is_in_order()
+      and table.samples.size <= max_samples
+      and thinning.keeps_first_highest_and_last(table.samples, antenna.follow(pass))
+      and every sample in table.samples {
+        antenna.can_reach(sample) and pass.is_aimed_at_by(sample)
+      }
+  }
+
+  followed = antenna.follow(pass)
+  if followed.is_empty() { return none }
+  Table {
+    rise: pass.rise,
+    set: pass.set,
+    is_cut_short: pass.is_cut_short,
+    is_partial: followed.size < pass.samples.size,
+    samples: thinning.thin(followed, max_samples),
+  }
+}
+
+// Plans the first pass from `time` on that the antenna can reach. `now` is the server's own time.
+pub fn plan(orbit: Orbit, station: Station, time: Time, now: Moment, max_samples: Int) -> Plan {
+  require max_samples >= 3
+  claim (result is :stale_orbit)
+    == not (orbit.is_within_age_limit(now.micros()) and orbit.is_within_age_limit(time * 1_000_000))
+  claim if result is :pass(table) {
+    table.rise >= time
+      and table.is_in_order()
+      and table.samples.size <= max_samples
+      and orbit.is_within_age_limit(table.set * 1_000_000)
+      and every sample in table.samples { is_safe(sample, orbit, station) }
+  }
+
+  claim if result is :no_pass(until) {
+    until >= time and orbit.is_within_age_limit(until * 1_000_000)
+  }
+
+  if not orbit.is_fresh_at(now) or not orbit.is_fresh_at(Moment.from_seconds(time)) {
+    return :stale_orbit
+  }
+
+  view = View(orbit, station.site)
+  last_set = min(orbit.expiry(), last_time)
+  last_rise = min(time + search_seconds, last_set)
+  var from: Int = time
+  loop {
+    invariant from >= time
+
+    pass = passes.next_pass(view, station.skyline, from, last_rise, last_set)
+      else return :no_pass(last_rise)
+    if table_for(pass, station.antenna, max_samples) is some(table) { return :pass(table) }
+    from = pass.set + 1
+  }
+}

@@ -1,0 +1,103 @@
+import ./fixtures {
+  AnyHills, AnyOrbit, AnySite, alps, geostationary, hills, limits, low_orbit, new_year,
+}
+
+const hour = 3_600
+
+const open_station: Station = Station {
+  site: alps,
+  skyline: hills([(0, 0)]),
+  antenna: limits((-360, 360)),
+}
+
+fn plan_at(orbit: Orbit, station: Station, time: Time) -> Plan {
+  plan(orbit, station, time, orbit.epoch, 146)
+}
+
+fn table_at(orbit: Orbit, station: Station, time: Time) -> Table {
+  :pass(table) = plan_at(orbit, station, time) else panic("there's no pass")
+  table
+}
+
+test "a table runs from the rise to the set" {
+  table = table_at(low_orbit, open_station, new_year)
+  expect table.samples.first()?.time == table.rise and table.samples.last()?.time == table.set
+  expect not table.is_partial and not table.is_cut_short
+  expect table_at(low_orbit, open_station, table.set + 1).rise > table.set + hour
+}
+
+test "a pass that's too low for the antenna is passed over, and a higher one is partial" {
+  table = table_at(
+    low_orbit,
+    Station { ..open_station, antenna: limits((-360, 360), (65, 90)) },
+    new_year,
+  )
+  expect table.rise > table_at(low_orbit, open_station, new_year).set
+  expect table.is_partial and table.samples[0].time > table.rise + 200
+}
+
+test "the search gives up after a day, and says how far it looked" {
+  far_side = Station { ..open_station, site: sky.Site { ..alps, longitude: 180.0 } }
+  facing_north = Station { ..open_station, antenna: limits((-45, 45)) }
+  expect plan_at(geostationary, each(far_side, facing_north), new_year)
+    == :no_pass(new_year + 24 * hour)
+  expect plan_at(geostationary, far_side, new_year + 70 * hour) == :no_pass(new_year + 72 * hour)
+}
+
+test "old data is refused, by the time asked or by the server's clock" {
+  expect plan_at(geostationary, open_station, new_year + each(-72, 72) * hour) is :pass(_)
+  expect plan_at(geostationary, open_station, new_year + each(-72 * hour - 1, 72 * hour + 1))
+    == :stale_orbit
+  expect plan(geostationary, open_station, new_year, geostationary.epoch + 73h, 146) == :stale_orbit
+}
+
+test "a table ends when its data expires" {
+  table = table_at(geostationary, open_station, new_year + 71 * hour)
+  expect table.set == new_year + 72 * hour and table.is_cut_short
+}
+
+test "the first and last times that can be asked about" {
+  time = each(0, last_time)
+  orbit = Orbit { ..low_orbit, epoch: Moment.from_seconds(time) }
+  see_through = Station {
+    site: alps,
+    skyline: hills([(0, -90)]),
+    antenna: limits((-1_080, 1_080), (-90, 90)),
+  }
+
+  expect table_at(orbit, see_through, time).rise == time
+}
+
+test "each sample aims at the satellite, and no earlier pass could be reached" (
+  any_orbit: AnyOrbit,
+  site: AnySite,
+  any_hills: AnyHills,
+  min_azimuth: i8,
+  width: u8,
+) {
+  orbit = Orbit { ..any_orbit.orbit(), max_age_hours: 4 }
+  antenna = limits((Int(min_azimuth) * 3, Int(min_azimuth) * 3 + 540 - Int(width) * 2), (5, 80))
+  station = Station { site: site.site(), skyline: any_hills.skyline(), antenna }
+  view = View(orbit, station.site)
+  var quiet_until = new_year
+  match plan_at(orbit, station, new_year) {
+    :pass(table) => {
+      quiet_until = table.rise - 1
+      for sample in table.samples {
+        look = view.look(sample.time)
+        expect (look.bearing, look.elevation)
+          == (sample.azimuth.floor_mod(36_000), sample.elevation)
+      }
+    }
+    :no_pass(until) => quiet_until = until
+    :stale_orbit => panic("it's at its epoch")
+  }
+
+  for time in new_year..=quiet_until {
+    look = view.look(time)
+    is_in_range = 500 <= look.elevation <= 8_000
+      and (look.bearing - antenna.min_azimuth).floor_mod(36_000)
+        <= antenna.max_azimuth - antenna.min_azimuth
+    expect not (is_in_range and station.skyline.is_clear(look.bearing, look.elevation))
+  }
+}
