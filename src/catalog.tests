@@ -1,8 +1,5 @@
 import system { FakeDisk }
-import ./fixtures { alps, hills, limits, low_orbit }
-
-const stations_file: [u8] = embed "../example/stations.json"
-const orbits_file: [u8] = embed "../example/orbits.json"
+import ./fixtures { alps, hills, limits, low_orbit, orbits_file, stations_file }
 
 with Fs, Disk, FileInfo, FileControl = FakeDisk.new()
 

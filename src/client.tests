@@ -1,4 +1,7 @@
 // A station's side of the protocol, written from README.md.
+import cursor
+import ./planning { Table }
+import ./units { Sample }
 
 pub fn request(
   satellite: Str,
@@ -17,4 +20,23 @@ pub fn request(
 
   bytes.grow_to(size, 0)
   bytes
+}
+
+pub fn read_pass(reply: [u8]) -> Table {
+  var fields = cursor.new(reply[8..]), samples = List<Sample>()
+  expect fields.u8() == 0
+  flags = fields.u8()
+  count = fields.be16()
+  rise = Int(fields.be64())
+  set = Int(fields.be64())
+  for _ in 0..count {
+    samples.push(Sample {
+      time: rise + Int(fields.be16()),
+      azimuth: Int(i32.wrap(fields.be32())),
+      elevation: Int(i16.wrap(fields.be16())),
+    })
+  }
+
+  expect fields.is_at_end() and flags < 4
+  Table { rise, set, is_cut_short: (flags & 1) != 0, is_partial: (flags & 2) != 0, samples }
 }

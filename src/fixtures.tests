@@ -4,6 +4,9 @@ import ./orbit { Orbit }
 import ./sky { Site }
 import ./skyline { Point, Skyline }
 
+pub const stations_file: [u8] = embed "../example/stations.json"
+pub const orbits_file: [u8] = embed "../example/orbits.json"
+
 pub const new_year = 1_798_761_600  // 2027-01-01T00:00:00Z
 
 // Like the International Space Station's.

@@ -1,11 +1,23 @@
 // These tests run the real main on a simulated network and clock.
-import server/scenarios { checkpoint, send_sigterm, udp_connect_to, write_bytes }
-import ./client { request }
+import tasks
+import server/scenarios { checkpoint, move_clock, send_sigterm, udp_connect_to, write_bytes }
+import ./client { read_pass, request }
+import ./fixtures { new_year, orbits_file, stations_file }
 
 with scenarios
 
 fn with_server(scenario: fn()) {
-  scenarios.run(main, settings: ["--listen", "127.0.0.1:8090"], scenario)
+  scenarios.run(
+    main,
+    settings: [
+      "--listen", "127.0.0.1:8090", "--stations", "stations.json", "--orbits", "orbits.json",
+    ],
+    files: [("stations.json", stations_file), ("orbits.json", orbits_file.replace("876000", "72"))],
+    () => {
+      move_clock(Moment.from_seconds(new_year) - Clock.now())
+      scenario()
+    },
+  )
 }
 
 // Returns the reply, which is empty if there was none.
@@ -14,9 +26,59 @@ fn send(bytes: [u8], from: Str = "station") -> List<u8> {
   write_bytes(from, bytes, 1s).bytes()
 }
 
+test "a station gets its next pass" {
+  with_server(() => {
+    reply = send(request("demo-1", "alps", new_year))
+    expect reply.starts_with("APR1\0\0\0\x07\0\0") and reply.size <= 1_200
+    pass = read_pass(reply)
+    expect new_year < pass.rise < pass.set < pass.rise + 700
+    expect pass.samples.first()?.time == pass.rise and pass.samples.last()?.time == pass.set
+  })
+}
+
+test "a smaller request gets a thinner table of the same pass" {
+  with_server(() => {
+    full = read_pass(send(request("demo-1", "alps", new_year, size: 9_000)))
+    small = read_pass(send(request("demo-1", "alps", new_year, size: 64)))
+    expect full.samples.size > 4 and small.samples.size == 4
+    expect small.samples.all(sample => full.samples.has(sample))
+    expect small.samples.max_by(sample => sample.elevation)
+      == full.samples.max_by(sample => sample.elevation)
+  })
+}
+
+test "stations that ask at once each get their own answer" {
+  with_server(() => {
+    requests = List.filled_by(4, at => {
+      request(
+        "demo-1",
+        if at % 2 == 0 { "alps" } else { "svalbard" },
+        new_year + at * 9_000,
+        id: u32(at),
+      )
+    })
+
+    alone = requests.map(bytes => send(bytes))
+    together =
+      simulate(only: [], () => tasks.map_index(4, at => send(requests[at], "station-{at}")))
+    expect together == alone
+  })
+}
+
+test "an orbit is refused once it has aged while the server ran" {
+  with_server(() => {
+    move_clock(71h)
+    expect send(request("demo-1", "alps", new_year))[8] == 0
+    move_clock(2h)
+    expect send(request("demo-1", "alps", new_year)) == "APR1\0\0\0\x07\x05"
+  })
+}
+
 test "a refusal has the request's id and a status" {
   with_server(() => {
     expect send(request("nothing", "nowhere", 0, id: 0x0102_0304)) == "APR1\x01\x02\x03\x04\x03"
+    expect send(request("demo-1", "nowhere", new_year)) == "APR1\0\0\0\x07\x04"
+    expect send(request("demo-1", "alps", new_year + 73 * 3_600)) == "APR1\0\0\0\x07\x05"
     expect send(request("nothing", "nowhere", 0, size: 63)) == "APR1\0\0\0\x07\x02"
   })
 }

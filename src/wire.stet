@@ -1,12 +1,21 @@
 // The bytes of requests and replies. README.md describes them for those who write clients.
 import cursor
-import ./units { Time }
+import ./planning { Table }
+import ./units { Sample, Time }
 
 const request_mark = "APQ1"
 const reply_mark = "APR1"
 
 // Every reply begins with its mark, the request's id and a status.
 const reply_head_size = 9
+const pass_head_size = 28
+const sample_size = 8
+
+const cut_short_flag: u8 = 1
+const partial_flag: u8 = 2
+
+// This fits in the smallest packet that IPv6 allows, so it's never sent in fragments.
+const max_reply_size = 1_200
 
 // A sender's address can be forged, so a reply is never larger than its request. Clients pad a
 // request with zeros, to at least this size.
@@ -14,9 +23,14 @@ pub const min_request_size = 64
 
 pub data Request { time: Time, satellite: Text, station: Text }
 
+const pass_status: u8 = 0
+const no_pass_status: u8 = 1
+
 pub table Refusal   | status: u8 {
   bad_request       | 2
   unknown_satellite | 3
+  unknown_station   | 4
+  stale_orbit       | 5
 }
 
 // Returns none for a datagram that mustn't be answered. That includes a reply, since two servers
@@ -61,4 +75,83 @@ pub fn refusal_reply(id: u32, refusal: Refusal) -> List<u8> {
   claim result.size == reply_head_size
 
   reply_head(id, refusal.status)
+}
+
+pub fn no_pass_reply(id: u32, until: Time) -> List<u8> {
+  claim result.size == reply_head_size + 8
+
+  var bytes = reply_head(id, no_pass_status)
+  bytes.put_be64(u64(until))
+  bytes
+}
+
+// Returns how many samples fit in the reply to a request of this size.
+pub fn max_samples(request_size: Size) -> Int {
+  (min(request_size, max_reply_size) - pass_head_size) / sample_size
+}
+
+// True if a client reads `sample` from these bytes.
+pub spec fn spells_sample(bytes: [u8], rise: Int, sample: Sample) -> Bool {
+  bytes.be16(0) is some(delay)
+    and rise + delay == sample.time
+    and bytes.be32(2) is some(azimuth)
+    and signed(azimuth, 1 << 32) == sample.azimuth
+    and bytes.be16(6) is some(elevation)
+    and signed(elevation, 1 << 16) == sample.elevation
+}
+
+spec fn signed(bits: Int, modulus: Int) -> Int {
+  if 2 * bits < modulus { bits } else { bits - modulus }
+}
+
+// Negative angles are sent in two's complement.
+fn sample_bytes(rise: Time, sample: Sample) -> List<u8> {
+  claim result.size == 8 and spells_sample(result, rise, sample)
+
+  var bytes = List<u8>()
+  bytes.put_be16(u16(sample.time - rise))
+  bytes.put_be32(u32.wrap(sample.azimuth))
+  bytes.put_be16(u16.wrap(sample.elevation))
+  bytes
+}
+
+pub spec fn spells_head(reply: [u8], table: Table) -> Bool {
+  reply.be16(10) is some(count)
+    and count == table.samples.size
+    and reply.be64(12) is some(rise)
+    and rise == table.rise
+    and reply.be64(20) is some(set)
+    and set == table.set
+}
+
+// True if a client reads the table's times and samples from the reply, and there are no others.
+pub spec fn spells_table(reply: [u8], table: Table) -> Bool {
+  reply.size == 28 + 8 * table.samples.size
+    and spells_head(reply, table)
+    and every at, sample in table.samples {
+      spells_sample(reply[28 + 8 * at..36 + 8 * at], table.rise, sample)
+    }
+}
+
+pub fn pass_reply(id: u32, table: Table) -> List<u8> {
+  claim spells_table(result, table)
+
+  var bytes = reply_head(id, pass_status)
+  bytes.push(
+    (if table.is_cut_short { cut_short_flag } else { 0 })
+      | (if table.is_partial { partial_flag } else { 0 })
+  )
+  bytes.put_be16(u16(table.samples.size))
+  bytes.put_be64(u64(table.rise))
+  bytes.put_be64(u64(table.set))
+  for at, sample in table.samples {
+    invariant spells_head(bytes, table) and bytes.size == 28 + 8 * at
+    invariant every i in 0..at {
+      spells_sample(bytes[28 + 8 * i..36 + 8 * i], table.rise, table.samples[i])
+    }
+
+    bytes.append(sample_bytes(table.rise, sample))
+  }
+
+  bytes
 }
