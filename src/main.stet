@@ -5,6 +5,7 @@ import cli
 import io
 import net
 import serving
+import settings
 import tasks
 import ./catalog { Catalog }
 import ./lookup
@@ -14,10 +15,35 @@ const max_datagram_size = 65_535
 // Further requests wait in the socket's buffer, and the system drops those that don't fit there.
 const max_requests_at_once = 64
 
+const reload_interval = 5s
+
 data Options is cli.Cli {
   listen: net.Address,  // where stations send their requests
   stations: cli.File,   // each station's site, skyline and antenna limits, as JSON
   orbits: cli.File,     // each satellite's orbit and its age limit, as JSON
+}
+
+// A request keeps the catalog that it began with, even if a reload replaces it meanwhile.
+shared port Current = Loaded { catalog, replace }
+
+type Loaded { latest: Frozen<Catalog> }
+
+fn Loaded.catalog(self) -> Frozen<Catalog> { @latest }
+
+fn Loaded.replace(edit self, take latest: Frozen<Catalog>) { @latest = latest }
+
+fn load_catalog(options: Options) -> Frozen<Catalog> {
+  Frozen.of(catalog.load(options.stations.path(), options.orbits.path()))
+}
+
+// If a file has a mistake, that's logged and the last good catalog stays in use.
+fn reload_on_change(options: Options) {
+  settings.on_reload(
+    [options.stations.path(), options.orbits.path()],
+    reload_interval,
+    _ => load_catalog(options),
+    latest => Current.replace(latest),
+  )
 }
 
 data Datagram { sender: net.Peer, bytes: List<u8> }
@@ -31,20 +57,20 @@ fn next_datagram(socket: net.Socket) -> tasks.Next<Datagram> {
   }
 }
 
-fn reply_to(socket: net.Socket, current: Catalog, datagram: Datagram) {
-  reply = lookup.answer(current, Clock.now(), datagram.bytes) else return
+fn reply_to(socket: net.Socket, datagram: Datagram) {
+  reply = lookup.answer(Current.catalog().value, Clock.now(), datagram.bytes) else return
 
   // If this is lost, the station asks again.
   _ = Udp.reply(socket, datagram.sender, reply)
 }
 
 // Returns true if it was canceled, and false if the socket failed.
-fn serve(socket: net.Socket, current: Catalog) -> Bool {
+fn serve(socket: net.Socket) -> Bool {
   tasks.workers<Datagram>(
     max_tasks: max_requests_at_once,
     limits: tasks.request_limits,
     () => next_datagram(socket),
-    datagram => reply_to(socket, current, datagram),
+    datagram => reply_to(socket, datagram),
   )
   tasks.is_canceled()
 }
@@ -52,11 +78,15 @@ fn serve(socket: net.Socket, current: Catalog) -> Bool {
 // The exit code is 2 for a bad option or file, and 1 for any other failure.
 fn main() -> u8 {
   options = cli.read<Options>("pointing")
-  current = catalog.load(options.stations.path(), options.orbits.path())
+  latest = load_catalog(options)
   _serving = serving.begin()
   socket = net.listen_udp(options.listen.host, options.listen.port)
   Console.line("listening on {options.listen}")
-  was_told_to_stop =
-    tasks.cancel_when(() => serve(socket, current), () => { _ = Signal.wait_for_term() })
-  if was_told_to_stop { 0 } else { io.report(1, "pointing: the socket failed") }
+  with Current = Loaded { latest } {
+    was_told_to_stop = tasks.cancel_when(
+      () => tasks.cancel_when(() => serve(socket), () => reload_on_change(options)),
+      () => { _ = Signal.wait_for_term() },
+    )
+    if was_told_to_stop { 0 } else { io.report(1, "pointing: the socket failed") }
+  }
 }

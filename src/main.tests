@@ -1,6 +1,8 @@
 // These tests run the real main on a simulated network and clock.
 import tasks
-import server/scenarios { checkpoint, move_clock, send_sigterm, udp_connect_to, write_bytes }
+import server/scenarios {
+  checkpoint, move_clock, send_sigterm, udp_connect_to, wait, write_bytes, write_file,
+}
 import ./client { read_pass, request }
 import ./fixtures { new_year, orbits_file, stations_file }
 
@@ -72,6 +74,49 @@ test "an orbit is refused once it has aged while the server ran" {
     move_clock(2h)
     expect send(request("demo-1", "alps", new_year)) == "APR1\0\0\0\x07\x05"
   })
+}
+
+test "renewed orbits are used without a restart, and a broken file changes nothing" {
+  with_server(() => {
+    move_clock(100h)
+    later = request("demo-1", "alps", new_year + 100 * 3_600)
+    expect send(later)[8] == 5
+
+    write_file("orbits.json", orbits_file.replace("2027-01-01", "2027-01-05"))
+    wait(15s)
+    renewed = send(later)
+    expect renewed[8] == 0
+
+    since = checkpoint()
+    write_file("orbits.json", orbits_file[..100])
+    wait(15s)
+    expect send(later) == renewed and since.was_logged("orbits.json")
+  })
+}
+
+test "a new building on the skyline delays the next rise" {
+  with_server(() => {
+    asked = request("demo-1", "alps", new_year)
+    before = read_pass(send(asked))
+    write_file(
+      "stations.json",
+      stations_file.replace("[200, 14], [270, 3.25]", "[200, 30], [270, 30]"),
+    )
+    wait(15s)
+    expect read_pass(send(asked)).rise > before.rise
+  })
+}
+
+test "the server doesn't start with a broken file" {
+  scenarios.run(
+    main,
+    autostart: false,
+    files: [("s.json", stations_file), ("o.json", "[]")],
+    () => {
+      result = scenarios.run_command("--listen 127.0.0.1:8090 --stations s.json --orbits o.json")
+      expect result.exit_code == 2 and result.stderr.contains("o.json") and result.stdout == ""
+    },
+  )
 }
 
 test "a refusal has the request's id and a status" {
