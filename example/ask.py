@@ -1,0 +1,93 @@
+#!/usr/bin/env python3
+"""Asks a pointing server for a satellite's next pass, and prints the table."""
+import argparse
+import random
+import socket
+import struct
+import sys
+from collections import namedtuple
+from datetime import datetime, timezone
+
+Pass = namedtuple("Pass", "rise set is_cut_short is_partial samples")
+NoPass = namedtuple("NoPass", "until")
+Sample = namedtuple("Sample", "time azimuth elevation")  # in Unix seconds and degrees
+
+REFUSALS = {2: "bad request", 3: "unknown satellite", 4: "unknown station", 5: "stale orbit"}
+
+
+class Refused(Exception):
+    pass
+
+
+def request(request_id, satellite, station, time, size=1200):
+    names = b"".join(bytes([len(name)]) + name for name in (satellite.encode(), station.encode()))
+    return (b"APQ1" + struct.pack(">IQ", request_id, time) + names).ljust(size, b"\0")
+
+
+def read_reply(reply):
+    status = reply[8]
+    if status in REFUSALS:
+        raise Refused(REFUSALS[status])
+    if status == 1:
+        return NoPass(*struct.unpack(">Q", reply[9:]))
+    flags, count, rise, set_time = struct.unpack(">BHQQ", reply[9:28])
+    samples = [
+        Sample(rise + delay, azimuth / 100, elevation / 100)
+        for delay, azimuth, elevation in struct.iter_unpack(">Hih", reply[28:])
+    ]
+    if len(samples) != count:
+        raise ValueError("the reply is incomplete")
+    return Pass(rise, set_time, bool(flags & 1), bool(flags & 2), samples)
+
+
+def ask(address, satellite, station, time, size=1200):
+    """Returns a Pass or a NoPass. A datagram may be lost, so it tries three times."""
+    question = request(random.getrandbits(32), satellite, station, time, size)
+    family, kind, _, _, endpoint = socket.getaddrinfo(*address, type=socket.SOCK_DGRAM)[0]
+    with socket.socket(family, kind) as link:
+        link.connect(endpoint)
+        link.settimeout(2)
+        for _ in range(3):
+            link.send(question)
+            try:
+                reply = link.recv(1200)
+            except TimeoutError:
+                continue
+            if reply.startswith(b"APR1" + question[4:8]):
+                return read_reply(reply)
+    raise TimeoutError("no reply")
+
+
+def utc(time):
+    return datetime.fromtimestamp(time, timezone.utc).strftime("%Y-%m-%dT%H:%M:%SZ")
+
+
+def main():
+    parser = argparse.ArgumentParser(description=__doc__)
+    parser.add_argument("server", help="HOST:PORT")
+    parser.add_argument("satellite")
+    parser.add_argument("station")
+    parser.add_argument("--time", type=datetime.fromisoformat, default=datetime.now(timezone.utc))
+    parser.add_argument("--size", type=int, default=1200, help="the largest reply, in bytes")
+    args = parser.parse_args()
+
+    host, _, port = args.server.rpartition(":")
+    address = (host.strip("[]"), int(port))
+    try:
+        answer = ask(address, args.satellite, args.station, int(args.time.timestamp()), args.size)
+    except (Refused, OSError) as error:
+        sys.exit(f"ask.py: {error}")
+
+    if isinstance(answer, NoPass):
+        print(f"no pass up to {utc(answer.until)}")
+        return
+    print(f"rise {utc(answer.rise)}")
+    print(f"set  {utc(answer.set)}" + (" or later" if answer.is_cut_short else ""))
+    if answer.is_partial:
+        print("the antenna can't reach all of this pass")
+    for sample in answer.samples:
+        print(f"{utc(sample.time)}  az {sample.azimuth:7.2f}  el {sample.elevation:5.2f}")
+
+
+if __name__ == "__main__":
+    main()
