@@ -2,6 +2,7 @@
 //
 // A UDP server that gives ground stations a satellite's next pass, and a table of where to point.
 import cli
+import cores
 import io
 import net
 import serving
@@ -58,7 +59,12 @@ fn next_datagram(socket: net.Socket) -> tasks.Next<Datagram> {
 }
 
 fn reply_to(socket: net.Socket, datagram: Datagram) {
-  reply = lookup.answer(Current.catalog().value, Clock.now(), datagram.bytes) else return
+  current = Current.catalog()
+  now = Clock.now()
+
+  // A long search takes tens of milliseconds, so requests are spread over the cores.
+  answer = cores.compute(() => lookup.answer(current.value, now, datagram.bytes)) else return
+  reply = answer else return
 
   // If this is lost, the station asks again.
   _ = Udp.reply(socket, datagram.sender, reply)

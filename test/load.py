@@ -1,0 +1,107 @@
+#!/usr/bin/env python3
+"""Runs the built server with a large catalog, the costliest requests, a crowd and junk."""
+import random
+import socket
+import sys
+import time
+from concurrent.futures import ThreadPoolExecutor
+from pathlib import Path
+
+sys.dont_write_bytecode = True
+sys.path.append(str(Path(__file__).resolve().parent.parent / "example"))
+
+from ask import NoPass, ask, request, utc
+from support.server import ADDRESS, running
+
+START = 1798761600
+LONGEST_NAME = "x" * 255
+
+
+def orbit(semi_major_axis, eccentricity, inclination, mean_anomaly):
+    return {
+        "epoch": utc(START),
+        "max_age_hours": 1000000,
+        "semi_major_axis_km": semi_major_axis,
+        "eccentricity": eccentricity,
+        "inclination": inclination,
+        "ascending_node": 0,
+        "argument_of_perigee": 0,
+        "mean_anomaly": mean_anomaly,
+    }
+
+
+def station(skyline, latitude=46.5):
+    return {
+        "site": {"latitude": latitude, "longitude": 8, "altitude_m": 0},
+        "skyline": skyline,
+        "antenna": {"azimuth": [-1080, 1080], "elevation": [-90, 90]},
+    }
+
+
+orbits = {f"low-{n}": orbit(6800 + n % 700, 0.001, 60 + n % 40, n % 360) for n in range(30000)}
+orbits[LONGEST_NAME] = orbit(1000000, 0.9935, 60, -3)
+stations = {f"site-{n}": station([[b, 2 + b * n % 7] for b in range(360)], n / 20) for n in range(1000)}
+
+# These have a point at every bearing. The first hides all of the sky but a slit, which the
+# satellite crosses below the antenna's reach, so the search can't skip any time. The second hides
+# nothing, so a pass never ends.
+stations["well"] = station([[b / 100, 90 if b else -90] for b in range(36000)])
+stations["well"]["antenna"]["elevation"] = [0, 90]
+stations[LONGEST_NAME] = station([[b / 100, -90] for b in range(36000)])
+
+
+def timed(label, work):
+    began = time.monotonic()
+    result = work()
+    print(f"{label}: {(time.monotonic() - began) * 1000:.0f} ms")
+    return result
+
+
+def check_costliest():
+    answer = timed("longest search", lambda: ask(ADDRESS, LONGEST_NAME, "well", START))
+    assert answer == NoPass(START + 86400)
+    for satellite in (LONGEST_NAME, "low-1"):
+        answer = timed("longest pass", lambda: ask(ADDRESS, satellite, LONGEST_NAME, START, 65507))
+        assert answer.is_cut_short and answer.set == START + 64800 and 3 <= len(answer.samples) <= 146
+
+
+def check_crowd():
+    questions = [(f"low-{n * 7}", f"site-{n % 1000}", START + n) for n in range(4000)]
+    alone = timed("4000 requests in turn", lambda: [ask(ADDRESS, *q) for q in questions])
+    with ThreadPoolExecutor(100) as pool:
+        together = timed("100 at once", lambda: list(pool.map(lambda q: ask(ADDRESS, *q), questions)))
+    assert together == alone
+
+
+def check_burst():
+    """Costly requests that arrive together are all answered, and so is one behind them."""
+    with socket.socket(socket.AF_INET, socket.SOCK_DGRAM) as link:
+        link.connect(ADDRESS)
+        link.settimeout(60)
+        for number in range(40):
+            link.send(request(number, LONGEST_NAME, "well", START))
+        link.send(request(40, "low-1", "site-900", START))
+        order = timed("40 long searches", lambda: [link.recv(1200)[7] for _ in range(41)])
+    assert sorted(order) == list(range(41))
+
+
+def check_junk():
+    """Every damaged request that still has its mark and id gets a reply that's no larger."""
+    rng = random.Random(1)
+    with socket.socket(socket.AF_INET, socket.SOCK_DGRAM) as link:
+        link.connect(ADDRESS)
+        link.settimeout(30)
+        for number in range(3000):
+            link.send(rng.randbytes(rng.randrange(100)))
+            damaged = bytearray(request(number, "low-1", "site-900", START)[: rng.randrange(9, 200)])
+            damaged[rng.randrange(8, min(len(damaged), 40))] = rng.randrange(256)
+            link.send(damaged)
+            reply = link.recv(65535)
+            assert reply[4:8] == damaged[4:8] and len(reply) <= len(damaged)
+
+
+with running(stations, orbits):
+    check_costliest()
+    check_crowd()
+    check_burst()
+    check_junk()
