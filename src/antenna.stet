@@ -137,6 +137,10 @@ fn Antenna.best_stretch(self, path: [Int]) -> Stretch? {
   best
 }
 
+fn Antenna.within_elevation(self, pass: Pass) -> List<Sample> {
+  pass.samples.filter(sample => @min_elevation <= sample.elevation <= @max_elevation)
+}
+
 // Returns a sample for each second at which the antenna is aimed at the satellite, which may be
 // none. It carries on after a time when the satellite is too high or too low, but not after a stop
 // in azimuth, since it would have to unwind.
@@ -147,7 +151,15 @@ pub fn Antenna.follow(self, pass: Pass) -> List<Sample> {
     (result[at].azimuth - result[at - 1].azimuth).abs() <= half_turn
   }
 
-  samples = pass.samples.filter(sample => @min_elevation <= sample.elevation <= @max_elevation)
+  // If any starting turn fits, nothing is left out for the cable's sake.
+  claim every turns: Int {
+    if @fits(unwrapped_path(@within_elevation(pass)), 0, @within_elevation(pass).size, turns) {
+      result.size
+        == pass.samples.count(sample => @min_elevation <= sample.elevation <= @max_elevation)
+    }
+  }
+
+  samples = @within_elevation(pass)
   path = unwrapped_path(samples)
   stretch = @best_stretch(path) else return []
   List.filled_by(stretch.size(), at => Sample {

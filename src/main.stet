@@ -18,6 +18,8 @@ const max_requests_at_once = 64
 
 const reload_interval = 5s
 
+claim never uses Udp.reply except [reply_to]
+
 data Options is cli.Cli {
   listen: net.Address,  // where stations send their requests
   stations: cli.File,   // each station's site, skyline and antenna limits, as JSON
@@ -59,6 +61,18 @@ fn next_datagram(socket: net.Socket) -> tasks.Next<Datagram> {
 }
 
 fn reply_to(socket: net.Socket, datagram: Datagram) {
+  claim before Udp.reply(_, to, bytes) {
+    to == datagram.sender and bytes.size <= min(datagram.bytes.size, 1_200)
+  }
+
+  claim before Udp.reply(_, _, bytes) {
+    any lookup.answer(_, _, asked) returned worked_out {
+      asked == datagram.bytes and worked_out == bytes
+    }
+  }
+
+  claim Udp.reply.calls.size <= 1
+
   current = Current.catalog()
   now = Clock.now()
 
