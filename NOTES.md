@@ -6,6 +6,9 @@
   an old pass from old data.
 - **What if no starting turn fits the whole pass?** The table covers the longest part that one turn
   fits, and the reply says that it's partial. The other choice was to refuse the pass.
+- **Do rise and set follow the antenna's limits too?** They follow only the skyline. So the table
+  may begin after the rise or end before the set, and "highest" means the highest that the antenna
+  can follow.
 
 ## Rules that must always hold
 1. My antenna is never aimed at a hill: every sample is above my station's skyline.
@@ -17,3 +20,20 @@
 6. The pass that I'm given is the next one that my antenna can reach, however brief it is.
 7. A reply fits one packet, and is never larger than its request, so nobody can use the server to
    multiply a flood.
+
+## Other rules
+- A direction that only touches the skyline is hidden, but an antenna's stop itself can be reached.
+- Passes are judged at whole seconds, on angles that are rounded as they're sent.
+- A satellite that goes behind a hill and comes out again makes two passes. So does one that stays up
+  for over 18 hours, and the second's rise is then where the first was cut.
+- A pass that the antenna can't reach at all is passed over, without a word.
+- Seconds that are too high or too low for the antenna are left out, and the table carries on after
+  them, turning the shorter way.
+- Of the starting turns that follow a pass equally long, the one that stays furthest from the stops is
+  chosen, and of those the lowest. The server doesn't know where the antenna is parked.
+- Thinning adds the sample that a steady move would miss by most, on either axis, until the packet is
+  full or nothing is missed by over 0.01°. So a table may not fill its packet.
+- The age limit applies before the epoch as well as after it. Data exactly at its limit is still used.
+- Names are matched exactly, and have 1 to 255 bytes. An unknown satellite is reported before an
+  unknown station.
+- A mistake in either file at startup stops the server, with exit code 2.

@@ -1,3 +1,123 @@
 # Antenna Pointing Lookup
 
-A UDP server that gives ground stations a satellite's next pass and a table of where to point.
+A UDP server for ground stations. A station sends a satellite, its own name and a time. It gets back
+the next pass's rise and set times, and a table of where to point that clears its hills, stays
+within its antenna's limits and fits in one packet.
+
+## Running it
+
+    stet build
+    tmp/main --listen 127.0.0.1:7400 --stations example/stations.json --orbits example/orbits.json
+
+Then ask from another terminal, with the example client:
+
+    $ python3 example/ask.py 127.0.0.1:7400 demo-1 alps --time 2027-01-07T12:00:00Z --size 76
+    rise 2027-01-07T12:23:43Z
+    set  2027-01-07T12:31:04Z
+    2027-01-07T12:23:43Z  az  -63.89  el  5.79
+    2027-01-07T12:26:08Z  az  -41.67  el 22.95
+    2027-01-07T12:26:54Z  az  -22.41  el 31.30
+    2027-01-07T12:27:40Z  az    8.93  el 36.16
+    2027-01-07T12:29:05Z  az   58.10  el 24.49
+    2027-01-07T12:31:04Z  az   80.23  el  8.75
+
+The negative azimuths are the starting turn: this pass crosses north, and the antenna stays further
+from its stops by starting at -64° than at 296°.
+
+Requests aren't authenticated or rationed, so listen only on a network that you trust.
+
+## The two files
+
+Each is a JSON object whose keys are names. The server rereads both within about ten seconds of a
+change, or on SIGHUP. If either has a mistake, it logs that and keeps what it had of both.
+
+A station, as in [example/stations.json](example/stations.json), has:
+
+| Field | What it is |
+|-|-|
+| `site` | `latitude`, `longitude` (east is positive) and `altitude_m`, on the WGS 84 ellipsoid |
+| `skyline` | `[azimuth, elevation]` points, with azimuths rising from 0 to 359.99. Straight lines join them, and the last joins the first |
+| `antenna` | `[min, max]` for `azimuth`, within ±1080, and for `elevation`, within ±90 |
+
+An orbit, as in [example/orbits.json](example/orbits.json), has:
+
+| Field | What it is |
+|-|-|
+| `epoch` | When the elements were true, in RFC 3339 |
+| `max_age_hours` | How far from the epoch they may be used. The example's is a century so that it keeps working, but a real low orbit needs a day or less |
+| `semi_major_axis_km`, `eccentricity` | The ellipse, whose perigee has to be 100 km up |
+| `inclination`, `ascending_node`, `argument_of_perigee`, `mean_anomaly` | Against the equator and equinox of date |
+
+Angles are in degrees, and those of a skyline or an antenna have at most two decimal places. Azimuth
+runs clockwise from true north. The model is two bodies and a turning Earth. It has no drag,
+equatorial bulge or refraction, and doesn't limit how fast an antenna turns.
+
+## The protocol
+
+Numbers are big-endian. A time is whole Unix seconds, and an angle is hundredths of a degree.
+
+A request is one datagram:
+
+| Bytes | Field |
+|-|-|
+| 4 | `APQ1` |
+| 4 | An id, which the reply repeats |
+| 8 | The time to look from, up to the end of the year 9999 |
+| 1 + n | The size of the satellite's name, and the name in UTF-8 |
+| 1 + n | The same for the station |
+| the rest | Zeros, to make at least 64 bytes in all |
+
+**A reply is never larger than its request,** or than 1,200 bytes. So pad a request to the size of
+packet that you want back: 64 bytes has room for 4 samples, and 1,200 for 146. A datagram that
+doesn't begin with `APQ1`, or has under 9 bytes, gets no reply. If a reply is lost, ask again.
+
+A reply begins with `APR1`, the id, and a byte of status:
+
+| Status | Meaning | What follows |
+|-|-|-|
+| 0 | A pass | See below |
+| 1 | No pass that the antenna can reach, in the next 24 hours or before the orbit data expires | The last time that was searched (8) |
+| 2 | The request is malformed | |
+| 3 | The satellite is unknown | |
+| 4 | The station is unknown | |
+| 5 | The orbit data is past its age limit, now or at the time asked | |
+
+A pass goes on with:
+
+| Bytes | Field |
+|-|-|
+| 1 | Flags. 1: the pass was cut short, after 18 hours or because the orbit data expires. 2: the antenna can't reach all of it |
+| 2 | The number of samples, which is at least 1 |
+| 8 | Rise: the first second that's clear of the skyline, or the time asked if it's already up |
+| 8 | Set: the last such second |
+| 8 each | A sample: seconds after the rise (2), azimuth (4, signed) and elevation (2, signed) |
+
+An azimuth is a position of the axis, with the cable's turns in it, so don't reduce it to 0°–360°.
+Move steadily from each sample to the next. For the following pass, ask from a second after the set.
+
+## What's proved, and what's tested
+
+Proved, for every request and every catalog:
+- Every sample, as its bytes are sent, is above the station's skyline and within its rotation limits.
+  That covers the samples, and not the antenna's path between them.
+- Thinning keeps the first, highest and last of the samples that the antenna can follow, invents
+  none, and leaves them in strict time order.
+- No sample or set time is past the orbit's age limit. A request for a known satellite and station
+  is found stale exactly when the server's time or the time asked is past that limit.
+- Before thinning, the azimuth never jumps by over half a turn. If some starting turn fits all of
+  the pass that's within the elevation limits, none of that is left out.
+- A datagram gets at most one reply, which goes to its sender, and is no larger than the datagram or
+  than 1,200 bytes.
+
+Only tested:
+- That a sample really points at the satellite. The built server agrees with a separate numerical
+  integration to within its rounding, and its parts match textbook examples.
+- That a pass is found whenever there is one, and that it's the next. The search is compared with
+  looking at every second.
+- That the starting turn is the one furthest from the stops, or follows for longest if none fits.
+- That a full packet's table follows the test passes to within 0.03°.
+- Reading requests and files, reloading, and a reply's status and flags.
+
+Overflow and indexes are checked at run time, where a failure would drop just that request. With
+30,000 satellites and 1,000 stations the server starts in 36 MB. A usual request takes under half a
+millisecond, and the costliest that we could build takes about 60 ms.
