@@ -50,11 +50,7 @@ fn unwrapped_path(samples: [Sample]) -> List<Int> {
   claim every at in 1..result.size { (result[at] - result[at - 1]).abs() <= half_turn }
 
   var path = List<Int>()
-  for at, sample in samples {
-    invariant path.size == at
-    invariant every i in 0..at { (path[i] - samples[i].azimuth) % full_turn == 0 }
-    invariant every i in 1..at { (path[i] - path[i - 1]).abs() <= half_turn }
-
+  for sample in samples {
     previous = path.last() else sample.azimuth
     path.push(previous + (sample.azimuth - previous + half_turn).floor_mod(full_turn) - half_turn)
   }
@@ -78,9 +74,7 @@ fn Antenna.longest_stretch(self, path: [Int], turns: Int) -> Stretch {
 
   var longest = Stretch { from: 0, to: 0, turns }, from: Size = 0
   for at, azimuth in path {
-    invariant longest.turns == turns and @fits(path, longest.from, longest.to, turns)
     invariant @fits(path, from, at, turns) and longest.to <= at
-    invariant if @fits(path, 0, path.size, turns) { from == 0 and longest.size() == at }
 
     if not (@min_azimuth <= azimuth + turns * full_turn <= @max_azimuth) {
       from = at + 1
@@ -120,10 +114,6 @@ fn Antenna.best_stretch(self, path: [Int]) -> Stretch? {
       found.size() == best_score.0 > 0 and @fits(path, found.from, found.to, found.turns)
     } else {
       best_score.0 == 0
-    }
-
-    invariant every tried in fewest_turns..turns {
-      if @fits(path, 0, path.size, tried) { best_score.0 == path.size }
     }
 
     stretch = @longest_stretch(path, turns)

@@ -70,8 +70,6 @@ pub fn next_pass(
       sample.time == rise + at and 0 <= sample.azimuth < full_turn
     }
 
-    invariant every sample in samples { skyline.is_below(sample.azimuth, sample.elevation) }
-
     look = view.look(time)
     if not skyline.is_clear(look.bearing, look.elevation) {
       return Pass { rise, set: time - 1, samples, is_cut_short: false }

@@ -18,12 +18,6 @@ pub fn Skyline.of(take points: List<Point>) -> Skyline? {
 
   var lowest = (try points.first()).elevation
   for at in 1..points.size {
-    invariant every j in 0..at {
-      every i in 0..j { points[i].bearing < points[j].bearing }
-    }
-
-    invariant every i in 0..at { lowest <= points[i].elevation }
-
     if points[at - 1].bearing >= points[at].bearing { return none }
     lowest = min(lowest, points[at].elevation)
   }

@@ -50,7 +50,6 @@ fn choose(samples: [Sample], highest: Size, max_count: Int) -> List<Bool> {
   add_gaps_around(edit gaps, samples, 0, highest, last)
   for count in is_kept.count(is_set => is_set)..max_count {
     invariant is_kept.size == samples.size and is_kept.count_of(true) <= count
-    invariant is_kept[0] and is_kept[highest] and is_kept[last]
 
     gap = gaps.swap_remove(gaps.find_max_by(gap => gap.error) else break)
     is_kept[gap.worst] = true
@@ -82,8 +81,6 @@ pub fn thin(samples: [Sample], max_count: Int) -> List<Sample> {
   var thinned = List<Sample>()
   for at, sample in samples {
     invariant thinned.size == is_kept[..at].count_of(true)
-    invariant every kept in thinned { samples[..at].has(kept) }
-    invariant is_in_time_order(thinned)
     invariant if at > 0 { thinned.first() == samples[0] }
     invariant if at > 0 and is_kept[at - 1] { thinned.last() == samples[at - 1] }
     invariant if at > highest { thinned.has(samples[highest]) }

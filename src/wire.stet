@@ -146,6 +146,8 @@ pub fn pass_reply(id: u32, table: Table) -> List<u8> {
   bytes.put_be64(u64(table.set))
   for at, sample in table.samples {
     invariant spells_head(bytes, table) and bytes.size == 28 + 8 * at
+
+    // Adding a sample leaves the bytes of the earlier ones as they were.
     invariant every i in 0..at {
       spells_sample(bytes[28 + 8 * i..36 + 8 * i], table.rise, table.samples[i])
     }
