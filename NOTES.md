@@ -28,9 +28,11 @@
   for over 18 hours, and the second's rise is then where the first was cut.
 - A pass that the antenna can't reach at all is passed over, without a word.
 - Seconds that are too high or too low for the antenna are left out, and the table carries on after
-  them, turning the shorter way.
-- Of the starting turns that follow a pass equally long, the one that stays furthest from the stops is
-  chosen, and of those the lowest. The server doesn't know where the antenna is parked.
+  them, turning the shorter way. An exact half turn, as when a satellite crosses straight overhead,
+  goes whichever way is better for the rest of the pass.
+- Of the ways to follow a pass for equally many seconds, the one that stays furthest from the stops is
+  chosen, and of those the one that starts at the lowest azimuth. The server doesn't know where the
+  antenna is parked.
 - Thinning adds the sample that a steady move would miss by most, on either axis, until the packet is
   full or nothing is missed by over 0.01°. So a table may not fill its packet.
 - The age limit applies before the epoch as well as after it. Data exactly at its limit is still used.

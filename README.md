@@ -105,7 +105,8 @@ Proved, for every request and every catalog:
 - No sample or set time is past the orbit's age limit. A request for a known satellite and station
   is found stale exactly when the server's time or the time asked is past that limit.
 - Before thinning, the azimuth never jumps by over half a turn. If some starting turn fits all of
-  the pass that's within the elevation limits, none of that is left out.
+  the pass that's within the elevation limits, none of that is left out. No other way to drive the
+  antenna follows more of the pass, or as much of it further from the stops.
 - A datagram gets at most one reply, which goes to its sender, and is no larger than the datagram or
   than 1,200 bytes.
 
@@ -114,7 +115,6 @@ Only tested:
   integration to within its rounding, and its parts match textbook examples.
 - That a pass is found whenever there is one, and that it's the next. The search is compared with
   looking at every second.
-- That the starting turn is the one furthest from the stops, or follows for longest if none fits.
 - That a full packet's table follows the test passes to within 0.03°.
 - Reading requests and files, reloading, and a reply's status and flags.
 

@@ -1,6 +1,10 @@
 // An antenna's rotation limits, and how it follows a pass within them.
+part proofs/antenna
+
 import ./passes { Pass }
-import ./units { Azimuth, Elevation, Sample, WrittenAngle, full_turn, half_turn, is_in_time_order }
+import ./units {
+  Azimuth, Elevation, Sample, WrittenAngle, full_turn, half_turn, is_in_time_order, max_turns,
+}
 
 // An azimuth range of over a full turn can reach some bearings in more than one way, and one of
 // less can't reach them all.
@@ -43,91 +47,179 @@ pub spec fn Antenna.can_reach(self, sample: Sample) -> Bool {
     and @min_elevation <= sample.elevation <= @max_elevation
 }
 
-// Returns the azimuths of an antenna with no stops, which always turns the shorter way.
-fn unwrapped_path(samples: [Sample]) -> List<Int> {
-  claim result.size == samples.size
-  claim every at, sample in samples { (result[at] - sample.azimuth) % full_turn == 0 }
-  claim every at in 1..result.size { (result[at] - result[at - 1]).abs() <= half_turn }
+pub spec fn Antenna.can_tilt_to(self, elevation: Int) -> Bool {
+  @min_elevation <= elevation <= @max_elevation
+}
 
-  var path = List<Int>()
-  for sample in samples {
-    previous = path.last() else sample.azimuth
-    path.push(previous + (sample.azimuth - previous + half_turn).floor_mod(full_turn) - half_turn)
+// A track is any way to drive the antenna through a part of a pass. It stays on the satellite and
+// within the limits, never swings over half a turn at once, and leaves out only the seconds that
+// are too high or too low.
+pub spec fn Antenna.is_track(self, track: [Sample], pass: Pass) -> Bool {
+  is_in_time_order(track)
+    and every sample in track { @can_reach(sample) and pass.is_aimed_at_by(sample) }
+    and every at in 1..track.size {
+      (track[at].azimuth - track[at - 1].azimuth).abs() <= half_turn
+        and every skipped in pass.samples {
+          if track[at - 1].time < skipped.time < track[at].time {
+            not @can_tilt_to(skipped.elevation)
+          }
+        }
+    }
+}
+
+// Returns how near a track comes to a stop in azimuth.
+pub spec fn Antenna.slack(self, track: [Sample]) -> Int {
+  first = track.first() else return max_turns * full_turn
+  min(min(first.azimuth - @min_azimuth, @max_azimuth - first.azimuth), @slack(track[1..]))
+}
+
+// The longer track is better, then the one that stays further from the stops, and then the one that
+// starts at the lower azimuth.
+pub spec fn Antenna.rank(self, track: [Sample]) -> (Int, Int, Int) {
+  (track.size, @slack(track), if track.is_empty() { 0 } else { -track[0].azimuth })
+}
+
+pub spec fn Antenna.is_best_track(self, track: [Sample], pass: Pass) -> Bool {
+  @is_track(track, pass) and every other: List<Sample> {
+    if @is_track(other, pass) { @rank(other) <= @rank(track) }
+  }
+}
+
+// Returns how far an azimuth is from the nearer stop, which is negative if it's past one.
+fn Antenna.room(self, azimuth: Int) -> Int { min(azimuth - @min_azimuth, @max_azimuth - azimuth) }
+
+// A longer track is better, and then one whose nearest approach to a stop is further.
+data Score { size: Size, slack: Int }
+
+Score is Ordered
+
+const empty_score: Score = Score { size: 0, slack: max_turns * full_turn }
+
+// The turns of the cable that any antenna has, from -max_turns to max_turns.
+const turn_count = 2 * max_turns + 1
+
+// For one sample, the score of the best track that starts there on each turn.
+type Prospects = [Score; turn_count]
+
+fn score_on(prospects: Prospects, turns: Int) -> Score {
+  prospects.get(turns + max_turns) else empty_score
+}
+
+// Returns the turn that the antenna is on once it has swung from one bearing to another, the
+// shorter way. If they're exactly opposite, as when a satellite crosses overhead, it swings the way
+// that has the better prospect.
+fn turn_after(turns: Int, from: Int, to: Int, prospects: Prospects) -> Int {
+  lower = turns + if to - from >= half_turn { -1 } else if to - from < -half_turn { 1 } else { 0 }
+  is_higher_better =
+    (to - from).abs() == half_turn and score_on(prospects, lower + 1) > score_on(prospects, lower)
+  if is_higher_better { lower + 1 } else { lower }
+}
+
+data Start { at: Size, turns: Int, azimuth: Int, score: Score }
+
+// Returns the best start, and for each sample and turn, the turn to be on at the next sample. It
+// works back from the last one, since the way to swing depends on what's still to come.
+fn Antenna.choose_turns(self, samples: [Sample]) -> (Start, List<[i8; turn_count]>) {
+  proved require are_bearings(samples)
+  claim @is_real_start(samples, result.0) and @is_unbeaten_from(samples, 0, result.0)
+  claim @leads_on_from(samples, 0, result.1)
+
+  var best = Start { at: 0, turns: 0, azimuth: 0, score: empty_score }
+  var next_turns = List.filled(samples.size, [i8(0); turn_count])
+  var later = [empty_score; turn_count]
+  for at in reverse 0..samples.size {
+    invariant @is_real_start(samples, best) and @is_unbeaten_from(samples, at, best)
+    invariant @leads_on_from(samples, at, next_turns)
+    invariant every turns in -max_turns..max_turns + 1 {
+      later[turns + max_turns].pair() == @prospect(samples, at, turns)
+    }
+
+    bearing = samples[at].azimuth
+    next_bearing = samples.get(at + 1)?.azimuth else bearing
+    fewest_turns = (@min_azimuth - bearing).ceil_div(full_turn)
+    most_turns = (@max_azimuth - bearing).floor_div(full_turn)
+    var prospects = [empty_score; turn_count]
+    for turns in fewest_turns..most_turns + 1 {
+      invariant @is_real_start(samples, best) and @is_unbeaten_from(samples, at + 1, best)
+      invariant @leads_on_from(samples, at + 1, next_turns)
+      invariant every done in -max_turns..max_turns + 1 {
+        prospects[done + max_turns].pair()
+          == if done < turns { @prospect(samples, at, done) } else { empty_score.pair() }
+      }
+
+      invariant every done in fewest_turns..turns {
+        @is_unbeaten_by(samples, at, done, best)
+          and @leads_on(samples, at, done, next_turns[at][done + max_turns])
+      }
+
+      azimuth = bearing + turns * full_turn
+      next = turn_after(turns, bearing, next_bearing, later)
+      rest = score_on(later, next)
+      score = Score { size: rest.size + 1, slack: min(rest.slack, @room(azimuth)) }
+      prove score_on(later, next).pair() == @prospect(samples, at + 1, next)
+      prove score.pair() == @prospect(samples, at, turns)
+      prove @leads_on(samples, at, turns, next)
+      prospects[turns + max_turns] = score
+      next_turns[at][turns + max_turns] = i8(next)
+      if (score, -azimuth) >= (best.score, -best.azimuth) {
+        best = Start { at, turns, azimuth, score }
+      }
+    }
+
+    later = prospects
   }
 
-  path
+  (best, next_turns)
 }
 
-// The part `from..to` of a path, with `turns` whole turns added to each azimuth.
-data Stretch { from: Size, to: Size, turns: Int } where from <= to
-
-fn Stretch.size(self) -> Size { @to - @from }
-
-spec fn Antenna.fits(self, path: [Int], from: Int, to: Int, turns: Int) -> Bool {
-  0 <= from <= to <= path.size
-    and every at in from..to { @min_azimuth <= path[at] + turns * full_turn <= @max_azimuth }
-}
-
-fn Antenna.longest_stretch(self, path: [Int], turns: Int) -> Stretch {
-  claim result.turns == turns and @fits(path, result.from, result.to, turns)
-  claim if @fits(path, 0, path.size, turns) { result.size() == path.size }
-
-  var longest = Stretch { from: 0, to: 0, turns }, from: Size = 0
-  for at, azimuth in path {
-    invariant @fits(path, from, at, turns) and longest.to <= at
-
-    if not (@min_azimuth <= azimuth + turns * full_turn <= @max_azimuth) {
-      from = at + 1
-    } else if at + 1 - from > longest.size() {
-      longest = Stretch { from, to: at + 1, turns }
+// Returns the longest run of the samples that the antenna can follow without meeting a stop.
+fn Antenna.best_track(self, samples: [Sample]) -> List<Sample> {
+  proved require are_bearings(samples)
+  claim any from in 0..samples.size + 1 { @is_run(result, samples, from) }
+  claim every other: List<Sample> {
+    every from in 0..samples.size + 1 {
+      if @is_run(other, samples, from) { @rank(other) <= @rank(result) }
     }
   }
 
-  longest
-}
-
-// Returns how near the stretch comes to a stop, or none if it's empty.
-fn Antenna.slack(self, path: [Int], stretch: Stretch) -> Int? {
-  part = path[stretch.from..stretch.to]
-  shift = stretch.turns * full_turn
-  min((try part.min()) + shift - @min_azimuth, @max_azimuth - (try part.max()) - shift)
-}
-
-// Chooses the starting turn that follows the path for longest, and of those, the one that stays
-// furthest from the stops. Returns none if no turn reaches any of it.
-fn Antenna.best_stretch(self, path: [Int]) -> Stretch? {
-  claim if result is some(best) {
-    best.size() > 0 and @fits(path, best.from, best.to, best.turns)
-  }
-
-  claim every turns: Int {
-    if path.size > 0 and @fits(path, 0, path.size, turns) {
-      result is some(best) and best.size() == path.size
-    }
-  }
-
-  fewest_turns = (@min_azimuth - try path.max()).floor_div(full_turn)
-  most_turns = (@max_azimuth - try path.min()).floor_div(full_turn)
-  var best: Stretch? = none, best_score = (0, 0)
-  for turns in fewest_turns..most_turns + 1 {
-    invariant if best is some(found) {
-      found.size() == best_score.0 > 0 and @fits(path, found.from, found.to, found.turns)
+  (start, next_turns) = @choose_turns(samples)
+  var track = List<Sample>(), turns = start.turns
+  track.reserve(start.score.size)
+  for at in start.at..start.at + start.score.size {
+    invariant track.size == at - start.at and @is_run(track, samples, start.at)
+    invariant @prospect(samples, at, turns).0 == start.score.size - track.size
+    invariant @prospect(samples, at, turns).1 >= start.score.slack
+    invariant every sample in track { @room(sample.azimuth) >= start.score.slack }
+    invariant if track.is_empty() {
+      turns == start.turns
     } else {
-      best_score.0 == 0
+      track[0].azimuth == start.azimuth
     }
 
-    stretch = @longest_stretch(path, turns)
-    slack = @slack(path, stretch) else continue
-    if (Int(stretch.size()), slack) > best_score {
-      best = stretch
-      best_score = (stretch.size(), slack)
+    invariant if track.size > 0 and at < samples.size {
+      (samples[at].azimuth + turns * full_turn - track[track.size - 1].azimuth).abs() <= half_turn
     }
+
+    prove @leads_on(samples, at, turns, next_turns[at][turns + max_turns])
+    track.push(Sample { ..samples[at], azimuth: samples[at].azimuth + turns * full_turn })
+    turns = next_turns[at][turns + max_turns]
   }
 
-  best
+  proof slack_is_at_least(self, track, start.score.slack)
+  prove every other: List<Sample> {
+    every from in 0..samples.size + 1 {
+      if @is_run(other, samples, from) { @rank(other) <= @rank(track) }
+    }
+  } by {
+    no_run_beats_the_start(self, other, samples, from, start)
+  }
+
+  track
 }
 
 fn Antenna.within_elevation(self, pass: Pass) -> List<Sample> {
+  claim @is_within_elevation(result, pass)
+
   pass.samples.filter(sample => @min_elevation <= sample.elevation <= @max_elevation)
 }
 
@@ -135,25 +227,21 @@ fn Antenna.within_elevation(self, pass: Pass) -> List<Sample> {
 // none. It carries on after a time when the satellite is too high or too low, but not after a stop
 // in azimuth, since it would have to unwind.
 pub fn Antenna.follow(self, pass: Pass) -> List<Sample> {
-  claim every sample in result { @can_reach(sample) and pass.is_aimed_at_by(sample) }
-  claim is_in_time_order(result)
-  claim every at in 1..result.size {
-    (result[at].azimuth - result[at - 1].azimuth).abs() <= half_turn
-  }
-
-  // If any starting turn fits, nothing is left out for the cable's sake.
-  claim every turns: Int {
-    if @fits(unwrapped_path(@within_elevation(pass)), 0, @within_elevation(pass).size, turns) {
-      result.size
-        == pass.samples.count(sample => @min_elevation <= sample.elevation <= @max_elevation)
-    }
-  }
+  claim @is_best_track(result, pass)
 
   samples = @within_elevation(pass)
-  path = unwrapped_path(samples)
-  stretch = @best_stretch(path) else return []
-  List.filled_by(stretch.size(), at => Sample {
-    ..samples[stretch.from + at],
-    azimuth: path[stretch.from + at] + stretch.turns * full_turn,
-  })
+  track = @best_track(samples)
+  prove every from in 0..samples.size + 1 {
+    if @is_run(track, samples, from) { @is_track(track, pass) }
+  } by {
+    run_is_track(self, track, pass, samples, from)
+  }
+
+  prove every other: List<Sample> {
+    if @is_track(other, pass) { @rank(other) <= @rank(track) }
+  } by {
+    track_is_run(self, other, pass, samples)
+  }
+
+  track
 }

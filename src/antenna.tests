@@ -4,14 +4,8 @@ import ./sky { View }
 
 // Returns the azimuths by which an antenna with this range follows these bearings, all in degrees.
 fn follow_bearings(range: (Int, Int), bearings: [Int]) -> List<Int> {
-  path = unwrapped_path(bearings.map(bearing => Sample {
-    time: 0,
-    azimuth: bearing * 100,
-    elevation: 0,
-  }))
-
-  stretch = limits(range).best_stretch(path) else return []
-  path[stretch.from..stretch.to].map(azimuth => azimuth / 100 + stretch.turns * 360)
+  samples = bearings.map(bearing => Sample { time: 0, azimuth: bearing * 100, elevation: 0 })
+  limits(range).best_track(samples).map(sample => sample.azimuth / 100)
 }
 
 test "the starting turn leaves room for the whole pass" {
@@ -39,27 +33,47 @@ test "if no turn fits, the longest part is followed" {
   expect follow_bearings((90, 270), [350, 10]).is_empty()
 }
 
+test "of two parts that are equally long, the one that's further from the stops is followed" {
+  expect follow_bearings((90, 270), [95, 100, 0, 170, 180]) == [170, 180]
+  expect follow_bearings((90, 270), [260, 0, 100]) == [100]
+}
+
+test "exactly half a turn is made whichever way leaves room for the rest" {
+  expect follow_bearings((0, 360), [90, 270, 90, 270]) == [90, 270, 90, 270]
+  expect follow_bearings((-180, 180), [90, 270, 90, 270]) == [90, -90, 90, -90]
+  expect follow_bearings((0, 450), [200, 20, 120]) == [200, 20, 120]
+  expect follow_bearings((0, 450), [200, 20, 280]) == [200, 380, 280]
+}
+
+// Returns the most bearings that an antenna at `azimuth` can go on to face before it meets a stop.
+fn longest_drive(range: (Int, Int), azimuth: Int, bearings: [Int]) -> Int {
+  bearing = bearings.first() else return 0
+  var longest = 0
+  for turns in -4..=4 {
+    next = bearing + turns * 360
+    if (next - azimuth).abs() <= 180 and range.0 <= next <= range.1 {
+      longest = max(longest, 1 + longest_drive(range, next, bearings[1..]))
+    }
+  }
+
+  longest
+}
+
 test "no part of a path that fits is longer than the one chosen" (
   bearings: List<u8>,
   low: i8,
   width: u8,
 ) {
-  degrees = bearings.first_items(12).map(byte => Int(byte) * 47 % 360)
+  // Multiples of 90° are often exactly half a turn apart.
+  step = each(47, 90)
+  degrees = bearings.first_items(12).map(byte => Int(byte) * step % 360)
   range = (Int(low) * 3, Int(low) * 3 + Int(width) * 2)
 
   // Start the antenna at each bearing, on each turn, and drive it until it meets a stop.
   var longest = 0
   for start, first in degrees {
     for turns in -3..=3 {
-      var azimuth = first + turns * 360, count = 0
-      for bearing in degrees[start..] {
-        clockwise = (bearing - azimuth).floor_mod(360)
-        azimuth += if clockwise < 180 { clockwise } else { clockwise - 360 }
-        if azimuth < range.0 or azimuth > range.1 { break }
-        count += 1
-      }
-
-      longest = max(longest, count)
+      longest = max(longest, longest_drive(range, first + turns * 360, degrees[start..]))
     }
   }
 

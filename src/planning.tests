@@ -101,3 +101,27 @@ test "each sample aims at the satellite, and no earlier pass could be reached" (
     expect not (is_in_range and station.skyline.is_clear(look.bearing, look.elevation))
   }
 }
+
+const equator: Station = Station {
+  ..open_station,
+  site: sky.Site { latitude: 0.0, longitude: 0.0, altitude_m: 0.0 },
+}
+
+test "a pass straight overhead is followed whole, whichever way the antenna has to turn" {
+  orbit = Orbit { ..low_orbit, inclination: each(0.0, 180.0) }
+  antenna = limits(each((-180, 180), (0, 360)))
+  expect not table_at(orbit, Station { ..equator, antenna }, new_year).is_partial
+}
+
+test "so is one that swings overhead and back" {
+  orbit = Orbit {
+    ..geostationary,
+    eccentricity: 0.05,
+    argument_of_perigee: 100.422,
+    mean_anomaly: 0.0,
+  }
+
+  station = Station { ..equator, antenna: limits(each((-180, 180), (0, 360))) }
+  table = table_at(orbit, station, new_year + 9 * hour)
+  expect table.samples.chunks_by(sample => sample.azimuth).size == 3 and not table.is_partial
+}

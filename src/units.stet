@@ -19,8 +19,11 @@ pub type Elevation = Int where -quarter_turn <= it <= quarter_turn
 // An angle as the operator writes it, in degrees. Its `units` are hundredths.
 pub type WrittenAngle = Decimal(2)
 
+// How far a cable can be wound, each way from north.
+pub const max_turns = 3
+
 // Where an antenna's azimuth axis stands. It's a bearing plus any whole turns of the cable.
-pub type Azimuth = Int where -3 * full_turn <= it <= 3 * full_turn
+pub type Azimuth = Int where -max_turns * full_turn <= it <= max_turns * full_turn
 
 pub data Sample { time: Time, azimuth: Azimuth, elevation: Elevation }
 
