@@ -1,7 +1,7 @@
 // Finds when a satellite is clear of a station's skyline.
 import ./sky { View }
 import ./skyline { Skyline }
-import ./units { Sample, Time, full_turn }
+import ./units { Sample, Time, full_turn, last_time }
 
 // Some satellites never set. The station asks again for the rest of a longer pass.
 pub const max_pass_seconds = 64_800
@@ -23,6 +23,33 @@ pub spec fn Pass.is_aimed_at_by(self, sample: Sample) -> Bool {
   @rise <= sample.time <= @set
     and sample.elevation == @samples[sample.time - @rise].elevation
     and sample.azimuth.floor_mod(full_turn) == @samples[sample.time - @rise].azimuth
+}
+
+// True if the sample points where the view has the satellite at its time, on any turn of the cable.
+pub spec fn points_at(view: View, sample: Sample) -> Bool {
+  view.look(sample.time) returns _
+    and sample.azimuth.floor_mod(full_turn) == view.look(sample.time).bearing
+    and sample.elevation == view.look(sample.time).elevation
+}
+
+pub spec fn is_hidden_at(view: View, skyline: Skyline, time: Int) -> Bool {
+  0 <= time <= last_time
+    and view.look(time) returns _
+    and not skyline.is_below(view.look(time).bearing, view.look(time).elevation)
+}
+
+// True if the pass is what the station sees, and goes on until the satellite is hidden, unless it's
+// cut short after 18 hours or at `last_set`.
+pub spec fn Pass.is_seen(self, view: View, skyline: Skyline, last_set: Int) -> Bool {
+  @set <= last_set
+    and every sample in @samples {
+      points_at(view, sample) and skyline.is_below(sample.azimuth, sample.elevation)
+    }
+    and if @is_cut_short {
+      @set == min(@rise + 18 * 3_600, last_set)
+    } else {
+      is_hidden_at(view, skyline, @set + 1)
+    }
 }
 
 // Looks at every second at which the satellite might be clear, so that it can't miss a glimpse
@@ -56,9 +83,8 @@ pub fn next_pass(
   last_set: Time,
 ) -> Pass? {
   require from >= 0, last_rise <= last_set
-  claim if result is some(pass) { from <= pass.rise <= last_rise and pass.set <= last_set }
   claim if result is some(pass) {
-    every sample in pass.samples { skyline.is_below(sample.azimuth, sample.elevation) }
+    from <= pass.rise <= last_rise and pass.is_seen(view, skyline, last_set)
   }
 
   rise = try first_clear_time(view, skyline, from, last_rise)
@@ -68,6 +94,10 @@ pub fn next_pass(
     invariant samples.size == time - rise
     invariant every at, sample in samples {
       sample.time == rise + at and 0 <= sample.azimuth < full_turn
+    }
+
+    invariant every sample in samples {
+      points_at(view, sample) and skyline.is_below(sample.azimuth, sample.elevation)
     }
 
     look = view.look(time)
