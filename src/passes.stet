@@ -32,10 +32,10 @@ pub spec fn points_at(view: View, sample: Sample) -> Bool {
     and sample.elevation == view.look(sample.time).elevation
 }
 
-pub spec fn is_hidden_at(view: View, skyline: Skyline, time: Int) -> Bool {
+pub spec fn is_clear_at(view: View, skyline: Skyline, time: Int) -> Bool {
   0 <= time <= last_time
     and view.look(time) returns _
-    and not skyline.is_below(view.look(time).bearing, view.look(time).elevation)
+    and skyline.is_below(view.look(time).bearing, view.look(time).elevation)
 }
 
 // True if the pass is what the station sees, and goes on until the satellite is hidden, unless it's
@@ -48,7 +48,7 @@ pub spec fn Pass.is_seen(self, view: View, skyline: Skyline, last_set: Int) -> B
     and if @is_cut_short {
       @set == min(@rise + 18 * 3_600, last_set)
     } else {
-      is_hidden_at(view, skyline, @set + 1)
+      not is_clear_at(view, skyline, @set + 1)
     }
 }
 
@@ -57,20 +57,23 @@ pub spec fn Pass.is_seen(self, view: View, skyline: Skyline, last_set: Int) -> B
 fn first_clear_time(view: View, skyline: Skyline, from: Int, until: Time) -> Time? {
   require from >= 0
   claim if result is some(time) { from <= time <= until and is_clear_at(view, skyline, time) }
+  claim if view.can_skip_safely(skyline.lowest, from, until) {
+    every time in from..(result else until + 1) { not is_clear_at(view, skyline, time) }
+  }
 
   var time = from
   while time <= until {
+    invariant if view.can_skip_safely(skyline.lowest, from, until) {
+      every earlier in from..min(time, until + 1) { not is_clear_at(view, skyline, earlier) }
+    }
+
+    proof skyline.hides_up_to_its_lowest()
     look = view.look(time)
     if skyline.is_clear(look.bearing, look.elevation) { return time }
     time += 1 + view.seconds_below(look, skyline.lowest)
   }
 
   none
-}
-
-fn is_clear_at(view: View, skyline: Skyline, time: Time) -> Bool {
-  look = view.look(time)
-  skyline.is_clear(look.bearing, look.elevation)
 }
 
 // Returns the first pass that's under way at some time from `from` to `last_rise`, leaving out any
@@ -85,6 +88,10 @@ pub fn next_pass(
   require from >= 0, last_rise <= last_set
   claim if result is some(pass) {
     from <= pass.rise <= last_rise and pass.is_seen(view, skyline, last_set)
+  }
+
+  claim if view.can_skip_safely(skyline.lowest, from, last_rise) {
+    every time in from..(result?.rise else last_rise + 1) { not is_clear_at(view, skyline, time) }
   }
 
   rise = try first_clear_time(view, skyline, from, last_rise)

@@ -76,3 +76,19 @@ pub fn View.seconds_below(self, look: Look, elevation: Elevation) -> Size {
   speed = @ellipse.top_speed + turns_per_second * tau * @ellipse.apogee_km
   (distance / speed).to_int(0, 86_400) else panic("the sky turns past any distance in a day")
 }
+
+// True if `seconds_below` is right at each of these times. That rests on geometry in floating
+// point, so it's only tested, and the claims that no pass is missed have it as their condition.
+pub spec fn View.can_skip_safely(self, elevation: Elevation, from: Int, until: Int) -> Bool {
+  every time: Time {
+    every later: Time {
+      if from <= time < later <= until
+          and @look(time) returns look
+          and @seconds_below(look, elevation) returns seconds
+          and later <= time + seconds
+          and @look(later) returns later_look {
+        later_look.elevation <= elevation
+      }
+    }
+  }
+}

@@ -41,3 +41,28 @@ test "a satellite stays low for as long as was promised" (
     expect view.look(time + later).elevation <= elevation
   }
 }
+
+fn extreme_orbit(semi_major_axis_km: F64, eccentricity: F64, inclination: F64) -> Orbit {
+  Orbit { ..low_orbit, semi_major_axis_km, eccentricity, inclination, mean_anomaly: 0.0 }
+}
+
+// The proofs that no pass is missed rest on this, so it's tried where the promise is tightest.
+test "the promise holds at every second, for the fastest, slowest and most stretched orbits" {
+  orbit = each(
+    extreme_orbit(6_478.137, 0.0, 180.0),
+    extreme_orbit(1_000_000.0, 0.0, 180.0),
+    extreme_orbit(1_000_000.0, 0.9935, 0.0),
+  )
+  view = View(orbit, Site { latitude: 0.0, longitude: each(0.0, 180.0), altitude_m: 10_000.0 })
+
+  // The later time is near the end of the longest age limit.
+  from = new_year - 10_000 + each(0, 999_000 * 3_600)
+  looks = List.filled_by(20_000, at => view.look(from + at))
+  for elevation in [-8_000, -3_000, 0, 1_500, 4_000, 8_000] {
+    var next_higher: Int? = none
+    for at, look in reverse looks {
+      if next_higher is some(higher) { expect at + view.seconds_below(look, elevation) < higher }
+      if look.elevation > elevation { next_higher = at }
+    }
+  }
+}

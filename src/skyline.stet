@@ -78,3 +78,13 @@ pub fn Skyline.is_clear(self, bearing: Bearing, elevation: Elevation) -> Bool {
   to = if next == @points.size { right.bearing + full_turn } else { right.bearing }
   (elevation - left.elevation) * (to - from) > (right.elevation - left.elevation) * (bearing - from)
 }
+
+pub proof fn Skyline.hides_up_to_its_lowest(self) {
+  claim every bearing: Bearing {
+    every elevation: Elevation {
+      if @is_below(bearing, elevation) { elevation > @lowest }
+    }
+  } by {
+    prove @is_clear(bearing, elevation)
+  }
+}
