@@ -44,7 +44,12 @@ pub fn Orbit.is_fresh_at(self, moment: Moment) -> Bool {
 }
 
 // Returns the last whole second at which the data is fresh.
-pub fn Orbit.expiry(self) -> Int { @epoch.seconds() + @max_age_hours * 3_600 }
+pub fn Orbit.expiry(self) -> Int {
+  claim @is_within_age_limit(result * 1_000_000)
+  claim not @is_within_age_limit((result + 1) * 1_000_000)
+
+  @epoch.seconds() + @max_age_hours * 3_600
+}
 
 // An orbit, with the parts that don't depend on the time worked out.
 pub type Ellipse {

@@ -1,11 +1,13 @@
 // Puts the rules together: from an orbit, a station and a time to a pointing table.
+part proofs/planning
+
 import ./antenna { Antenna }
 import ./catalog { Station }
 import ./orbit { Orbit }
-import ./passes { Pass, max_pass_seconds }
+import ./passes { Pass, max_pass_seconds, points_at }
 import ./sky { View }
 import ./thinning
-import ./units { Sample, Time, full_turn, is_in_time_order, last_time }
+import ./units { Sample, Time, full_turn, half_turn, is_in_time_order, last_time }
 
 // This bounds the work for one request. To look further ahead, the station asks again.
 const search_seconds = 86_400
@@ -34,6 +36,51 @@ pub spec fn is_safe(sample: Sample, orbit: Orbit, station: Station) -> Bool {
     and orbit.is_within_age_limit(sample.time * 1_000_000)
 }
 
+// True if the table has the pass's times and flags, and is a thinning of the antenna's best track.
+pub spec fn Table.is_for(self, pass: Pass, antenna: Antenna) -> Bool {
+  @rise == pass.rise
+    and @set == pass.set
+    and @is_cut_short == pass.is_cut_short
+    and any track: List<Sample> {
+      antenna.is_best_track(track, pass)
+        and @is_partial == (track.size < pass.samples.size)
+        and thinning.keeps_first_highest_and_last(@samples, track)
+        and every sample in @samples { track.has(sample) }
+    }
+}
+
+// True if these samples keep the antenna on the satellite for each second from `rise` to `set`.
+pub spec fn is_whole_drive(
+  drive: [Sample],
+  view: View,
+  antenna: Antenna,
+  rise: Int,
+  set: Int,
+) -> Bool {
+  drive.size == set - rise + 1
+    and every at, sample in drive {
+      sample.time == rise + at and points_at(view, sample) and antenna.can_reach(sample)
+    }
+    and every at in 1..drive.size {
+      (drive[at].azimuth - drive[at - 1].azimuth).abs() <= half_turn
+    }
+}
+
+pub spec fn can_follow_whole(view: View, antenna: Antenna, rise: Int, set: Int) -> Bool {
+  any drive: List<Sample> { is_whole_drive(drive, view, antenna, rise, set) }
+}
+
+// True if the samples begin at the rise, end at the set, and include the satellite's highest point.
+pub spec fn Table.spans_its_pass(self, view: View) -> Bool {
+  @samples.first()?.time == @rise and @samples.last()?.time == @set and any peak in @samples {
+    every other: Sample {
+      if @rise <= other.time <= @set and points_at(view, other) {
+        other.elevation <= peak.elevation
+      }
+    }
+  }
+}
+
 // Returns none if the antenna can't reach any of the pass.
 fn table_for(pass: Pass, antenna: Antenna, max_samples: Int) -> Table? {
   require max_samples >= 3
@@ -48,6 +95,8 @@ fn table_for(pass: Pass, antenna: Antenna, max_samples: Int) -> Table? {
         antenna.can_reach(sample) and pass.is_aimed_at_by(sample)
       }
   }
+
+  claim if result is some(table) { table.is_for(pass, antenna) }
 
   followed = antenna.follow(pass)
   if followed.is_empty() { return none }
@@ -73,6 +122,23 @@ pub fn plan(orbit: Orbit, station: Station, time: Time, now: Moment, max_samples
       and every sample in table.samples { is_safe(sample, orbit, station) }
   }
 
+  // The table is for a pass that the station really sees, and no other track of it is better.
+  spec seen = View(orbit, station.site)
+  claim if result is :pass(table) {
+    any pass: Pass {
+      pass.is_seen(seen, station.skyline, min(orbit.expiry(), last_time))
+        and table.is_for(pass, station.antenna)
+    }
+  }
+
+  // The antenna is never aimed away from the satellite, or made to give up a pass that it could
+  // follow, and a table that isn't called partial has the rise, the peak and the set.
+  claim if result is :pass(table) {
+    (every sample in table.samples { points_at(seen, sample) })
+      and table.is_partial == not can_follow_whole(seen, station.antenna, table.rise, table.set)
+      and (table.is_partial or table.spans_its_pass(seen))
+  }
+
   claim if result is :no_pass(until) {
     until >= time and orbit.is_within_age_limit(until * 1_000_000)
   }
@@ -90,7 +156,11 @@ pub fn plan(orbit: Orbit, station: Station, time: Time, now: Moment, max_samples
 
     pass = passes.next_pass(view, station.skyline, from, last_rise, last_set)
       else return :no_pass(last_rise)
-    if table_for(pass, station.antenna, max_samples) is some(table) { return :pass(table) }
+    if table_for(pass, station.antenna, max_samples) is some(table) {
+      proof best_table_is_faithful(view, station.antenna, pass, table)
+      return :pass(table)
+    }
+
     from = pass.set + 1
   }
 }

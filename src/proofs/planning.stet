@@ -1,0 +1,110 @@
+// What follows from a table being the best one for its pass.
+part of planning
+
+proof fn times_spread_out(samples: [Sample], from: Int, to: Int) {
+  require is_in_time_order(samples), 0 <= from <= to < samples.size
+  decreases to
+  claim samples[to].time - samples[from].time >= to - from
+
+  if to > from { times_spread_out(samples, from, to - 1) }
+}
+
+proof fn full_track_has_every_second(antenna: Antenna, track: [Sample], pass: Pass) {
+  require antenna.is_track(track, pass), track.size >= pass.samples.size
+  claim track.size == pass.samples.size
+  claim every at, sample in track { sample.time == pass.rise + at }
+
+  times_spread_out(track, 0, track.size - 1)
+  prove every at in 0..track.size { track[at].time == pass.rise + at } by {
+    times_spread_out(track, 0, at)
+    times_spread_out(track, at, track.size - 1)
+  }
+}
+
+proof fn aiming_at_the_pass_is_pointing(view: View, pass: Pass) {
+  require every sample in pass.samples { points_at(view, sample) }
+  claim every sample: Sample {
+    pass.is_aimed_at_by(sample)
+      == (pass.rise <= sample.time <= pass.set and points_at(view, sample))
+  }
+}
+
+proof fn whole_drive_is_a_track(view: View, antenna: Antenna, pass: Pass, drive: [Sample]) {
+  require every sample in pass.samples { points_at(view, sample) }
+  require is_whole_drive(drive, view, antenna, pass.rise, pass.set)
+  claim antenna.is_track(drive, pass)
+
+  aiming_at_the_pass_is_pointing(view, pass)
+}
+
+proof fn best_track_is_whole_if_any_is(
+  view: View,
+  antenna: Antenna,
+  pass: Pass,
+  track: List<Sample>,
+) {
+  require every sample in pass.samples { points_at(view, sample) }
+  require antenna.is_best_track(track, pass)
+  claim (track.size >= pass.samples.size) == can_follow_whole(view, antenna, pass.rise, pass.set)
+
+  prove every drive: List<Sample> {
+    if is_whole_drive(drive, view, antenna, pass.rise, pass.set) { drive.size <= track.size }
+  } by {
+    whole_drive_is_a_track(view, antenna, pass, drive)
+  }
+
+  if track.size >= pass.samples.size {
+    full_track_has_every_second(antenna, track, pass)
+    aiming_at_the_pass_is_pointing(view, pass)
+    prove is_whole_drive(track, view, antenna, pass.rise, pass.set)
+  }
+}
+
+proof fn thinned_full_track_spans_the_pass(
+  view: View,
+  antenna: Antenna,
+  pass: Pass,
+  track: [Sample],
+  table: Table,
+) {
+  require every sample in pass.samples { points_at(view, sample) }
+  require antenna.is_track(track, pass), track.size >= pass.samples.size
+  require table.rise == pass.rise, table.set == pass.set
+  require thinning.keeps_first_highest_and_last(table.samples, track)
+  claim table.spans_its_pass(view)
+
+  full_track_has_every_second(antenna, track, pass)
+  aiming_at_the_pass_is_pointing(view, pass)
+  prove every other: Sample {
+    if pass.rise <= other.time <= pass.set and points_at(view, other) {
+      other.elevation == track[other.time - pass.rise].elevation
+    }
+  }
+}
+
+proof fn best_table_is_faithful(view: View, antenna: Antenna, pass: Pass, table: Table) {
+  require every sample in pass.samples { points_at(view, sample) }
+  require table.is_for(pass, antenna)
+  claim every sample in table.samples { points_at(view, sample) }
+  claim table.is_partial == not can_follow_whole(view, antenna, table.rise, table.set)
+  claim table.is_partial or table.spans_its_pass(view)
+
+  aiming_at_the_pass_is_pointing(view, pass)
+  prove every track: List<Sample> {
+    if antenna.is_best_track(track, pass) {
+      (track.size >= pass.samples.size) == can_follow_whole(view, antenna, pass.rise, pass.set)
+    }
+  } by {
+    best_track_is_whole_if_any_is(view, antenna, pass, track)
+  }
+
+  prove every track: List<Sample> {
+    if antenna.is_best_track(track, pass)
+        and track.size >= pass.samples.size
+        and thinning.keeps_first_highest_and_last(table.samples, track) {
+      table.spans_its_pass(view)
+    }
+  } by {
+    thinned_full_track_spans_the_pass(view, antenna, pass, track, table)
+  }
+}
