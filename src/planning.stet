@@ -4,7 +4,7 @@ part proofs/planning
 import ./antenna { Antenna }
 import ./catalog { Station }
 import ./orbit { Orbit }
-import ./passes { Pass, max_pass_seconds, points_at }
+import ./passes { Pass, is_clear_at, max_pass_seconds, points_at }
 import ./sky { View }
 import ./thinning
 import ./units { Sample, Time, full_turn, half_turn, is_in_time_order, last_time }
@@ -81,6 +81,19 @@ pub spec fn Table.spans_its_pass(self, view: View) -> Bool {
   }
 }
 
+// True if there's no safe way to aim at the satellite, from `from` until just before `to`.
+pub spec fn is_out_of_reach(
+  view: View,
+  orbit: Orbit,
+  station: Station,
+  from: Int,
+  to: Int,
+) -> Bool {
+  every sample: Sample {
+    if from <= sample.time < to and points_at(view, sample) { not is_safe(sample, orbit, station) }
+  }
+}
+
 // Returns none if the antenna can't reach any of the pass.
 fn table_for(pass: Pass, antenna: Antenna, max_samples: Int) -> Table? {
   require max_samples >= 3
@@ -97,6 +110,7 @@ fn table_for(pass: Pass, antenna: Antenna, max_samples: Int) -> Table? {
   }
 
   claim if result is some(table) { table.is_for(pass, antenna) }
+  claim if result is none { antenna.is_best_track([], pass) }
 
   followed = antenna.follow(pass)
   if followed.is_empty() { return none }
@@ -143,6 +157,24 @@ pub fn plan(orbit: Orbit, station: Station, time: Time, now: Moment, max_samples
     until >= time and orbit.is_within_age_limit(until * 1_000_000)
   }
 
+  // It gives up only after a day, or where the data or the calendar ends.
+  spec horizon = min(time + 86_400, min(orbit.expiry(), last_time))
+  claim if result is :no_pass(until) { until == horizon }
+
+  // No chance to aim at the satellite is passed over. A rise is where the satellite comes out,
+  // unless the pass was under way, or follows on from one that was cut short.
+  claim if seen.can_skip_safely(station.skyline.lowest, time, horizon) {
+    match result {
+      :pass(table) => is_out_of_reach(seen, orbit, station, time, table.rise)
+        and table.rise <= horizon
+        and (table.rise == time
+          or table.rise > time + 18 * 3_600
+          or not is_clear_at(seen, station.skyline, table.rise - 1))
+      :no_pass(until) => is_out_of_reach(seen, orbit, station, time, until + 1)
+      :stale_orbit => true
+    }
+  }
+
   if not orbit.is_fresh_at(now) or not orbit.is_fresh_at(Moment.from_seconds(time)) {
     return :stale_orbit
   }
@@ -153,14 +185,31 @@ pub fn plan(orbit: Orbit, station: Station, time: Time, now: Moment, max_samples
   var from: Int = time
   loop {
     invariant from >= time
+    invariant if view.can_skip_safely(station.skyline.lowest, time, last_rise) {
+      is_out_of_reach(view, orbit, station, time, from)
+    }
+
+    invariant from == time
+      or from > min(time + max_pass_seconds, last_set)
+      or not is_clear_at(view, station.skyline, from)
 
     pass = passes.next_pass(view, station.skyline, from, last_rise, last_set)
       else return :no_pass(last_rise)
     if table_for(pass, station.antenna, max_samples) is some(table) {
+      prove is_clear_at(view, station.skyline, pass.rise) by {
+        prove points_at(view, pass.samples[0])
+      }
+
+      prove pass.rise > from or pass.rise == time or pass.rise > time + max_pass_seconds
+      prove if view.can_skip_safely(station.skyline.lowest, time, last_rise) and pass.rise > from {
+        not is_clear_at(view, station.skyline, pass.rise - 1)
+      }
+
       proof best_table_is_faithful(view, station.antenna, pass, table)
       return :pass(table)
     }
 
+    proof pass_with_no_track_is_out_of_reach(view, orbit, station, pass)
     from = pass.set + 1
   }
 }

@@ -108,3 +108,21 @@ proof fn best_table_is_faithful(view: View, antenna: Antenna, pass: Pass, table:
     thinned_full_track_spans_the_pass(view, antenna, pass, track, table)
   }
 }
+
+proof fn pass_with_no_track_is_out_of_reach(
+  view: View,
+  orbit: Orbit,
+  station: Station,
+  pass: Pass,
+) {
+  require every sample in pass.samples { points_at(view, sample) }
+  require station.antenna.is_best_track([], pass)
+  claim is_out_of_reach(view, orbit, station, pass.rise, pass.set + 1)
+
+  aiming_at_the_pass_is_pointing(view, pass)
+  prove every sample: Sample {
+    if pass.is_aimed_at_by(sample) { not station.antenna.can_reach(sample) }
+  } by {
+    prove if station.antenna.can_reach(sample) { station.antenna.is_track([sample], pass) }
+  }
+}
