@@ -36,7 +36,8 @@ pub table Refusal   | status: u8 {
 // Returns none for a datagram that mustn't be answered. That includes a reply, since two servers
 // that refused each other's replies would never stop.
 pub fn request_id(datagram: [u8]) -> u32? {
-  claim if result is not none { datagram.size >= reply_head_size }
+  claim (result is not none) == (datagram.size >= 9 and datagram.starts_with("APQ1"))
+  claim if result is some(id) { datagram.be32(4) == id }
 
   if datagram.size < reply_head_size or not datagram.starts_with(request_mark) { return none }
   datagram.be32(4)
@@ -47,9 +48,28 @@ fn read_name(edit fields: cursor.Cursor) -> Text {
   fields.bytes(size).utf8() else fail Refusal.bad_request
 }
 
+spec fn spells_name(datagram: [u8], at: Int, name: [u8]) -> Bool {
+  datagram.get(at) is some(size) and size == name.size and appears_at(datagram, name, at + 1)
+}
+
+// True if what follows the mark and the id is this request, as README.md lays it out.
+pub spec fn spells_request(datagram: [u8], request: Request) -> Bool {
+  datagram.size >= 64
+    and datagram.be64(8) is some(time)
+    and time == request.time
+    and spells_name(datagram, 16, request.satellite)
+    and spells_name(datagram, 17 + request.satellite.size, request.station)
+    and every at in 18 + request.satellite.size + request.station.size..datagram.size {
+      datagram[at] == 0
+    }
+}
+
 // Reads what follows the mark and the id.
 pub fn read_request(datagram: [u8]) -> Request fails Refusal {
-  claim if succeeds { datagram.size >= min_request_size }
+  claim if succeeds { spells_request(datagram, result) } else { fails :bad_request }
+  claim every request: Request {
+    if spells_request(datagram, request) { succeeds and result == request }
+  }
 
   if datagram.size < min_request_size { fail :bad_request }
   var fields = cursor.new(datagram[8..])
