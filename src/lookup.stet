@@ -1,22 +1,78 @@
 // Turns a request into its reply.
 import ./catalog { Catalog }
-import ./planning
-import ./wire
+import ./planning { Plan }
+import ./units { Sample }
+import ./wire { Request }
+
+spec fn spells_plan(reply: [u8], id: Int, plan: Plan) -> Bool {
+  match plan {
+    :pass(table) => wire.spells_table(reply, id, table)
+    :no_pass(until) => wire.spells_no_pass(reply, id, until)
+    :stale_orbit => wire.spells_refusal(reply, id, 5)
+  }
+}
+
+// True if whatever can be read as a sample in the reply is safe for the station that was named, and
+// the named satellite's data is within its age limit at `now`.
+pub spec fn is_harmless(reply: [u8], catalog: Catalog, now: Moment, datagram: [u8]) -> Bool {
+  reply.size <= 28 or any request: Request {
+    wire.spells_request(datagram, request)
+      and catalog.orbits.get(request.satellite) is some(orbit)
+      and catalog.stations.get(request.station) is some(station)
+      and orbit.is_within_age_limit(now.micros())
+      and reply.be64(12) is some(rise)
+      and every at in 0..(reply.size - 28) / 8 {
+        every sample: Sample {
+          if wire.spells_sample(reply[28 + 8 * at..36 + 8 * at], rise, sample) {
+            planning.is_safe(sample, orbit, station)
+          }
+        }
+      }
+  }
+}
 
 // Returns none if the datagram gets no reply.
 pub fn answer(catalog: Catalog, now: Moment, datagram: [u8]) -> List<u8>? {
-  claim (result is none) == (wire.request_id(datagram) is none)
+  claim (result is not none) == (datagram.size >= 9 and datagram.starts_with("APQ1"))
   claim if result is some(reply) { reply.size <= min(datagram.size, 1_200) }
 
-  // A reply that's long enough to hold a sample is the plan for just what was asked.
-  claim if result is some(reply) and reply.size > 28 {
-    wire.read_request(datagram) returns request
-      and catalog.orbits.get(request.satellite) is some(orbit)
-      and catalog.stations.get(request.station) is some(station)
-      and planning.plan(orbit, station, request.time, now, wire.max_samples(datagram.size))
-        is :pass(table)
-      and wire.spells_table(reply, table)
+  // A datagram that spells no request is refused as malformed.
+  claim if result is some(reply) and datagram.be32(4) is some(id) {
+    wire.spells_refusal(reply, id, 2)
+      == not any request: Request { wire.spells_request(datagram, request) }
   }
+
+  // Any other is refused for an unknown name, or else gets the plan for just what it asked.
+  claim every request: Request {
+    if wire.spells_request(datagram, request)
+        and result is some(reply)
+        and datagram.be32(4) is some(id) {
+      match (catalog.orbits.get(request.satellite), catalog.stations.get(request.station)) {
+        (none, _) => wire.spells_refusal(reply, id, 3)
+        (_, none) => wire.spells_refusal(reply, id, 4)
+        (some(orbit), some(station)) => spells_plan(
+          reply,
+          id,
+          planning.plan(orbit, station, request.time, now, wire.max_samples(datagram.size)),
+        )
+      }
+    }
+  }
+
+  // Old data is refused, with status 5, and fresh data never is.
+  claim every request: Request {
+    if wire.spells_request(datagram, request)
+        and result is some(reply)
+        and catalog.orbits.get(request.satellite) is some(orbit)
+        and catalog.stations.has(request.station) {
+      reply.size >= 9
+        and (reply[8] == 5)
+          == not (orbit.is_within_age_limit(now.micros())
+            and orbit.is_within_age_limit(request.time * 1_000_000))
+    }
+  }
+
+  claim if result is some(reply) { is_harmless(reply, catalog, now, datagram) }
 
   id = try wire.request_id(datagram)
   request = wire.read_request(datagram) catch refusal { return wire.refusal_reply(id, refusal) }

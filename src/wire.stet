@@ -84,6 +84,23 @@ pub fn read_request(datagram: [u8]) -> Request fails Refusal {
   }
 }
 
+// True if a client reads this id and this status from the reply.
+pub spec fn spells_status(reply: [u8], id: Int, status: Int) -> Bool {
+  reply.starts_with("APR1")
+    and reply.be32(4) is some(sent_id)
+    and sent_id == id
+    and reply.get(8) is some(sent_status)
+    and sent_status == status
+}
+
+pub spec fn spells_refusal(reply: [u8], id: Int, status: Int) -> Bool {
+  reply.size == 9 and spells_status(reply, id, status)
+}
+
+pub spec fn spells_no_pass(reply: [u8], id: Int, until: Int) -> Bool {
+  reply.size == 17 and spells_status(reply, id, 1) and reply.be64(9) is some(time) and time == until
+}
+
 fn reply_head(id: u32, status: u8) -> List<u8> {
   var bytes = copy reply_mark.bytes
   bytes.put_be32(id)
@@ -92,13 +109,13 @@ fn reply_head(id: u32, status: u8) -> List<u8> {
 }
 
 pub fn refusal_reply(id: u32, refusal: Refusal) -> List<u8> {
-  claim result.size == reply_head_size
+  claim spells_refusal(result, id, refusal.status)
 
   reply_head(id, refusal.status)
 }
 
 pub fn no_pass_reply(id: u32, until: Time) -> List<u8> {
-  claim result.size == reply_head_size + 8
+  claim spells_no_pass(result, id, until)
 
   var bytes = reply_head(id, no_pass_status)
   bytes.put_be64(u64(until))
@@ -107,6 +124,8 @@ pub fn no_pass_reply(id: u32, until: Time) -> List<u8> {
 
 // Returns how many samples fit in the reply to a request of this size.
 pub fn max_samples(request_size: Size) -> Int {
+  claim if request_size >= 28 { 0 <= min(request_size, 1_200) - (28 + 8 * result) < 8 }
+
   (min(request_size, max_reply_size) - pass_head_size) / sample_size
 }
 
@@ -135,8 +154,13 @@ fn sample_bytes(rise: Time, sample: Sample) -> List<u8> {
   bytes
 }
 
-pub spec fn spells_head(reply: [u8], table: Table) -> Bool {
-  reply.be16(10) is some(count)
+pub spec fn spells_head(reply: [u8], id: Int, table: Table) -> Bool {
+  spells_status(reply, id, 0)
+    and reply.get(9) is some(flags)
+    and flags < 4
+    and (flags % 2 == 1) == table.is_cut_short
+    and (flags >= 2) == table.is_partial
+    and reply.be16(10) is some(count)
     and count == table.samples.size
     and reply.be64(12) is some(rise)
     and rise == table.rise
@@ -144,17 +168,18 @@ pub spec fn spells_head(reply: [u8], table: Table) -> Bool {
     and set == table.set
 }
 
-// True if a client reads the table's times and samples from the reply, and there are no others.
-pub spec fn spells_table(reply: [u8], table: Table) -> Bool {
+// True if a client reads the table's flags, times and samples from the reply, and there are no
+// others.
+pub spec fn spells_table(reply: [u8], id: Int, table: Table) -> Bool {
   reply.size == 28 + 8 * table.samples.size
-    and spells_head(reply, table)
+    and spells_head(reply, id, table)
     and every at, sample in table.samples {
       spells_sample(reply[28 + 8 * at..36 + 8 * at], table.rise, sample)
     }
 }
 
 pub fn pass_reply(id: u32, table: Table) -> List<u8> {
-  claim spells_table(result, table)
+  claim spells_table(result, id, table)
 
   var bytes = reply_head(id, pass_status)
   bytes.push(
@@ -165,7 +190,7 @@ pub fn pass_reply(id: u32, table: Table) -> List<u8> {
   bytes.put_be64(u64(table.rise))
   bytes.put_be64(u64(table.set))
   for at, sample in table.samples {
-    invariant spells_head(bytes, table) and bytes.size == 28 + 8 * at
+    invariant spells_head(bytes, id, table) and bytes.size == 28 + 8 * at
 
     // Adding a sample leaves the bytes of the earlier ones as they were.
     invariant every i in 0..at {
