@@ -65,10 +65,17 @@ fn reply_to(socket: net.Socket, datagram: Datagram) {
     to == datagram.sender and bytes.size <= min(datagram.bytes.size, 1_200)
   }
 
+  // What's sent was worked out from the catalog in use and the server's clock, both read just now.
   claim before Udp.reply(_, _, bytes) {
-    any lookup.answer(_, _, asked) returned worked_out {
-      asked == datagram.bytes and worked_out == bytes
-    }
+    last Current.catalog returned in_use
+      and last Clock.now returned server_time
+      and lookup.is_harmless(bytes, in_use.value, server_time, datagram.bytes)
+      and any lookup.answer(used, judged_at, asked) returned worked_out {
+        identical(used, in_use.value)
+          and judged_at == server_time
+          and asked == datagram.bytes
+          and worked_out == bytes
+      }
   }
 
   claim Udp.reply.calls.size <= 1

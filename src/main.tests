@@ -94,6 +94,29 @@ test "renewed orbits are used without a restart, and a broken file changes nothi
   })
 }
 
+test "stations that ask during a reload get an answer from the old files or the new, never a mix" {
+  with_server(() => {
+    asked = request("demo-1", "alps", new_year)
+    before = send(asked)
+    write_file(
+      "stations.json",
+      stations_file.replace("[200, 14], [270, 3.25]", "[200, 30], [270, 30]"),
+    )
+    write_file("orbits.json", orbits_file.replace("2027-01-01T00:00", "2027-01-01T00:01"))
+    heard = simulate(only: [], () => tasks.map_index(3, at => List.filled_by(16, _ => {
+      wait(1s)
+      send(asked, "station-{at}")
+    })))
+
+    after = send(asked)
+    expect read_pass(after).rise > read_pass(before).rise
+    for replies in heard {
+      expect replies.chunks_by(reply => reply == before).size == 2
+      expect replies[0] == before and replies.all(reply => reply == before or reply == after)
+    }
+  })
+}
+
 test "a new building on the skyline delays the next rise" {
   with_server(() => {
     asked = request("demo-1", "alps", new_year)
