@@ -74,6 +74,11 @@ pub fn answer(catalog: Catalog, now: Moment, datagram: [u8]) -> List<u8>? {
 
   claim if result is some(reply) { is_harmless(reply, catalog, now, datagram) }
 
+  // No request is dropped by a hang or a panic, apart from the checks on the floating-point
+  // results.
+  claim terminates
+  claim never panics except [orbit.eccentric_anomaly, sky.View.look, sky.View.seconds_below]
+
   id = try wire.request_id(datagram)
   request = wire.read_request(datagram) catch refusal { return wire.refusal_reply(id, refusal) }
   orbit =

@@ -9,6 +9,8 @@ data Gap { from: Size, to: Size, worst: Size, error: F64 }
 
 // Returns none if a steady move from `from` to `to` passes through all the samples between them.
 fn measure_gap(samples: [Sample], from: Size, to: Size) -> Gap? {
+  claim if result is some(gap) { gap.from == from and gap.to == to and from < gap.worst < to }
+
   start = samples[from]
   end = samples[to]
   var worst: Size? = none, worst_error = negligible_error
@@ -40,6 +42,7 @@ fn add_gaps_around(edit gaps: List<Gap>, samples: [Sample], from: Size, middle: 
 fn choose(samples: [Sample], highest: Size, max_count: Int) -> List<Bool> {
   require highest < samples.size, max_count >= 3
   claim result.size == samples.size and result.count_of(true) <= max_count
+  claim never panics
   claim result[0] and result[highest] and result[samples.size - 1]
 
   last = samples.size - 1
@@ -50,6 +53,7 @@ fn choose(samples: [Sample], highest: Size, max_count: Int) -> List<Bool> {
   add_gaps_around(edit gaps, samples, 0, highest, last)
   for count in is_kept.count(is_set => is_set)..max_count {
     invariant is_kept.size == samples.size and is_kept.count_of(true) <= count
+    invariant every gap in gaps { gap.from < gap.worst < gap.to < samples.size }
 
     gap = gaps.swap_remove(gaps.find_max_by(gap => gap.error) else break)
     is_kept[gap.worst] = true

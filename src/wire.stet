@@ -179,6 +179,8 @@ pub spec fn spells_table(reply: [u8], id: Int, table: Table) -> Bool {
 }
 
 pub fn pass_reply(id: u32, table: Table) -> List<u8> {
+  proved require table.is_in_order() and table.samples.size < 1 << 16
+  claim never panics
   claim spells_table(result, id, table)
 
   var bytes = reply_head(id, pass_status)
