@@ -56,3 +56,23 @@ test "a full packet follows real passes to within three hundredths of a degree" 
     from = pass.set + 1
   }
 }
+
+test "a table with room to spare misses nothing by over a hundredth of a degree" (
+  steps: List<(u8, i8, i8)>,
+  room: u8,
+) {
+  // The angles wander by a few hundredths, over uneven times.
+  var samples: List<Sample> = [Sample { time: 0, azimuth: 0, elevation: 0 }]
+  for (wait, across, up) in steps.first_items(40) {
+    last = samples[samples.size - 1]
+    samples.push(Sample {
+      time: last.time + 1 + Int(wait) % 3,
+      azimuth: last.azimuth + Int(across) % 5,
+      elevation: last.elevation + Int(up) % 5,
+    })
+  }
+
+  max_count = 3 + Int(room) % 40
+  thinned = thin(samples, max_count)
+  expect thinned.size == max_count or worst_error(thinned, samples) <= 1
+}
