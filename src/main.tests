@@ -103,8 +103,10 @@ test "stations that ask during a reload get an answer from the old files or the 
       stations_file.replace("[200, 14], [270, 3.25]", "[200, 30], [270, 30]"),
     )
     write_file("orbits.json", orbits_file.replace("2027-01-01T00:00", "2027-01-01T00:01"))
-    heard = simulate(only: [], () => tasks.map_index(3, at => List.filled_by(16, _ => {
-      wait(1s)
+
+    // They ask each time that the server looks at the files.
+    heard = simulate(only: [], () => tasks.map_index(3, at => List.filled_by(4, round => {
+      if round > 0 { wait(5s) }
       send(asked, "station-{at}")
     })))
 
