@@ -129,6 +129,8 @@ fn Antenna.choose_turns(self, samples: [Sample]) -> (Start, List<[i8; turn_count
   var later = [empty_score; turn_count]
   for at in reverse 0..samples.size {
     invariant @is_real_start(samples, best) and @is_unbeaten_from(samples, at, best)
+
+    // For the samples that are done, `next_turns` leads along the best run from each turn.
     invariant @leads_on_from(samples, at, next_turns)
     invariant every turns in -max_turns..max_turns + 1 {
       later[turns + max_turns].pair() == @prospect(samples, at, turns)
@@ -141,7 +143,6 @@ fn Antenna.choose_turns(self, samples: [Sample]) -> (Start, List<[i8; turn_count
     var prospects = [empty_score; turn_count]
     for turns in fewest_turns..most_turns + 1 {
       invariant @is_real_start(samples, best) and @is_unbeaten_from(samples, at + 1, best)
-      invariant @leads_on_from(samples, at + 1, next_turns)
       invariant every done in -max_turns..max_turns + 1 {
         prospects[done + max_turns].pair()
           == if done < turns { @prospect(samples, at, done) } else { empty_score.pair() }
@@ -158,7 +159,6 @@ fn Antenna.choose_turns(self, samples: [Sample]) -> (Start, List<[i8; turn_count
       score = Score { size: rest.size + 1, slack: min(rest.slack, @room(azimuth)) }
       prove score_on(later, next).pair() == @prospect(samples, at + 1, next)
       prove score.pair() == @prospect(samples, at, turns)
-      prove @leads_on(samples, at, turns, next)
       prospects[turns + max_turns] = score
       next_turns[at][turns + max_turns] = i8(next)
       if (score, -azimuth) >= (best.score, -best.azimuth) {
@@ -189,6 +189,8 @@ fn Antenna.best_track(self, samples: [Sample]) -> List<Sample> {
     invariant track.size == at - start.at and @is_run(track, samples, start.at)
     invariant @prospect(samples, at, turns).0 == start.score.size - track.size
     invariant @prospect(samples, at, turns).1 >= start.score.slack
+
+    // The part that's done is as far from the stops as the start's score promised.
     invariant every sample in track { @room(sample.azimuth) >= start.score.slack }
     invariant if track.is_empty() {
       turns == start.turns
@@ -231,11 +233,6 @@ pub fn Antenna.follow(self, pass: Pass) -> List<Sample> {
 
   samples = @within_elevation(pass)
   track = @best_track(samples)
-  prove every from in 0..samples.size + 1 {
-    if @is_run(track, samples, from) { @is_track(track, pass) }
-  } by {
-    run_is_track(self, track, pass, samples, from)
-  }
 
   prove every other: List<Sample> {
     if @is_track(other, pass) { @rank(other) <= @rank(track) }

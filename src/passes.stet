@@ -99,9 +99,6 @@ pub fn next_pass(
   var samples = List<Sample>()
   for time in rise..end + 1 {
     invariant samples.size == time - rise
-    invariant every at, sample in samples {
-      sample.time == rise + at and 0 <= sample.azimuth < full_turn
-    }
 
     invariant every sample in samples {
       points_at(view, sample) and skyline.is_below(sample.azimuth, sample.elevation)

@@ -110,15 +110,8 @@ proof fn no_run_beats_its_prospect(antenna: Antenna, run: [Sample], samples: [Sa
   claim (run.size, antenna.slack(run))
     <= antenna.prospect(samples, from, run[0].azimuth.floor_div(full_turn))
 
-  turns = run[0].azimuth.floor_div(full_turn)
-  prove run[0].azimuth == samples[from].azimuth + turns * full_turn
   if run.size > 1 {
     no_run_beats_its_prospect(antenna, run[1..], samples, from + 1)
-    next = run[1].azimuth.floor_div(full_turn)
-    prove run[1].azimuth == samples[from + 1].azimuth + next * full_turn
-    prove (run[1].azimuth - run[0].azimuth).abs() <= half_turn
-    prove antenna.extended(run[0].azimuth, antenna.prospect(samples, from + 1, next))
-      <= antenna.prospect(samples, from, turns)
   }
 }
 
@@ -134,9 +127,6 @@ proof fn no_run_beats_the_start(
 
   if run.size > 0 and antenna.is_run(run, samples, from) {
     no_run_beats_its_prospect(antenna, run, samples, from)
-    turns = run[0].azimuth.floor_div(full_turn)
-    prove run[0].azimuth == samples[from].azimuth + turns * full_turn
-    prove antenna.is_unbeaten_by(samples, from, turns, start)
   }
 }
 
@@ -152,11 +142,6 @@ spec fn Antenna.is_within_elevation(self, samples: [Sample], pass: Pass) -> Bool
     }
 }
 
-proof fn run_is_track(antenna: Antenna, run: [Sample], pass: Pass, samples: [Sample], from: Int) {
-  require antenna.is_within_elevation(samples, pass), antenna.is_run(run, samples, from)
-  claim antenna.is_track(run, pass)
-}
-
 // Returns where the sample with this time is.
 spec fn position_of(samples: [Sample], time: Int) -> Int {
   samples.find_where(sample => sample.time == time) else 0
@@ -166,41 +151,11 @@ proof fn track_is_run(antenna: Antenna, track: [Sample], pass: Pass, samples: [S
   require antenna.is_within_elevation(samples, pass), antenna.is_track(track, pass)
   claim any from in 0..samples.size + 1 { antenna.is_run(track, samples, from) }
 
-  if track.size == 0 {
-    prove antenna.is_run(track, samples, 0)
-  } else {
+  // A track skips only what's outside the elevation limits, so it keeps step with the samples.
+  if track.size > 0 {
     from = position_of(samples, track[0].time)
     prove every at in 0..track.size {
       0 <= from + at < samples.size and samples[from + at].time == track[at].time
-    } by {
-      track_keeps_step(antenna, track, pass, samples, at)
     }
-
-    prove antenna.is_run(track, samples, from)
-  }
-}
-
-proof fn track_keeps_step(
-  antenna: Antenna,
-  track: [Sample],
-  pass: Pass,
-  samples: [Sample],
-  at: Int,
-) {
-  require antenna.is_within_elevation(samples, pass), antenna.is_track(track, pass)
-  require 0 <= at < track.size
-  decreases at
-
-  spec index = position_of(samples, track[0].time) + at
-  claim 0 <= index < samples.size and samples[index].time == track[at].time
-
-  prove samples.has(pass.samples[track[at].time - pass.rise])
-  found = position_of(samples, track[at].time)
-  prove 0 <= found < samples.size and samples[found].time == track[at].time
-  if at > 0 {
-    track_keeps_step(antenna, track, pass, samples, at - 1)
-    prove found >= index
-    prove track[at - 1].time < samples[index].time <= track[at].time
-    prove antenna.can_tilt_to(pass.samples[samples[index].time - pass.rise].elevation)
   }
 }

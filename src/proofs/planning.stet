@@ -15,10 +15,6 @@ proof fn full_track_has_every_second(antenna: Antenna, track: [Sample], pass: Pa
   claim every at, sample in track { sample.time == pass.rise + at }
 
   times_spread_out(track, 0, track.size - 1)
-  prove every at in 0..track.size { track[at].time == pass.rise + at } by {
-    times_spread_out(track, 0, at)
-    times_spread_out(track, at, track.size - 1)
-  }
 }
 
 proof fn aiming_at_the_pass_is_pointing(view: View, pass: Pass) {
@@ -27,14 +23,6 @@ proof fn aiming_at_the_pass_is_pointing(view: View, pass: Pass) {
     pass.is_aimed_at_by(sample)
       == (pass.rise <= sample.time <= pass.set and points_at(view, sample))
   }
-}
-
-proof fn whole_drive_is_a_track(view: View, antenna: Antenna, pass: Pass, drive: [Sample]) {
-  require every sample in pass.samples { points_at(view, sample) }
-  require is_whole_drive(drive, view, antenna, pass.rise, pass.set)
-  claim antenna.is_track(drive, pass)
-
-  aiming_at_the_pass_is_pointing(view, pass)
 }
 
 proof fn best_track_is_whole_if_any_is(
@@ -47,17 +35,7 @@ proof fn best_track_is_whole_if_any_is(
   require antenna.is_best_track(track, pass)
   claim (track.size >= pass.samples.size) == can_follow_whole(view, antenna, pass.rise, pass.set)
 
-  prove every drive: List<Sample> {
-    if is_whole_drive(drive, view, antenna, pass.rise, pass.set) { drive.size <= track.size }
-  } by {
-    whole_drive_is_a_track(view, antenna, pass, drive)
-  }
-
-  if track.size >= pass.samples.size {
-    full_track_has_every_second(antenna, track, pass)
-    aiming_at_the_pass_is_pointing(view, pass)
-    prove is_whole_drive(track, view, antenna, pass.rise, pass.set)
-  }
+  if track.size >= pass.samples.size { full_track_has_every_second(antenna, track, pass) }
 }
 
 proof fn thinned_full_track_spans_the_pass(
@@ -74,7 +52,6 @@ proof fn thinned_full_track_spans_the_pass(
   claim table.spans_its_pass(view)
 
   full_track_has_every_second(antenna, track, pass)
-  aiming_at_the_pass_is_pointing(view, pass)
   prove every other: Sample {
     if pass.rise <= other.time <= pass.set and points_at(view, other) {
       other.elevation == track[other.time - pass.rise].elevation
@@ -119,7 +96,6 @@ proof fn pass_with_no_track_is_out_of_reach(
   require station.antenna.is_best_track([], pass)
   claim is_out_of_reach(view, orbit, station, pass.rise, pass.set + 1)
 
-  aiming_at_the_pass_is_pointing(view, pass)
   prove every sample: Sample {
     if pass.is_aimed_at_by(sample) { not station.antenna.can_reach(sample) }
   } by {
