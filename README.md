@@ -97,27 +97,49 @@ Move steadily from each sample to the next. For the following pass, ask from a s
 
 ## What's proved, and what's tested
 
+The proofs begin with a loaded catalog, a datagram's bytes and the server's clock, and end with the
+bytes that are handed to the socket. In them, the satellite is wherever the server's own orbital
+arithmetic puts it, at whole seconds and rounded as it's sent. That arithmetic is only tested.
+
 Proved, for every request and every catalog:
-- Every sample, as its bytes are sent, is above the station's skyline and within its rotation limits.
-  That covers the samples, and not the antenna's path between them.
-- Thinning keeps the first, highest and last of the samples that the antenna can follow, invents
-  none, and leaves them in strict time order.
+- Every sample is above the station's skyline, within its rotation limits, and aimed at the satellite
+  at its time. That covers the samples, and not the antenna's path between them.
+- The satellite is clear of the skyline at each second from the rise to the set, and hidden in the
+  next, unless the pass is flagged as cut short. That happens only after 18 hours, or where the orbit
+  data or the year 9999 ends.
+- If the antenna can follow a whole pass, it's given the whole pass, and otherwise the reply is
+  flagged as partial. To follow is to stay on the satellite and within the limits, without swinging
+  over half a turn from one second to the next, or across seconds that are too high or too low.
+- No other way to follow the pass covers more seconds, or as many while staying further from the
+  azimuth stops. Of those that tie, none starts at a lower azimuth.
+- Thinning keeps the first, highest and last of the seconds that are followed, invents none, and
+  leaves them in strict time order. Unless the table is partial, those are the rise, the satellite's
+  highest point and the set.
 - No sample or set time is past the orbit's age limit. A request for a known satellite and station
-  is found stale exactly when the server's time or the time asked is past that limit.
-- Before thinning, the azimuth never jumps by over half a turn. If some starting turn fits all of
-  the pass that's within the elevation limits, none of that is left out. No other way to drive the
-  antenna follows more of the pass, or as much of it further from the stops.
+  gets status 5 exactly when the time asked is past that limit, or the server's clock is as it takes
+  up the request.
+- A datagram is read, and its reply is written, as the protocol above says, with the right id, status
+  and flags. A well-formed request for a known satellite and station, with fresh data, isn't refused.
 - A datagram gets at most one reply, which goes to its sender, and is no larger than the datagram or
   than 1,200 bytes.
+- Working out a reply always ends, and no number overflows and no index is out of range.
+
+Proved, on one condition:
+- The pass is the next one that the antenna can reach, however brief, and status 1 means that there's
+  none up to the time given. The condition is that the search is right to skip time while the
+  satellite is far below the skyline. That's tested at every second of the fastest, slowest and most
+  stretched orbits, and by comparing the search with one that skips nothing.
 
 Only tested:
-- That a sample really points at the satellite. The built server agrees with a separate numerical
-  integration to within its rounding, and its parts match textbook examples.
-- That a pass is found whenever there is one, and that it's the next. The search is compared with
-  looking at every second.
-- That a full packet's table follows the test passes to within 0.03°.
-- Reading requests and files, reloading, and a reply's status and flags.
+- The orbital arithmetic. The built server agrees with a separate numerical integration to within its
+  rounding, and its parts match textbook examples.
+- Which other samples thinning keeps. It stops early only if nothing is missed by over 0.01°, and a
+  full packet's table follows the test passes to within 0.03°.
+- Reading the two files, and reloading them, also while stations are asking.
+- That each datagram which arrives is taken up, and that its reply is then sent, also under load.
 
-Overflow and indexes are checked at run time, where a failure would drop just that request. With
-30,000 satellites and 1,000 stations the server starts in 36 MB. A usual request takes under half a
-millisecond, and the costliest that we could build takes about 60 ms.
+Checked at run time, where a failure would drop just that request: that Kepler's equation converges,
+and that the angles and the time to skip are finite and in range.
+
+With 30,000 satellites and 1,000 stations the server starts in 36 MB. A usual request takes under half
+a millisecond, and the costliest that we could build takes about 60 ms.
