@@ -125,3 +125,24 @@ test "so is one that swings overhead and back" {
   table = table_at(orbit, station, new_year + 9 * hour)
   expect table.samples.chunks_by(sample => sample.azimuth).size == 3 and not table.is_partial
 }
+
+test "a pass that goes over half a turn while it's too high is followed again as it comes down" {
+  // Like a GPS satellite's. Its bearing goes from -100° to 161°, by way of north.
+  orbit = Orbit {
+    ..low_orbit,
+    semi_major_axis_km: 26_560.0,
+    eccentricity: 0.0,
+    inclination: 55.0,
+    ascending_node: 40.0,
+    argument_of_perigee: 0.0,
+    mean_anomaly: 350.0,
+  }
+
+  whole = table_at(orbit, Station { ..open_station, antenna: limits((-180, 180)) }, new_year)
+  expect not whole.is_partial
+
+  antenna = limits((-180, 180), (0, 75))
+  table = table_at(orbit, Station { ..open_station, antenna }, new_year)
+  expect table.samples.first() == whole.samples.first()
+  expect table.samples.last() == whole.samples.last() and table.is_partial
+}
