@@ -85,6 +85,30 @@ pub spec fn Antenna.is_best_track(self, track: [Sample], pass: Pass) -> Bool {
   }
 }
 
+// True if these azimuths face the satellite at each second of the pass, whatever its elevation,
+// without meeting a stop or unwinding.
+pub spec fn Antenna.can_turn_along(self, azimuths: [Int], pass: Pass) -> Bool {
+  azimuths.size == pass.samples.size
+    and every at, azimuth in azimuths {
+      @min_azimuth <= azimuth <= @max_azimuth
+        and azimuth.floor_mod(full_turn) == pass.samples[at].azimuth
+    }
+    and every at in 1..azimuths.size { (azimuths[at] - azimuths[at - 1]).abs() <= half_turn }
+}
+
+// If some starting turn has room for the whole pass, no second of it is lost to the cable.
+pub spec fn Antenna.loses_nothing_to_the_cable(self, track: [Sample], pass: Pass) -> Bool {
+  every azimuths: List<Int> {
+    if @can_turn_along(azimuths, pass) {
+      every sample in pass.samples {
+        if @can_tilt_to(sample.elevation) {
+          any kept in track { kept.time == sample.time }
+        }
+      }
+    }
+  }
+}
+
 // Returns how far an azimuth is from the nearer stop, which is negative if it's past one.
 fn Antenna.room(self, azimuth: Int) -> Int { min(azimuth - @min_azimuth, @max_azimuth - azimuth) }
 
@@ -230,6 +254,7 @@ fn Antenna.within_elevation(self, pass: Pass) -> List<Sample> {
 // in azimuth, since it would have to unwind.
 pub fn Antenna.follow(self, pass: Pass) -> List<Sample> {
   claim @is_best_track(result, pass)
+  claim @loses_nothing_to_the_cable(result, pass)
 
   samples = @within_elevation(pass)
   track = @best_track(samples)

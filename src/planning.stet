@@ -43,6 +43,7 @@ pub spec fn Table.is_for(self, pass: Pass, antenna: Antenna) -> Bool {
     and @is_cut_short == pass.is_cut_short
     and any track: List<Sample> {
       antenna.is_best_track(track, pass)
+        and antenna.loses_nothing_to_the_cable(track, pass)
         and @is_partial == (track.size < pass.samples.size)
         and thinning.keeps_first_highest_and_last(@samples, track)
         and every sample in @samples { track.has(sample) }
