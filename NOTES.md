@@ -14,7 +14,7 @@
 1. My antenna is never aimed at a hill: every sample is above my station's skyline.
 2. My antenna is never driven past a stop: every sample is within its rotation limits.
 3. My antenna never has to unwind in the middle of a table, and if some starting turn fits the whole
-   pass, I get the whole pass.
+   pass, I get all of it that my antenna can tilt to.
 4. Thinning never loses the first, highest or last sample, and the samples are in strict time order.
 5. I'm never given a direction that comes from orbit data past its age limit.
 6. The pass that I'm given is the next one that my antenna can reach, however brief it is.
@@ -28,8 +28,9 @@
   for over 18 hours, and the second's rise is then where the first was cut.
 - A pass that the antenna can't reach at all is passed over, without a word.
 - Seconds that are too high or too low for the antenna are left out, and the table carries on after
-  them, turning the shorter way. An exact half turn, as when a satellite crosses straight overhead,
-  goes whichever way is better for the rest of the pass.
+  them. The antenna turns the shorter way, or the way that the satellite went, whichever is better for
+  the rest of the pass. An exact half turn, as when a satellite crosses straight overhead, can go
+  either way too.
 - Of the ways to follow a pass for equally many seconds, the one that stays furthest from the stops is
   chosen, and of those the one that starts at the lowest azimuth. The server doesn't know where the
   antenna is parked.

@@ -109,9 +109,12 @@ Proved, for every request and every catalog:
   data or the year 9999 ends.
 - If the antenna can follow a whole pass, it's given the whole pass, and otherwise the reply is
   flagged as partial. To follow is to stay on the satellite and within the limits, without swinging
-  over half a turn from one second to the next, or across seconds that are too high or too low.
-- No other way to follow the pass covers more seconds, or as many while staying further from the
-  azimuth stops. Of those that tie, none starts at a lower azimuth.
+  over half a turn from one second to the next.
+- If some starting turn keeps the satellite's bearing between the azimuth stops for the whole pass,
+  the only seconds that are left out are those that are too high or too low. Across them, the antenna
+  swings at most half a turn, or as far round as the satellite went.
+- No other way to follow one stretch of the pass covers more seconds, or as many while staying further
+  from the azimuth stops. Of those that tie, none starts at a lower azimuth.
 - Thinning keeps the first, highest and last of the seconds that are followed, invents none, and
   leaves them in strict time order. Unless the table is partial, those are the rise, the satellite's
   highest point and the set.

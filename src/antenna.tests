@@ -5,7 +5,7 @@ import ./sky { View }
 // Returns the azimuths by which an antenna with this range follows these bearings, all in degrees.
 fn follow_bearings(range: (Int, Int), bearings: [Int]) -> List<Int> {
   samples = bearings.map(bearing => Sample { time: 0, azimuth: bearing * 100, elevation: 0 })
-  limits(range).best_track(samples).map(sample => sample.azimuth / 100)
+  limits(range).best_track(waypoints_of(samples)).map(sample => sample.azimuth / 100)
 }
 
 test "the starting turn leaves room for the whole pass" {
@@ -43,6 +43,27 @@ test "exactly half a turn is made whichever way leaves room for the rest" {
   expect follow_bearings((-180, 180), [90, 270, 90, 270]) == [90, -90, 90, -90]
   expect follow_bearings((0, 450), [200, 20, 120]) == [200, 20, 120]
   expect follow_bearings((0, 450), [200, 20, 280]) == [200, 380, 280]
+}
+
+// The same, if the satellite is too high at all but the first and the last.
+fn follow_across(range: (Int, Int), bearings: [Int]) -> List<Int> {
+  points =
+    waypoints_of(bearings.map(bearing => Sample { time: 0, azimuth: bearing * 100, elevation: 0 }))
+  limits(range).best_track([points[0], points[points.size - 1]]).map(sample => sample.azimuth / 100)
+}
+
+test "across seconds that are left out, it goes the shorter way or the satellite's way" {
+  expect follow_across((0, 360), [30, 130, 230]) == [30, 230]
+  expect follow_across((0, 360), [230, 130, 30]) == [230, 30]
+  expect follow_across((-180, 180), [30, 130, 230]) == [30, -130]
+  expect follow_across((0, 360), [30, 210, 220]) == [30, 220]
+  expect follow_across((0, 360), [220, 40, 30]) == [220, 30]
+}
+
+test "it doesn't unwind while they go by" {
+  expect follow_across((0, 360), [350, 0, 10]).size == 1
+  expect follow_across((0, 360), [30, 305, 220]).size == 1
+  expect follow_across((0, 360), [350, 160, 330, 170, 10]).size == 1
 }
 
 // Returns the most bearings that an antenna at `azimuth` can go on to face before it meets a stop.
