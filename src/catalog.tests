@@ -1,5 +1,6 @@
 import system { FakeDisk }
 import ./fixtures { alps, hills, limits, low_orbit, orbits_file, stations_file }
+import ./units { Azimuth, Elevation }
 
 with Fs, Disk, FileInfo, FileControl = FakeDisk.new()
 
@@ -36,4 +37,27 @@ test "a mistake in either file is refused" {
     ("6796", "418"),
   )
   expect load_changed(from, to) fails settings.Invalid { .. }
+}
+
+fn written_range(low: Int, high: Int) -> Text { "[{F64(low) / 100.0}, {F64(high) / 100.0}]" }
+
+// The proofs begin with the loaded limits, so they can't see a stop that was misread.
+test "an antenna's limits are read to the hundredth of a degree" (
+  azimuths: (Azimuth, Azimuth),
+  elevations: (Elevation, Elevation),
+) {
+  antenna = Antenna {
+    min_azimuth: min(azimuths.0, azimuths.1),
+    max_azimuth: max(azimuths.0, azimuths.1),
+    min_elevation: min(elevations.0, elevations.1),
+    max_elevation: max(elevations.0, elevations.1),
+  }
+
+  catalog = load_changed(
+    `[-90, 450], "elevation": [5, 90]`,
+    written_range(antenna.min_azimuth, antenna.max_azimuth)
+      + `, "elevation": `
+      + written_range(antenna.min_elevation, antenna.max_elevation),
+  )
+  expect catalog.stations.get("alps")?.antenna == antenna
 }
