@@ -79,6 +79,7 @@ fn reply_to(socket: net.Socket, datagram: Datagram) {
   }
 
   claim Udp.reply.calls.size <= 1
+  claim Udp.reply_all never called
 
   current = Current.catalog()
   now = Clock.now()
