@@ -129,9 +129,11 @@ Proved, for every request and every catalog:
 
 Proved, on one condition:
 - The pass is the next one that the antenna can reach, however brief, and status 1 means that there's
-  none up to the time given. The condition is that the search is right to skip time while the
-  satellite is far below the skyline. That's tested at every second of the fastest, slowest and most
-  stretched orbits, and by comparing the search with one that skips nothing.
+  none up to the time given. The satellite is hidden in the second before the rise, unless it was
+  already up at the time asked or has been up for over 18 hours. The condition is that the search is
+  right to skip time while the satellite is far below the skyline. That's tested at every second of
+  the fastest, slowest and most stretched orbits, and by comparing the search with one that skips
+  nothing.
 
 Only tested:
 - The orbital arithmetic. The built server agrees with a separate numerical integration to within its

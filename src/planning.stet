@@ -6,6 +6,7 @@ import ./catalog { Station }
 import ./orbit { Orbit }
 import ./passes { Pass, is_clear_at, max_pass_seconds, points_at }
 import ./sky { View }
+import ./skyline { Skyline }
 import ./thinning
 import ./units { Sample, Time, full_turn, half_turn, is_in_time_order, last_time }
 
@@ -95,6 +96,11 @@ pub spec fn is_out_of_reach(
   }
 }
 
+// True if the satellite was clear for over 18 hours, until just before `time`.
+pub spec fn follows_a_long_pass(view: View, skyline: Skyline, time: Int) -> Bool {
+  every earlier in time - 18 * 3_600 - 1..time { is_clear_at(view, skyline, earlier) }
+}
+
 // Returns none if the antenna can't reach any of the pass.
 fn table_for(pass: Pass, antenna: Antenna, max_samples: Int) -> Table? {
   require max_samples >= 3
@@ -169,7 +175,8 @@ pub fn plan(orbit: Orbit, station: Station, time: Time, now: Moment, max_samples
       :pass(table) => is_out_of_reach(seen, orbit, station, time, table.rise)
         and table.rise <= horizon
         and (table.rise == time
-          or table.rise > time + 18 * 3_600
+          or (table.rise > time + 18 * 3_600
+            and follows_a_long_pass(seen, station.skyline, table.rise))
           or not is_clear_at(seen, station.skyline, table.rise - 1))
       :no_pass(until) => is_out_of_reach(seen, orbit, station, time, until + 1)
       :stale_orbit => true
@@ -191,7 +198,8 @@ pub fn plan(orbit: Orbit, station: Station, time: Time, now: Moment, max_samples
     }
 
     invariant from == time
-      or from > min(time + max_pass_seconds, last_set)
+      or from > last_set
+      or (from > time + max_pass_seconds and follows_a_long_pass(view, station.skyline, from))
       or not is_clear_at(view, station.skyline, from)
 
     pass = passes.next_pass(view, station.skyline, from, last_rise, last_set)
@@ -201,7 +209,10 @@ pub fn plan(orbit: Orbit, station: Station, time: Time, now: Moment, max_samples
         prove points_at(view, pass.samples[0])
       }
 
-      prove pass.rise > from or pass.rise == time or pass.rise > time + max_pass_seconds
+      prove pass.rise > from
+        or pass.rise == time
+        or (pass.rise > time + max_pass_seconds
+          and follows_a_long_pass(view, station.skyline, pass.rise))
       prove if view.can_skip_safely(station.skyline.lowest, time, last_rise) and pass.rise > from {
         not is_clear_at(view, station.skyline, pass.rise - 1)
       }
@@ -211,6 +222,7 @@ pub fn plan(orbit: Orbit, station: Station, time: Time, now: Moment, max_samples
     }
 
     proof pass_with_no_track_is_out_of_reach(view, orbit, station, pass)
+    proof pass_is_clear_throughout(view, station.skyline, pass, last_set)
     from = pass.set + 1
   }
 }

@@ -102,3 +102,10 @@ proof fn pass_with_no_track_is_out_of_reach(
     prove if station.antenna.can_reach(sample) { station.antenna.is_track([sample], pass) }
   }
 }
+
+proof fn pass_is_clear_throughout(view: View, skyline: Skyline, pass: Pass, last_set: Int) {
+  require pass.is_seen(view, skyline, last_set)
+  claim every time in pass.rise..pass.set + 1 { is_clear_at(view, skyline, time) } by {
+    prove points_at(view, pass.samples[time - pass.rise])
+  }
+}
