@@ -9,9 +9,25 @@
 - **Do rise and set follow the antenna's limits too?** They follow only the skyline. So the table
   may begin after the rise or end before the set, and "highest" means the highest that the antenna
   can follow.
+- **May the antenna go the long way round while the satellite is too high?** It may not, unless the
+  satellite did. So the example's svalbard, with stops at 0° and 360°, loses half of about every
+  second polar pass that goes over its 85°. Allowing it would save those, but then a table could ask
+  for nearly a whole turn in two seconds. Telling the two apart needs each antenna's top speed.
+- **Must the path between samples clear the hills too?** SPEC.md asks it only of the samples. Beside a
+  25° hill, a 4-sample table cut into it on 75 of 2,000 passes, by up to 9°, and a full packet never
+  did. Thinning could keep such samples first, and flag a table that still cuts a hill.
+- **Should senders be rationed?** They aren't, and requests are taken in turn. On four cores, 1,000
+  requests for a geostationary satellite, 64 KB in all, kept the next station waiting for over six
+  seconds. A ration for each address would stop a faulty client, but not one that forges addresses,
+  and it needs a rate that no real station exceeds.
+- **Should the two files be reloaded separately?** They're taken up together or not at all. So one
+  decayed orbit holds back a station's new hill or stop, a typo in a station lets every orbit go stale,
+  and a job that renews the orbits every few seconds holds back both. Reloading each by itself would
+  keep a fault to its own file, and take up a renamed file however often it's renewed, but a change to
+  both could then be seen half done.
 
 ## Rules that must always hold
-1. My antenna is never aimed at a hill: every sample is above my station's skyline.
+1. No sample aims my antenna at a hill: every one is above my station's skyline.
 2. My antenna is never driven past a stop: every sample is within its rotation limits.
 3. My antenna never has to unwind in the middle of a table, and if some starting turn fits the whole
    pass, I get all of it that my antenna can tilt to.

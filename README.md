@@ -24,12 +24,14 @@ Then ask from another terminal, with the example client:
 The negative azimuths are the starting turn: this pass crosses north, and the antenna stays further
 from its stops by starting at -64° than at 296°.
 
-Requests aren't authenticated or rationed, so listen only on a network that you trust.
+Requests aren't authenticated or rationed, and a few hundred costly ones a second keep every station
+waiting. So listen only on a network that you trust.
 
 ## The two files
 
 Each is a JSON object whose keys are names. The server rereads both within about ten seconds of a
-change, or on SIGHUP. If either has a mistake, it logs that and keeps what it had of both.
+change, or on SIGHUP. They have to stay the same for five of those seconds, so a job that renews one
+more often should send SIGHUP. If either has a mistake, it logs that and keeps what it had of both.
 
 A station, as in [example/stations.json](example/stations.json), has:
 
@@ -93,7 +95,8 @@ A pass goes on with:
 | 8 each | A sample: seconds after the rise (2), azimuth (4, signed) and elevation (2, signed) |
 
 An azimuth is a position of the axis, with the cable's turns in it, so don't reduce it to 0°–360°.
-Move steadily from each sample to the next. For the following pass, ask from a second after the set.
+Move steadily from each sample to the next. In a small table that path can cut through a hill, so ask
+for a full packet if that matters. For the following pass, ask from a second after the set.
 
 ## What's proved, and what's tested
 
@@ -123,8 +126,8 @@ Proved, for every request and every catalog:
   up the request.
 - A datagram is read, and its reply is written, as the protocol above says, with the right id, status
   and flags. A well-formed request for a known satellite and station, with fresh data, isn't refused.
-- A datagram gets at most one reply, which goes to its sender, and is no larger than the datagram or
-  than 1,200 bytes.
+- Taking up a datagram sends at most one reply, which goes to its sender, and is no larger than the
+  datagram or than 1,200 bytes.
 - Working out a reply always ends, and no number overflows and no index is out of range.
 
 Proved, on one condition:
@@ -141,7 +144,8 @@ Only tested:
 - Which other samples thinning keeps. It stops early only if nothing is missed by over 0.01°, and a
   full packet's table follows the test passes to within 0.03°.
 - Reading the two files, and reloading them, also while stations are asking.
-- That each datagram which arrives is taken up, and that its reply is then sent, also under load.
+- That each datagram which arrives is taken up just once, with its real sender, and that its reply is
+  then sent, also under load.
 
 Checked at run time, where a failure would drop just that request: that Kepler's equation converges,
 and that the angles and the time to skip are finite and in range.
