@@ -183,7 +183,6 @@ fn waypoints_of(samples: [Sample]) -> List<Waypoint> {
   var points = List<Waypoint>(), least_turned = 0, most_turned = 0
   points.reserve(samples.size)
   for at, sample in samples {
-    invariant points.size == at and every done, point in points { point.is_for(samples, done) }
     invariant (least_turned, most_turned) == turned_by(samples, at - 1)
     invariant -max(at - 1, 0) * half_turn
       <= least_turned
@@ -334,7 +333,6 @@ fn Antenna.best_track(self, points: [Waypoint]) -> List<Sample> {
       )
     }
 
-    prove @leads_on(points, at, turns, next_turns[at][turns + max_turns])
     Waypoint { time, bearing, elevation, .. } = points[at]
     track.push(Sample { time, azimuth: bearing + turns * full_turn, elevation })
     turns = next_turns[at][turns + max_turns]

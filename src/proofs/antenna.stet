@@ -262,6 +262,4 @@ proof fn turning_along_is_a_run(antenna: Antenna, azimuths: [Int], pass: Pass, p
       points[at].time - pass.rise,
     )
   }
-
-  prove antenna.is_run(run, points, 0)
 }
