@@ -262,4 +262,7 @@ proof fn turning_along_is_a_run(antenna: Antenna, azimuths: [Int], pass: Pass, p
       points[at].time - pass.rise,
     )
   }
+
+  // So the azimuths at the waypoints are the run that's claimed.
+  prove antenna.is_run(run, points, 0)
 }
