@@ -1,25 +1,6 @@
 # Notes
 
 ## Open questions
-- **How is an orbit's age measured?** SPEC.md doesn't say whether it's by the server's clock or at
-  the time that was asked about. Both count, which is the safer reading, so the server won't replay
-  an old pass from old data.
-- **What if no starting turn fits the whole pass?** The table covers the longest part that one turn
-  fits, and the reply says that it's partial. The other choice was to refuse the pass.
-- **Do rise and set follow the antenna's limits too?** They follow only the skyline. So the table
-  may begin after the rise or end before the set, and "highest" means the highest that the antenna
-  can follow.
-- **May the antenna go the long way round while the satellite is too high?** It may not, unless the
-  satellite did. So the example's svalbard, with stops at 0° and 360°, loses half of about every
-  second polar pass that goes over its 85°. Allowing it would save those, but then a table could ask
-  for nearly a whole turn in two seconds. Telling the two apart needs each antenna's top speed.
-- **Must the path between samples clear the hills too?** SPEC.md asks it only of the samples. Beside a
-  25° hill, a 4-sample table cut into it on 75 of 2,000 passes, by up to 9°, and a full packet never
-  did. Thinning could keep such samples first, and flag a table that still cuts a hill.
-- **Should senders be rationed?** They aren't, and requests are taken in turn. On four cores, 1,000
-  requests for a geostationary satellite, 64 KB in all, kept the next station waiting for over six
-  seconds. A ration for each address would stop a faulty client, but not one that forges addresses,
-  and it needs a rate that no real station exceeds.
 - **Should the two files be reloaded separately?** They're taken up together or not at all. So one
   decayed orbit holds back a station's new hill or stop, a typo in a station lets every orbit go stale,
   and a job that renews the orbits every few seconds holds back both. Reloading each by itself would
@@ -42,11 +23,15 @@
 - Passes are judged at whole seconds, on angles that are rounded as they're sent.
 - A satellite that goes behind a hill and comes out again makes two passes. So does one that stays up
   for over 18 hours, and the second's rise is then where the first was cut.
+- Rise and set follow the skyline alone. So the table may begin after the rise or end before the set,
+  and "highest" means the highest that the antenna can follow.
+- If no starting turn fits the whole pass, the table covers the longest part that one fits, and is
+  flagged as partial.
 - A pass that the antenna can't reach at all is passed over, without a word.
 - Seconds that are too high or too low for the antenna are left out, and the table carries on after
   them. The antenna turns the shorter way, or the way that the satellite went, whichever is better for
-  the rest of the pass. An exact half turn, as when a satellite crosses straight overhead, can go
-  either way too.
+  the rest of the pass. It goes the long way round only as far as the satellite did. An exact half
+  turn, as when a satellite crosses straight overhead, can go either way too.
 - Of the ways to follow a pass for equally many seconds, the one that stays furthest from the stops is
   chosen, and of those the one that starts at the lowest azimuth. The server doesn't know where the
   antenna is parked.
