@@ -1,20 +1,26 @@
 // These tests run the real main on a simulated network and clock.
+import io
 import tasks
 import server/scenarios {
-  checkpoint, move_clock, send_sigterm, udp_connect_to, wait, write_bytes, write_file,
+  checkpoint, move_clock, reload_config, remove_file, send_sigterm, udp_connect_to, wait,
+  write_bytes, write_file,
 }
 import ./client { read_pass, request }
 import ./fixtures { new_year, orbits_file, stations_file }
+import ./planning { Table }
+import ./units { Sample }
 
 with scenarios
 
-fn with_server(scenario: fn()) {
+const three_day_orbits: List<u8> = orbits_file.replace("876000", "72")
+
+fn with_server(orbits: [u8] = three_day_orbits, scenario: fn()) {
   scenarios.run(
     main,
     settings: [
       "--listen", "127.0.0.1:8090", "--stations", "stations.json", "--orbits", "orbits.json",
     ],
-    files: [("stations.json", stations_file), ("orbits.json", orbits_file.replace("876000", "72"))],
+    files: [("stations.json", stations_file), ("orbits.json", orbits)],
     () => {
       move_clock(Moment.from_seconds(new_year) - Clock.now())
       scenario()
@@ -166,5 +172,146 @@ test "the server stops cleanly when it's told to" {
     since = checkpoint()
     send_sigterm()
     expect since.exit_codes() == [0] and checkpoint().at - since.at < 1000
+  })
+}
+
+// The rest of these tests are about keeping the two files apart when they're reloaded.
+
+const noon = new_year + 156 * 3_600  // 2027-01-07T12:00:00Z
+
+const moved_stop: List<u8> = stations_file.replace("[-90, 450]", "[0, 450]")
+
+fn with_typo(stations: [u8]) -> List<u8> {
+  stations.replace(`"altitude_m": 460`, `"altitude": 460`)
+}
+
+// An orbits file with a copy of the example's demo-1 under each name, and perhaps a decayed one.
+fn orbits_named(names: [Str], decayed: Str? = none) -> List<u8> {
+  demo = (orbits_file.utf8() else panic("it's JSON")).trim()
+  entry = demo[1..demo.size - 1]
+  var entries = names.map(name => entry.replace("demo-1", name))
+  if decayed is some(name) {
+    entries.push(entry.replace("demo-1", name).replace("6796", "6400"))
+  }
+
+  "\{{entries.join(",")}}".into_bytes()
+}
+
+fn rename_into_place(path: Path, contents: [u8]) {
+  write_file("new.json", contents)
+  io.rename("new.json", path)
+}
+
+// The server has already been through its first look at the files, which reads them regardless.
+fn with_settled_server(orbits: [u8] = orbits_file, scenario: fn()) {
+  with_server(orbits, () => {
+    move_clock(Moment.from_seconds(noon) - Clock.now())
+    wait(15s)
+    scenario()
+  })
+}
+
+fn ask(satellite: Str, station: Str = "alps", from: Str = "station") -> List<u8> {
+  send(request(satellite, station, noon, size: 64), from)
+}
+
+// The pass of demo-1 over alps after noon, with these azimuths.
+fn noon_table(azimuths: [Int; 4]) -> Table {
+  rise = noon + 23 * 60 + 43
+  Table {
+    rise,
+    set: rise + 441,
+    is_cut_short: false,
+    is_partial: false,
+    samples: [
+      Sample { time: rise, azimuth: azimuths[0], elevation: 5_79 },
+      Sample { time: rise + 145, azimuth: azimuths[1], elevation: 22_95 },
+      Sample { time: rise + 237, azimuth: azimuths[2], elevation: 36_16 },
+      Sample { time: rise + 441, azimuth: azimuths[3], elevation: 8_75 },
+    ],
+  }
+}
+
+const old_stop_table: Table = noon_table([-63_89, -41_67, 8_93, 80_23])
+const moved_stop_table: Table = noon_table([296_11, 318_33, 368_93, 440_23])
+
+test "a stop is moved while the orbits file has a decayed satellite" {
+  with_settled_server(() => {
+    since = checkpoint()
+    write_file("orbits.json", orbits_named(["demo-1"], decayed: "demo-2"))
+    wait(15s)
+    expect since.was_logged("orbits.json")
+
+    write_file("stations.json", moved_stop)
+    wait(15s)
+    expect read_pass(ask("demo-1")) == moved_stop_table
+    expect ask("demo-2")[8] == 3
+  })
+}
+
+test "a stop is moved while the orbits file is missing, and the file is used once it's back" {
+  with_settled_server(() => {
+    remove_file("orbits.json")
+    write_file("stations.json", moved_stop)
+    wait(15s)
+    expect read_pass(ask("demo-1")) == moved_stop_table
+
+    write_file("orbits.json", orbits_named(["demo-1", "demo-2"]))
+    wait(15s)
+    expect read_pass(ask("demo-2")) == moved_stop_table
+  })
+}
+
+test "a stale orbit is renewed while the stations file has a typo" {
+  with_settled_server(orbits_file.replace("876000", "1"), () => {
+    expect ask("demo-1")[8] == 5
+    write_file("stations.json", with_typo(stations_file))
+    wait(15s)
+
+    write_file("orbits.json", orbits_file)
+    wait(15s)
+    expect read_pass(ask("demo-1")) == old_stop_table
+  })
+}
+
+test "both files are taken up while a job renews the orbits every three seconds" {
+  with_settled_server(() => {
+    for renewal in 1..=8 {
+      rename_into_place("orbits.json", orbits_named(["demo-1", "demo-2", "renewal-{renewal}"]))
+      if renewal == 4 { write_file("stations.json", moved_stop) }
+      wait(3s)
+    }
+
+    expect read_pass(ask("demo-2")) == moved_stop_table
+  })
+}
+
+test "one SIGHUP rereads both files, and judges each by itself" {
+  with_settled_server(() => {
+    reload_config([
+      ("stations.json", with_typo(moved_stop)),
+      ("orbits.json", orbits_named(["demo-1", "demo-2"])),
+    ])
+    wait(1s)
+    expect read_pass(ask("demo-2")) == old_stop_table
+
+    reload_config([
+      ("stations.json", moved_stop),
+      ("orbits.json", orbits_named(["demo-1", "demo-2", "demo-3"])),
+    ])
+    wait(1s)
+    expect read_pass(ask("demo-3")) == moved_stop_table
+  })
+}
+
+test "an orbit that's kept from the last good file still expires" {
+  with_settled_server(orbits_file.replace("876000", "160"), () => {
+    write_file("orbits.json", `{`)
+    write_file("stations.json", moved_stop)
+    wait(15s)
+    expect read_pass(ask("demo-1")) == moved_stop_table
+
+    move_clock(Moment.from_seconds(noon) + 4h + 1s - Clock.now())
+    expect ask("demo-1")[8] == 5
   })
 }
