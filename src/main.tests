@@ -315,3 +315,91 @@ test "an orbit that's kept from the last good file still expires" {
     expect ask("demo-1")[8] == 5
   })
 }
+
+// What's done to a file. All but `nothing` and `remove` write a new version of it.
+table Edit          | is_good: Bool | repeats: Bool {
+  nothing           | false         | false
+  write_in_place    | true          | false
+  rename            | true          | false
+  keep_renaming     | true          | true
+  make_a_mistake    | false         | false
+  keep_half_writing | false         | true
+  empty             | false         | false
+  remove            | false         | false
+}
+
+// A version is known by a name that only it has. In a bad one, that entry comes before the trouble.
+data Version { path: Path, name: Text, good: List<u8>, mistaken: List<u8> }
+
+fn stations_version(number: Int) -> Version {
+  name = if number == 0 { "alps" } else { "alps-{number}" }
+  good = stations_file.replace("alps", name)
+  Version { path: "stations.json", name, mistaken: with_typo(good), good }
+}
+
+fn orbits_version(number: Int) -> Version {
+  name = "demo-{number + 1}"
+  Version {
+    path: "orbits.json",
+    good: orbits_named([name]),
+    mistaken: orbits_named([name], decayed: "decayed"),
+    name,
+  }
+}
+
+fn Edit.apply(self, version: Version) {
+  match self {
+    :nothing => {}
+    :write_in_place => write_file(version.path.display(), version.good)
+    :rename | :keep_renaming => rename_into_place(version.path, version.good)
+    :make_a_mistake => write_file(version.path.display(), version.mistaken)
+    :keep_half_writing => write_file(version.path.display(), version.good[..version.good.size - 10])
+    :empty => write_file(version.path.display(), "")
+    :remove => remove_file(version.path.display())
+  }
+}
+
+data Round {
+  pause_seconds: Int where 0 <= it < 5,
+  stations: Edit,
+  orbits: Edit,
+  sends_sighup: Bool,
+}
+
+test "each file's last good version is in use within eleven seconds, whatever is done to the other" (
+  rounds: [Round; 4],
+) {
+  with_settled_server(() => {
+    var station = stations_version(0).name, satellite = orbits_version(0).name
+    for at, round in rounds {
+      wait(round.pause_seconds * 1s)
+      stations = stations_version(at + 1)
+      orbits = orbits_version(at + 1)
+      since = checkpoint()
+      round.stations.apply(stations)
+      round.orbits.apply(orbits)
+
+      if round.sends_sighup {
+        reload_config([])
+        wait(1s)
+      } else {
+        for _ in 0..3 {
+          wait(3s)
+          if round.stations.repeats { round.stations.apply(stations) }
+          if round.orbits.repeats { round.orbits.apply(orbits) }
+        }
+
+        wait(2s)
+      }
+
+      if round.stations.is_good { station = stations.name }
+      if round.orbits.is_good { satellite = orbits.name }
+      expect read_pass(ask(satellite, station)) == old_stop_table
+      if not round.stations.is_good { expect ask(satellite, stations.name)[8] == 4 }
+      if not round.orbits.is_good { expect ask(orbits.name, station)[8] == 3 }
+
+      if round.stations is :make_a_mistake { expect since.was_logged("stations.json") }
+      if round.orbits is :make_a_mistake { expect since.was_logged("orbits.json") }
+    }
+  })
+}
