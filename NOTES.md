@@ -1,11 +1,7 @@
 # Notes
 
 ## Open questions
-- **Should the two files be reloaded separately?** They're taken up together or not at all. So one
-  decayed orbit holds back a station's new hill or stop, a typo in a station lets every orbit go stale,
-  and a job that renews the orbits every few seconds holds back both. Reloading each by itself would
-  keep a fault to its own file, and take up a renamed file however often it's renewed, but a change to
-  both could then be seen half done.
+None.
 
 ## Rules that must always hold
 1. No sample aims my antenna at a hill: every one is above my station's skyline.
@@ -13,10 +9,14 @@
 3. My antenna never has to unwind in the middle of a table, and if some starting turn fits the whole
    pass, I get all of it that my antenna can tilt to.
 4. Thinning never loses the first, highest or last sample, and the samples are in strict time order.
-5. I'm never given a direction that comes from orbit data past its age limit.
+5. I'm never given a direction that comes from orbit data past its age limit, even if that data
+   was kept from the last good file.
 6. The pass that I'm given is the next one that my antenna can reach, however brief it is.
 7. A reply fits one packet, and is never larger than its request, so nobody can use the server to
    multiply a flood.
+8. A good change to one file takes effect, whatever is wrong with the other. Taking up one never loses
+   a change to the other, or brings back an earlier version of it.
+9. No reply comes from any part of a file that was refused.
 
 ## Other rules
 - A direction that only touches the skyline is hidden, but an antenna's stop itself can be reached.
@@ -40,4 +40,3 @@
 - The age limit applies before the epoch as well as after it. Data exactly at its limit is still used.
 - Names are matched exactly, and have 1 to 255 bytes. An unknown satellite is reported before an
   unknown station.
-- A mistake in either file at startup stops the server, with exit code 2.

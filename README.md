@@ -29,9 +29,14 @@ waiting. So listen only on a network that you trust.
 
 ## The two files
 
-Each is a JSON object whose keys are names. The server rereads both within about ten seconds of a
-change, or on SIGHUP. They have to stay the same for five of those seconds, so a job that renews one
-more often should send SIGHUP. If either has a mistake, it logs that and keeps what it had of both.
+Each is a JSON object whose keys are names. The server takes up each file by itself, whole or not at
+all, within a few seconds of a change, whatever state the other is in. SIGHUP rereads both at once.
+- A file that has a mistake, or can't be read, is logged by name. Its last good version stays in use
+  until it's put right, though an orbit still expires. At startup, it stops the server with exit code 2.
+- A file may be replaced by a rename every few seconds. One that's rewritten in place has to stay the
+  same for a second or two.
+- Each reply comes from one version of each file. If both change together, a reply may briefly come
+  from the new version of one and the old version of the other.
 
 A station, as in [example/stations.json](example/stations.json), has:
 

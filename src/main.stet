@@ -4,19 +4,23 @@
 import cli
 import cores
 import io
+import json { Json }
 import net
 import serving
 import settings
 import tasks
-import ./catalog { Catalog }
+import ./catalog { Catalog, Entries, Station }
 import ./lookup
+import ./orbit { Orbit }
 
 const max_datagram_size = 65_535
 
 // Further requests wait in the socket's buffer, and the system drops those that don't fit there.
 const max_requests_at_once = 64
 
-const reload_interval = 5s
+// This has to be shorter than the time between a job's renewals. Two renames between checks can
+// bring back the same inode, which looks like a file that's still being written in place.
+const reload_interval = 1s
 
 claim never uses Udp.reply except [reply_to]
 
@@ -27,25 +31,30 @@ data Options is cli.Cli {
 }
 
 // A request keeps the catalog that it began with, even if a reload replaces it meanwhile.
-shared port Current = Loaded { catalog, replace }
+shared port Current = Loaded { catalog, replace_stations, replace_orbits }
 
-type Loaded { latest: Frozen<Catalog> }
+type Loaded { latest: Catalog }
 
-fn Loaded.catalog(self) -> Frozen<Catalog> { @latest }
+fn Loaded.catalog(self) -> Catalog { @latest }
 
-fn Loaded.replace(edit self, take latest: Frozen<Catalog>) { @latest = latest }
-
-fn load_catalog(options: Options) -> Frozen<Catalog> {
-  Frozen.of(catalog.load(options.stations.path(), options.orbits.path()))
+fn Loaded.replace_stations(edit self, take stations: Entries<Station>) {
+  @latest.stations = stations
 }
 
-// If a file has a mistake, that's logged and the last good catalog stays in use.
+fn Loaded.replace_orbits(edit self, take orbits: Entries<Orbit>) { @latest.orbits = orbits }
+
+// If the file has a mistake or can't be read, that's logged and `put` isn't called.
+fn watch<T: Json + Owned>(file: Path, put: fn(take Entries<T>)) {
+  settings.on_reload([file], reload_interval, _ => catalog.load_entries<T>(file), put)
+}
+
+// Each file has its own watcher, so that trouble with one can't hold back the other.
 fn reload_on_change(options: Options) {
-  settings.on_reload(
-    [options.stations.path(), options.orbits.path()],
-    reload_interval,
-    _ => load_catalog(options),
-    latest => Current.replace(latest),
+  stations = options.stations.path()
+  orbits = options.orbits.path()
+  _ = tasks.all(
+    () => watch<Station>(stations, latest => Current.replace_stations(latest)),
+    () => watch<Orbit>(orbits, latest => Current.replace_orbits(latest)),
   )
 }
 
@@ -69,9 +78,9 @@ fn reply_to(socket: net.Socket, datagram: Datagram) {
   claim before Udp.reply(_, _, bytes) {
     last Current.catalog returned in_use
       and last Clock.now returned server_time
-      and lookup.is_harmless(bytes, in_use.value, server_time, datagram.bytes)
+      and lookup.is_harmless(bytes, in_use, server_time, datagram.bytes)
       and any lookup.answer(used, judged_at, asked) returned worked_out {
-        identical(used, in_use.value)
+        identical(used, in_use)
           and judged_at == server_time
           and asked == datagram.bytes
           and worked_out == bytes
@@ -85,7 +94,7 @@ fn reply_to(socket: net.Socket, datagram: Datagram) {
   now = Clock.now()
 
   // A long search takes tens of milliseconds, so requests are spread over the cores.
-  answer = cores.compute(() => lookup.answer(current.value, now, datagram.bytes)) else return
+  answer = cores.compute(() => lookup.answer(current, now, datagram.bytes)) else return
   reply = answer else return
 
   // If this is lost, the station asks again.
@@ -106,7 +115,7 @@ fn serve(socket: net.Socket) -> Bool {
 // The exit code is 2 for a bad option or file, and 1 for any other failure.
 fn main() -> u8 {
   options = cli.read<Options>("pointing")
-  latest = load_catalog(options)
+  latest = catalog.load(options.stations.path(), options.orbits.path())
   _serving = serving.begin()
   socket = net.listen_udp(options.listen.host, options.listen.port)
   Console.line("listening on {options.listen}")

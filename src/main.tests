@@ -286,6 +286,25 @@ test "both files are taken up while a job renews the orbits every three seconds"
   })
 }
 
+// A disk may give a new file the inode of the one before last, so two renames can look like none.
+test "a renewal is in use within ten seconds, however the job's pace fits the server's" {
+  pace = each(1s, 2s, 2.5s, 3s, 5s)
+  with_settled_server(() => {
+    var names = List<Text>()
+    for renewal in 0..20 {
+      names.push("renewal-{renewal}")
+      rename_into_place("orbits.json", orbits_named(names.map(name => name[..])))
+      due = renewal - 10_000 / pace.ms()
+      _ = tasks.all(
+        () => wait(pace),
+        () => {
+          if due >= 0 { expect read_pass(ask("renewal-{due}")) == old_stop_table }
+        },
+      )
+    }
+  })
+}
+
 test "one SIGHUP rereads both files, and judges each by itself" {
   with_settled_server(() => {
     reload_config([
