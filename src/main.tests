@@ -100,31 +100,6 @@ test "renewed orbits are used without a restart, and a broken file changes nothi
   })
 }
 
-test "stations that ask during a reload get an answer from the old files or the new, never a mix" {
-  with_server(() => {
-    asked = request("demo-1", "alps", new_year)
-    before = send(asked)
-    write_file(
-      "stations.json",
-      stations_file.replace("[200, 14], [270, 3.25]", "[200, 30], [270, 30]"),
-    )
-    write_file("orbits.json", orbits_file.replace("2027-01-01T00:00", "2027-01-01T00:01"))
-
-    // They ask each time that the server looks at the files.
-    heard = simulate(only: [], () => tasks.map_index(3, at => List.filled_by(4, round => {
-      if round > 0 { wait(5s) }
-      send(asked, "station-{at}")
-    })))
-
-    after = send(asked)
-    expect read_pass(after).rise > read_pass(before).rise
-    for replies in heard {
-      expect replies.chunks_by(reply => reply == before).size == 2
-      expect replies[0] == before and replies.all(reply => reply == before or reply == after)
-    }
-  })
-}
-
 test "a new building on the skyline delays the next rise" {
   with_server(() => {
     asked = request("demo-1", "alps", new_year)
@@ -139,15 +114,14 @@ test "a new building on the skyline delays the next rise" {
 }
 
 test "the server doesn't start with a broken file" {
-  scenarios.run(
-    main,
-    autostart: false,
-    files: [("s.json", stations_file), ("o.json", "[]")],
-    () => {
-      result = scenarios.run_command("--listen 127.0.0.1:8090 --stations s.json --orbits o.json")
-      expect result.exit_code == 2 and result.stderr.contains("o.json") and result.stdout == ""
-    },
+  (broken, files) = each(
+    ("o.json", [("s.json", stations_file), ("o.json", "[]".bytes)]),
+    ("s.json", [("s.json", "[]".bytes), ("o.json", orbits_file)]),
   )
+  scenarios.run(main, autostart: false, files: files, () => {
+    result = scenarios.run_command("--listen 127.0.0.1:8090 --stations s.json --orbits o.json")
+    expect result.exit_code == 2 and result.stderr.contains(broken) and result.stdout == ""
+  })
 }
 
 test "a refusal has the request's id and a status" {
@@ -320,6 +294,47 @@ test "one SIGHUP rereads both files, and judges each by itself" {
     ])
     wait(1s)
     expect read_pass(ask("demo-3")) == moved_stop_table
+  })
+}
+
+test "stations that ask while both files change never see either go back" {
+  sends_sighup = each(false, true)
+  with_settled_server(() => {
+    write_file("stations.json", moved_stop)
+    write_file("orbits.json", orbits_named(["demo-1", "demo-2"]))
+
+    // They ask each time that the server looks at the files, or as the signal arrives.
+    _ = simulate(
+      only: [],
+      () => tasks.all(
+        () => {
+          if sends_sighup { reload_config([]) }
+        },
+        () => tasks.map_index(3, at => {
+          var has_moved = false, knows_demo_2 = false
+          for round in 0..4 {
+            if round > 0 { wait(800ms) }
+            for satellite in ["demo-1", "demo-2"] {
+              reply = ask(satellite, from: "station-{at}")
+              if satellite == "demo-2" {
+                if reply[8] == 3 and not knows_demo_2 { continue }
+                knows_demo_2 = true
+              }
+
+              pass = read_pass(reply)
+              if pass == moved_stop_table { has_moved = true }
+              expect pass == if has_moved { moved_stop_table } else { old_stop_table }
+            }
+          }
+
+          expect has_moved and knows_demo_2
+        }),
+      ),
+    )
+
+    wait(15s)
+    expect read_pass(ask("demo-1")) == moved_stop_table
+    expect read_pass(ask("demo-2")) == moved_stop_table
   })
 }
 
