@@ -2,8 +2,8 @@
 import io
 import tasks
 import server/scenarios {
-  checkpoint, move_clock, reload_config, remove_file, send_sigterm, udp_connect_to, wait,
-  write_bytes, write_file,
+  checkpoint, move_clock, reload_config, remove_file, send_sigterm, set_disk_fault, udp_connect_to,
+  wait, write_bytes, write_file,
 }
 import ./client { read_pass, request }
 import ./fixtures { new_year, orbits_file, stations_file }
@@ -233,6 +233,19 @@ test "a stop is moved while the orbits file is missing, and the file is used onc
     write_file("orbits.json", orbits_named(["demo-1", "demo-2"]))
     wait(15s)
     expect read_pass(ask("demo-2")) == moved_stop_table
+  })
+}
+
+test "a stop is moved while the orbits file's disk has hung, and the server still stops cleanly" {
+  with_settled_server(() => {
+    since = checkpoint()
+    set_disk_fault(:stalled("orbits.json"))
+    write_file("stations.json", moved_stop)
+    wait(15s)
+    expect read_pass(ask("demo-1")) == moved_stop_table
+
+    send_sigterm()
+    expect since.exit_codes() == [0]
   })
 }
 
