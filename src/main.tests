@@ -363,7 +363,7 @@ test "an orbit that's kept from the last good file still expires" {
   })
 }
 
-// What's done to a file. All but `nothing` and `remove` write a new version of it.
+// What's done to a file. Only a good edit leaves a new version that the server should use.
 table Edit          | is_good: Bool | repeats: Bool {
   nothing           | false         | false
   write_in_place    | true          | false
@@ -373,6 +373,7 @@ table Edit          | is_good: Bool | repeats: Bool {
   keep_half_writing | false         | true
   empty             | false         | false
   remove            | false         | false
+  hang              | false         | false
 }
 
 // A version is known by a name that only it has. In a bad one, that entry comes before the trouble.
@@ -403,6 +404,7 @@ fn Edit.apply(self, version: Version) {
     :keep_half_writing => write_file(version.path.display(), version.good[..version.good.size - 10])
     :empty => write_file(version.path.display(), "")
     :remove => remove_file(version.path.display())
+    :hang => set_disk_fault(:stalled(version.path.display()), optional: true)
   }
 }
 
@@ -411,7 +413,7 @@ data Round {
   stations: Edit,
   orbits: Edit,
   sends_sighup: Bool,
-}
+} where not (stations is :hang and orbits is :hang)  // A scene can only stall one path at a time.
 
 test "each file's last good version is in use within eleven seconds, whatever is done to the other" (
   rounds: [Round; 4],
@@ -447,6 +449,7 @@ test "each file's last good version is in use within eleven seconds, whatever is
 
       if round.stations is :make_a_mistake { expect since.was_logged("stations.json") }
       if round.orbits is :make_a_mistake { expect since.was_logged("orbits.json") }
+      set_disk_fault(:ok)
     }
   })
 }
