@@ -31,7 +31,7 @@ data Options is cli.Cli {
 }
 
 // A request keeps the catalog that it began with, even if a reload replaces it meanwhile.
-shared port Current = Loaded { catalog, replace_stations, replace_orbits }
+locked port Current = Loaded { catalog, replace_stations, replace_orbits }
 
 type Loaded { latest: Catalog }
 
@@ -44,8 +44,11 @@ fn Loaded.replace_stations(edit self, take stations: Entries<Station>) {
 fn Loaded.replace_orbits(edit self, take orbits: Entries<Orbit>) { @latest.orbits = orbits }
 
 // If the file has a mistake or can't be read, that's logged and `put` isn't called.
-fn watch<T: Json + Owned>(file: Path, put: fn(take Entries<T>)) {
-  settings.on_reload([file], reload_interval, _ => catalog.load_entries<T>(file), put)
+fn watch<T: Json + Owned>(file: Path, put: concurrent fn(take Entries<T>)) {
+  // A disk that has hung would otherwise block the other watcher and the requests too.
+  cores.without_blocking(() => {
+    settings.on_reload([file], reload_interval, _ => catalog.load_entries<T>(file), put)
+  }) catch cores.Interrupted(_) {}  // The server is stopping.
 }
 
 // Each file has its own watcher, so that trouble with one can't hold back the other.

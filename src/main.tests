@@ -404,7 +404,10 @@ fn Edit.apply(self, version: Version) {
     :keep_half_writing => write_file(version.path.display(), version.good[..version.good.size - 10])
     :empty => write_file(version.path.display(), "")
     :remove => remove_file(version.path.display())
-    :hang => set_disk_fault(:stalled(version.path.display()), optional: true)
+    :hang => {
+      write_file(version.path.display(), version.mistaken)  // A scene can't stall a missing file.
+      set_disk_fault(:stalled(version.path.display()), optional: true)
+    }
   }
 }
 
