@@ -32,7 +32,8 @@ waiting. So listen only on a network that you trust.
 Each is a JSON object whose keys are names. The server takes up each file by itself, whole or not at
 all, within a few seconds of a change, whatever state the other is in. SIGHUP rereads both at once.
 - A file that has a mistake, or can't be read, is logged by name. Its last good version stays in use
-  until it's put right, though an orbit still expires. At startup, it stops the server with exit code 2.
+  until it's put right, though an orbit still expires. At startup, such a file stops the server, with
+  exit code 2.
 - A file may be replaced by a rename every few seconds. One that's rewritten in place has to stay the
   same for a second or two.
 - Each reply comes from one version of each file. If both change together, a reply may briefly come
@@ -148,12 +149,13 @@ Only tested:
   rounding, and its parts match textbook examples.
 - Which other samples thinning keeps. It stops early only if nothing is missed by over 0.01°, and a
   full packet's table follows the test passes to within 0.03°.
-- Reading the two files, and reloading them, also while stations are asking.
+- Reading the two files, and reloading each by itself, also while stations are asking. That's tried on
+  drawn runs of edits, mistakes, removals, hung disks and signals.
 - That each datagram which arrives is taken up just once, with its real sender, and that its reply is
   then sent, also under load.
 
 Checked at run time, where a failure would drop just that request: that Kepler's equation converges,
 and that the angles and the time to skip are finite and in range.
 
-With 30,000 satellites and 1,000 stations the server starts in 36 MB. A usual request takes under half
+With 30,000 satellites and 1,000 stations the server starts in 37 MB. A usual request takes under half
 a millisecond, and the costliest that we could build takes about 60 ms.

@@ -1,4 +1,5 @@
 // These tests run the real main on a simulated network and clock.
+import file_details
 import io
 import tasks
 import server/scenarios {
@@ -225,10 +226,11 @@ test "a stop is moved while the orbits file has a decayed satellite" {
 
 test "a stop is moved while the orbits file is missing, and the file is used once it's back" {
   with_settled_server(() => {
+    since = checkpoint()
     remove_file("orbits.json")
     write_file("stations.json", moved_stop)
     wait(15s)
-    expect read_pass(ask("demo-1")) == moved_stop_table
+    expect read_pass(ask("demo-1")) == moved_stop_table and since.was_logged("orbits.json")
 
     write_file("orbits.json", orbits_named(["demo-1", "demo-2"]))
     wait(15s)
@@ -246,6 +248,20 @@ test "a stop is moved while the orbits file's disk has hung, and the server stil
 
     send_sigterm()
     expect since.exit_codes() == [0]
+  })
+}
+
+test "a file that couldn't be read for minutes is taken up within ten seconds of being allowed" {
+  with_settled_server(() => {
+    since = checkpoint()
+    write_file("stations.json", moved_stop)
+    file_details.chmod("stations.json", 0)
+    wait(3m)
+    expect read_pass(ask("demo-1")) == old_stop_table and since.was_logged("stations.json")
+
+    file_details.chmod("stations.json", 0o644)
+    wait(10s)
+    expect read_pass(ask("demo-1")) == moved_stop_table
   })
 }
 

@@ -1,6 +1,8 @@
 #!/usr/bin/env python3
-"""Runs the built server with a large catalog, the costliest requests, a crowd and junk."""
+"""Runs the built server with a large catalog, the costliest requests, a crowd, junk and reloads."""
+import json
 import random
+import signal
 import socket
 import sys
 import time
@@ -10,7 +12,7 @@ from pathlib import Path
 sys.dont_write_bytecode = True
 sys.path.append(str(Path(__file__).resolve().parent.parent / "example"))
 
-from ask import NoPass, ask, request, utc
+from ask import NoPass, Refused, ask, request, utc
 from support.server import ADDRESS, running
 
 START = 1798761600
@@ -100,8 +102,33 @@ def check_junk():
             assert reply[4:8] == damaged[4:8] and len(reply) <= len(damaged)
 
 
-with running(stations, orbits):
+def wait_until_known(satellite, station):
+    deadline = time.monotonic() + 10
+    while True:
+        try:
+            return ask(ADDRESS, satellite, station, START)
+        except Refused:
+            assert time.monotonic() < deadline, f"{satellite} and {station} weren't taken up"
+            time.sleep(0.05)
+
+
+def check_reloads(server):
+    """Each file is taken up at its full size, from a real disk, while the other is broken."""
+    expected = ask(ADDRESS, "low-1", "site-900", START)
+    Path("stations.json").write_text("{")
+    Path("new.json").write_text(json.dumps(orbits | {"added": orbits["low-1"]}))
+    Path("new.json").rename("orbits.json")
+    assert timed("renamed orbits", lambda: wait_until_known("added", "site-900")) == expected
+
+    Path("orbits.json").unlink()
+    Path("stations.json").write_text(json.dumps(stations | {"added": stations["site-900"]}))
+    server.send_signal(signal.SIGHUP)
+    assert timed("stations on SIGHUP", lambda: wait_until_known("added", "added")) == expected
+
+
+with running(stations, orbits) as server:
     check_costliest()
     check_crowd()
     check_burst()
     check_junk()
+    check_reloads(server)
