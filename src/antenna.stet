@@ -1,7 +1,9 @@
 // An antenna's rotation limits, and how it follows a pass within them.
 part proofs/antenna
 
+import json { Json }
 import ./passes { Pass, max_pass_seconds }
+import ./speed { Speed }
 import ./units {
   Azimuth, Bearing, Elevation, Sample, Time, WrittenAngle, full_turn, half_turn, is_in_time_order,
   max_turns,
@@ -14,31 +16,37 @@ pub data Antenna {
   max_azimuth: Azimuth,
   min_elevation: Elevation,
   max_elevation: Elevation,
+  speed: Speed? = none,  // without one, it's taken to be able to make any move in time
 } where min_azimuth <= max_azimuth and min_elevation <= max_elevation
 
 pub data WrittenLimits {
   azimuth: (WrittenAngle, WrittenAngle),
   elevation: (WrittenAngle, WrittenAngle),
+  speed: Speed? = none,
 }
+
+pub WrittenLimits is Json { null_is_none = false }
 
 pub Antenna is StandIn {
   fn stand_in(self) -> WrittenLimits {
     WrittenLimits {
       azimuth: (WrittenAngle.units(@min_azimuth), WrittenAngle.units(@max_azimuth)),
       elevation: (WrittenAngle.units(@min_elevation), WrittenAngle.units(@max_elevation)),
+      speed: @speed,
     }
   }
 
   rejection = "must have [min, max] for azimuth, within ±1080, and for elevation, within ±90"
 
   fn from_stand_in(take limits: WrittenLimits) -> Antenna? {
-    WrittenLimits { azimuth, elevation } = limits
+    WrittenLimits { azimuth, elevation, speed } = limits
     if azimuth.0 > azimuth.1 or elevation.0 > elevation.1 { return none }
     Antenna {
       min_azimuth: try Azimuth.of(azimuth.0.units),
       max_azimuth: try Azimuth.of(azimuth.1.units),
       min_elevation: try Elevation.of(elevation.0.units),
       max_elevation: try Elevation.of(elevation.1.units),
+      speed,
     }
   }
 }

@@ -1,5 +1,6 @@
 import system { FakeDisk }
 import ./fixtures { alps, hills, limits, low_orbit, orbits_file, stations_file }
+import ./speed { Speed }
 import ./units { Azimuth, Elevation }
 
 with Fs, Disk, FileInfo, FileControl = FakeDisk.new()
@@ -60,4 +61,40 @@ test "an antenna's limits are read to the hundredth of a degree" (
       + written_range(antenna.min_elevation, antenna.max_elevation),
   )
   expect catalog.stations.get("alps")?.antenna == antenna
+}
+
+fn load_with_speed(speed: Str) -> Speed? {
+  catalog = load_changed("[5, 90]", `[5, 90], "speed": ` + speed)
+  (catalog.stations.get("alps") else panic("it's in the example")).antenna.speed
+}
+
+test "top speeds are read to the hundredth of a degree a second" (speed: Speed) {
+  written = `{"azimuth": AZ, "elevation": EL}`
+    .replace("AZ", "{F64(speed.azimuth) / 100.0}")
+    .replace("EL", "{F64(speed.elevation) / 100.0}")
+  expect load_with_speed(written) == speed
+}
+
+test "the slowest and the fastest speeds are allowed" {
+  expect load_with_speed(`{"azimuth": 0.1, "elevation": 360}`)
+    == Speed { azimuth: 10, elevation: 36_000 }
+}
+
+test "anything but two speeds from 0.1 to 360, with at most two decimal places, is refused" {
+  written = each(
+    `{"azimuth": 0.09, "elevation": 3}`,
+    `{"azimuth": 3, "elevation": 360.01}`,
+    `{"azimuth": 1.234, "elevation": 3}`,
+    `{"azimuth": -3, "elevation": 3}`,
+    `{"azimuth": "3", "elevation": 3}`,
+    `{"azimuth": 3, "elevation": null}`,
+    `{"azimuth": 3, "elevation": 3, "roll": 3}`,
+    `{"azimuth": 3}`,
+    `{"elevation": 3}`,
+    `{}`,
+    `[3, 3]`,
+    `3`,
+    `null`,
+  )
+  expect load_with_speed(written) fails settings.Invalid { .. }
 }

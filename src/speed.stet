@@ -1,0 +1,32 @@
+// How fast an antenna can turn, and so which moves it can make in time.
+import json { RawJson }
+import ./units { WrittenAngle, full_turn }
+
+// In hundredths of a degree a second.
+pub type Rate = Int where 10 <= it <= full_turn
+
+// The top speed of each axis. They move together, and acceleration is ignored.
+pub data Speed { azimuth: Rate, elevation: Rate }
+
+pub data WrittenSpeed { azimuth: RawJson, elevation: RawJson }
+
+// A Decimal by itself would also be read from a string, such as "3".
+fn read_rate(written: RawJson) -> Rate? {
+  if written.text().starts_with(`"`) { return none }
+  Rate.of((try json.try_decode<WrittenAngle>(written.text())).units)
+}
+
+pub Speed is StandIn {
+  fn stand_in(self) -> WrittenSpeed {
+    WrittenSpeed {
+      azimuth: json.encode_raw(WrittenAngle.units(@azimuth)),
+      elevation: json.encode_raw(WrittenAngle.units(@elevation)),
+    }
+  }
+
+  rejection = "must have an azimuth and an elevation, each 0.1 to 360 with at most two decimals"
+
+  fn from_stand_in(take written: WrittenSpeed) -> Speed? {
+    Speed { azimuth: try read_rate(written.azimuth), elevation: try read_rate(written.elevation) }
+  }
+}
