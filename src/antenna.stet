@@ -1,5 +1,5 @@
 // An antenna's rotation limits, and how it follows a pass within them.
-part proofs/antenna
+part pursuit, proofs/antenna
 
 import json { Json }
 import ./passes { Pass, max_pass_seconds }

@@ -1,3 +1,4 @@
+import random
 import ./fixtures { alps, hills, limits, low_orbit, new_year }
 import ./passes
 import ./sky { View }
@@ -118,4 +119,185 @@ test "only the seconds that are too high or too low are left out" {
   expect limits((-360, 360), (10, 60)).follow(pass).map(sample => sample.time)
     == pass.samples.filter(sample => 1_000 <= sample.elevation <= 6_000).map(sample => sample.time)
   expect limits((-360, 360), (-10, 0)).follow(pass).is_empty()
+}
+
+// The rest of these tests are about antennas with top speeds. Their angles are in whole degrees.
+
+// Makes a sample for each second, from its bearing and its elevation.
+fn path_of(angles: [(Int, Int)]) -> List<Sample> {
+  List.filled_by(angles.size, time => Sample {
+    time,
+    azimuth: angles[time].0 * 100,
+    elevation: angles[time].1 * 100,
+  })
+}
+
+fn pursue_path(antenna: Antenna, speed: Speed, origin: Sample?, path: [Sample]) -> List<Sample> {
+  points = waypoints_of(path)
+    .filter(point => antenna.min_elevation <= point.elevation <= antenna.max_elevation)
+  antenna.best_pursuit(speed, origin, points)
+}
+
+// Returns the time and the azimuth of each second that's taken, on a level path.
+fn pursue_bearings(
+  range: (Int, Int),
+  rate: Int,
+  bearings: [Int],
+  parked_at: Int? = none,
+) -> List<(Int, Int)> {
+  speed = Speed { azimuth: rate * 100, elevation: rate * 100 }
+  origin = parked_at.map(azimuth => Sample { time: 0, azimuth: azimuth * 100, elevation: 0 })
+  pursue_path(limits(range), speed, origin, path_of(bearings.map(bearing => (bearing, 0))))
+    .map(sample => (sample.time, sample.azimuth / 100))
+}
+
+test "an antenna that's outrun rejoins as soon as it can" {
+  expect pursue_bearings((0, 360), 10, [5, 10, 20, 45, 48, 50, 52])
+    == [(0, 5), (1, 10), (2, 20), (5, 50), (6, 52)]
+}
+
+test "it starts late if that takes more seconds" {
+  expect pursue_bearings((0, 360), 10, [10, 60, 61, 62, 63, 64])
+    == [(1, 60), (2, 61), (3, 62), (4, 63), (5, 64)]
+}
+
+test "it takes a second that's in time, even if holding back would gain more" {
+  expect pursue_bearings((0, 360), 10, [50, 50, 50, 60, 30, 20, 20, 20])
+    == [(0, 50), (1, 50), (2, 50), (3, 60), (7, 20)]
+}
+
+test "a way ends at a stop, even one that the satellite passes while the antenna is behind" {
+  expect pursue_bearings((0, 100), 10, [50, 51, 100, 52]) == [(0, 50), (1, 51), (3, 52)]
+  expect pursue_bearings((0, 100), 10, [50, 51, 101, 52]) == [(0, 50), (1, 51)]
+}
+
+test "an antenna that's behind goes the way that the satellite went, though the other is shorter" {
+  expect pursue_bearings((-360, 720), 60, [0, 0, 0, 0, 150, 300, 300, 300, 300, 300])
+    == [(0, 0), (1, 0), (2, 0), (3, 0), (8, 300), (9, 300)]
+}
+
+test "after exactly half a turn, it rejoins on whichever side has room for the rest" {
+  expect pursue_bearings((0, 450), 90, [200, 200, 20, 20, 80, 120])
+    == [(0, 200), (1, 200), (3, 20), (4, 80), (5, 120)]
+  expect pursue_bearings((0, 450), 90, [200, 200, 20, 20, 320, 280])
+    == [(0, 200), (1, 200), (3, 380), (4, 320), (5, 280)]
+}
+
+test "ties go to the most room, then the lowest azimuth, and then the earliest start" {
+  expect pursue_bearings((0, 360), 1, [10, 100, 300]) == [(1, 100)]
+  expect pursue_bearings((0, 360), 1, [260, 100]) == [(1, 100)]
+  expect pursue_bearings((90, 270), 1, [100, 0, 100]) == [(0, 100)]
+}
+
+test "forks that are as good are settled by the shorter swing, and then anticlockwise" {
+  expect pursue_bearings((-360, 360), 180, [0, 180]) == [(0, 0), (1, -180)]
+
+  path = path_of([(30, 0), (130, 90), (230, 0)])
+  speed = Speed { azimuth: 36_000, elevation: 36_000 }
+  origin = path[0]
+  expect pursue_path(limits((-180, 280), (0, 80)), speed, origin, path).last()?.azimuth == -130_00
+}
+
+test "the start is one that the antenna can get to, on whatever turn that is" {
+  expect pursue_bearings((0, 450), 10, [50, 50, 50], parked_at: 410)
+    == [(0, 410), (1, 410), (2, 410)]
+  expect pursue_bearings((0, 450), 10, [50, 50, 50], parked_at: 70) == [(2, 50)]
+  expect pursue_bearings((0, 450), 10, [50, 50, 50], parked_at: 71).is_empty()
+}
+
+// A slow model, written from the ticket's words. It lists every way, and drives along each.
+
+fn model_is_in_time(speed: Speed, from: Sample, to: Sample) -> Bool {
+  seconds = to.time - from.time
+  max(from.azimuth, to.azimuth) - min(from.azimuth, to.azimuth) <= seconds * speed.azimuth
+    and max(from.elevation, to.elevation) - min(from.elevation, to.elevation)
+      <= seconds * speed.elevation
+}
+
+// The antenna may swing up to half a turn, or as far round as the satellite went.
+fn model_can_swing(path: [Sample], from: Sample, to: Sample) -> Bool {
+  var least = 0, most = 0
+  for time in from.time..to.time {
+    step = (path[time + 1].azimuth - path[time].azimuth).floor_mod(36_000)
+    least += if step >= 18_000 { step - 36_000 } else { step }
+    most += if step > 18_000 { step - 36_000 } else { step }
+  }
+
+  swing = to.azimuth - from.azimuth
+  swing.abs() <= 18_000 or 0 < swing <= most or least <= swing < 0
+}
+
+fn on_each_turn(antenna: Antenna, sample: Sample) -> List<Sample> {
+  [-3, -2, -1, 0, 1, 2, 3]
+    .map(turns => sample.azimuth + turns * 36_000)
+    .filter(azimuth => antenna.min_azimuth <= azimuth <= antenna.max_azimuth)
+    .map(azimuth => Sample { ..sample, azimuth })
+}
+
+fn model_ways(antenna: Antenna, path: [Sample]) -> List<List<Sample>> {
+  var ways = List<List<Sample>>(), open = List<List<Sample>>()
+  for second in path {
+    if not antenna.min_elevation <= second.elevation <= antenna.max_elevation { continue }
+    var longer = List<List<Sample>>()
+    for sample in on_each_turn(antenna, second) {
+      longer.push([sample])
+      for way in open {
+        if model_can_swing(path, way[way.size - 1], sample) { longer.push(way + [sample]) }
+      }
+    }
+
+    ways.extend(longer)
+    open = longer
+  }
+
+  ways
+}
+
+fn model_drive(speed: Speed, way: [Sample]) -> List<Sample> {
+  var taken: List<Sample> = [way[0]]
+  for sample in way[1..] {
+    if model_is_in_time(speed, taken[taken.size - 1], sample) { taken.push(sample) }
+  }
+
+  taken
+}
+
+fn model_rank(antenna: Antenna, taken: [Sample]) -> (Int, Int, Int, Int) {
+  rooms = taken.map(sample => {
+    min(sample.azimuth - antenna.min_azimuth, antenna.max_azimuth - sample.azimuth)
+  })
+
+  (taken.size, rooms.min() else 0, -taken[0].azimuth, -taken[0].time)
+}
+
+test "the seconds taken are those of the best of all the ways" (seed: u64) {
+  var rng = random.new(seed), bearing = 0
+  for _ in 0..20 {
+    // Coarse angles make ties, exact half turns and moves at exactly top speed common.
+    path = path_of(List.filled_by(1 + rng.below(12), _ => {
+      bearing = (bearing + [0, 0, 10, 20, 350, 340, 90, 150, 180, 240][rng.below(10)]) % 360
+      (bearing, [10, 10, 20, 30, 50, 90][rng.below(6)])
+    }))
+
+    low = rng.below(72) * 10 - 540
+    antenna = limits((low, low + rng.below(90) * 10), (0, 80))
+    speed = Speed {
+      azimuth: [5, 10, 30, 60, 90, 180, 360][rng.below(7)] * 100,
+      elevation: [5, 10, 20, 360][rng.below(4)] * 100,
+    }
+
+    parked = Sample { time: 0, azimuth: (low + rng.below(50) * 10) * 100, elevation: 10_00 }
+    origin: Sample? = if rng.below(2) == 0 { parked } else { none }
+    drives = model_ways(antenna, path)
+      .filter(way => origin is none or model_is_in_time(speed, parked, way[0]))
+      .map(way => model_drive(speed, way))
+
+    taken = pursue_path(antenna, speed, origin, path)
+    if drives.is_empty() {
+      expect taken.is_empty()
+    } else {
+      expect drives.has(taken)
+      expect model_rank(antenna, taken) == drives.map(drive => model_rank(antenna, drive)).max()
+    }
+  }
 }

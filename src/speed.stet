@@ -1,6 +1,6 @@
 // How fast an antenna can turn, and so which moves it can make in time.
 import json { RawJson }
-import ./units { WrittenAngle, full_turn }
+import ./units { Sample, WrittenAngle, full_turn }
 
 // In hundredths of a degree a second.
 pub type Rate = Int where 10 <= it <= full_turn
@@ -29,4 +29,23 @@ pub Speed is StandIn {
   fn from_stand_in(take written: WrittenSpeed) -> Speed? {
     Speed { azimuth: try read_rate(written.azimuth), elevation: try read_rate(written.elevation) }
   }
+}
+
+// True if neither axis changes by more than its speed times the seconds taken.
+pub spec fn Speed.is_in_time(self, from: Sample, to: Sample) -> Bool {
+  (to.azimuth - from.azimuth).abs() <= @azimuth * (to.time - from.time)
+    and (to.elevation - from.elevation).abs() <= @elevation * (to.time - from.time)
+}
+
+// An antenna whose position isn't known is taken to be waiting wherever the table starts.
+pub spec fn Speed.can_start(self, origin: Sample?, first: Sample) -> Bool {
+  if origin is some(position) { @is_in_time(position, first) } else { true }
+}
+
+pub fn Speed.allows(self, from: Sample, to: Sample) -> Bool {
+  claim result == @is_in_time(from, to)
+
+  seconds = to.time - from.time
+  (to.azimuth - from.azimuth).abs() <= @azimuth * seconds
+    and (to.elevation - from.elevation).abs() <= @elevation * seconds
 }
