@@ -56,6 +56,17 @@ pub spec fn Antenna.can_reach(self, sample: Sample) -> Bool {
     and @min_elevation <= sample.elevation <= @max_elevation
 }
 
+// True if the antenna is fast enough to get to `sample` from `origin`.
+pub spec fn Antenna.can_get_to(self, origin: Sample?, sample: Sample) -> Bool {
+  if @speed is some(speed) { speed.can_start(origin, sample) } else { true }
+}
+
+// True if it's fast enough to get to the first sample, and from each to the next.
+pub spec fn Antenna.can_keep_up(self, origin: Sample?, samples: [Sample]) -> Bool {
+  (samples.is_empty() or @can_get_to(origin, samples[0]))
+    and every at in 1..samples.size { @can_get_to(samples[at - 1], samples[at]) }
+}
+
 pub spec fn Antenna.can_tilt_to(self, elevation: Int) -> Bool {
   @min_elevation <= elevation <= @max_elevation
 }

@@ -37,6 +37,13 @@ pub fn read_pass(reply: [u8]) -> Table {
     })
   }
 
-  expect fields.is_at_end() and flags < 4
-  Table { rise, set, is_cut_short: (flags & 1) != 0, is_partial: (flags & 2) != 0, samples }
+  expect fields.is_at_end() and flags < 8
+  Table {
+    rise,
+    set,
+    is_cut_short: (flags & 1) != 0,
+    is_partial: (flags & 2) != 0,
+    is_outrun: (flags & 4) != 0,
+    samples,
+  }
 }

@@ -15,13 +15,13 @@ with scenarios
 
 const three_day_orbits: List<u8> = orbits_file.replace("876000", "72")
 
-fn with_server(orbits: [u8] = three_day_orbits, scenario: fn()) {
+fn with_server(orbits: [u8] = three_day_orbits, stations: [u8] = stations_file, scenario: fn()) {
   scenarios.run(
     main,
     settings: [
       "--listen", "127.0.0.1:8090", "--stations", "stations.json", "--orbits", "orbits.json",
     ],
-    files: [("stations.json", stations_file), ("orbits.json", orbits)],
+    files: [("stations.json", stations), ("orbits.json", orbits)],
     () => {
       move_clock(Moment.from_seconds(new_year) - Clock.now())
       scenario()
@@ -150,7 +150,7 @@ test "the server stops cleanly when it's told to" {
   })
 }
 
-// The rest of these tests are about keeping the two files apart when they're reloaded.
+// These tests are about keeping the two files apart when they're reloaded.
 
 const noon = new_year + 156 * 3_600  // 2027-01-07T12:00:00Z
 
@@ -198,6 +198,7 @@ fn noon_table(azimuths: [Int; 4]) -> Table {
     set: rise + 441,
     is_cut_short: false,
     is_partial: false,
+    is_outrun: false,
     samples: [
       Sample { time: rise, azimuth: azimuths[0], elevation: 5_79 },
       Sample { time: rise + 145, azimuth: azimuths[1], elevation: 22_95 },
@@ -470,5 +471,117 @@ test "each file's last good version is in use within eleven seconds, whatever is
       if round.orbits is :make_a_mistake { expect since.was_logged("orbits.json") }
       set_disk_fault(:ok)
     }
+  })
+}
+
+// The rest of these tests are about top speeds. Times of day are on 2027-01-07 unless they say.
+
+fn utc(hours: Int, minutes: Int, seconds: Int, day: Int = 7) -> Int {
+  new_year + (day - 1) * 86_400 + hours * 3_600 + minutes * 60 + seconds
+}
+
+fn with_speed(speed: Str) -> List<u8> {
+  stations_file.replace("[5, 90]", `[5, 90], "speed": ` + speed)
+}
+
+const paced_stations: List<u8> = with_speed(`{"azimuth": 3, "elevation": 3}`)
+
+fn with_stations(stations: [u8] = paced_stations, scenario: fn()) {
+  with_server(orbits_file, stations, scenario)
+}
+
+fn table_from(time: Int, size: Size = 64) -> Table {
+  read_pass(send(request("demo-1", "alps", time, size)))
+}
+
+// Takes the flags as they're sent, and each sample's time, azimuth and elevation.
+fn table_of(flags: Int, rise: Int, set: Int, samples: [(Int, Int, Int)]) -> Table {
+  Table {
+    rise,
+    set,
+    is_cut_short: (flags & 1) != 0,
+    is_partial: (flags & 2) != 0,
+    is_outrun: (flags & 4) != 0,
+    samples: samples.map(((time, azimuth, elevation)) => Sample { time, azimuth, elevation }),
+  }
+}
+
+fn Table.flags(self) -> Int {
+  (if @is_cut_short { 1 } else { 0 })
+    + (if @is_partial { 2 } else { 0 })
+    + (if @is_outrun { 4 } else { 0 })
+}
+
+test "a high pass outruns the azimuth" {
+  with_stations(() => {
+    small = table_from(utc(9, 0, 0, day: 9))
+    expect small == table_of(6, utc(9, 10, 45, day: 9), utc(9, 17, 24, day: 9), [
+      (utc(9, 10, 45, day: 9), 240_84, 7_81),
+      (utc(9, 14, 22, day: 9), 216_52, 82_53),
+      (utc(9, 15, 12, day: 9), 66_78, 52_65),
+      (utc(9, 17, 24, day: 9), 63_90, 13_36),
+    ])
+
+    full = table_from(utc(9, 0, 0, day: 9), size: 1_200)
+    expect full.samples.filter(
+      sample => small.samples[1].time <= sample.time <= small.samples[2].time
+    ) == small.samples[1..3]
+  })
+}
+
+test "without speeds, that pass is followed whole" {
+  with_stations(stations_file, () => {
+    table = table_from(utc(9, 0, 0, day: 9))
+    expect table.flags() == 0
+    expect table.samples.max_by(sample => sample.elevation)
+      == Sample { time: utc(9, 14, 29, day: 9), azimuth: 148_99, elevation: 86_73 }
+  })
+}
+
+test "the same pass outruns a slow elevation" {
+  with_stations(with_speed(`{"azimuth": 20, "elevation": 0.5}`), () => {
+    expect table_from(utc(9, 0, 0, day: 9))
+      == table_of(6, utc(9, 10, 45, day: 9), utc(9, 17, 24, day: 9), [
+        (utc(9, 10, 45, day: 9), 240_84, 7_81),
+        (utc(9, 13, 28, day: 9), 239_03, 42_42),
+        (utc(9, 14, 41, day: 9), 77_43, 77_64),
+        (utc(9, 17, 24, day: 9), 63_90, 13_36),
+      ])
+  })
+}
+
+fn each_bad_speed() -> List<u8> {
+  with_speed(
+    each(
+      `{"azimuth": 0.09, "elevation": 3}`,
+      `{"azimuth": 360.01, "elevation": 3}`,
+      `{"azimuth": 3, "elevation": 1.234}`,
+      `{"azimuth": 3}`,
+    )
+  )
+}
+
+test "the server doesn't start with a bad speed" {
+  stations = each_bad_speed()
+  scenarios.run(
+    main,
+    autostart: false,
+    files: [("s.json", stations), ("o.json", orbits_file)],
+    () => {
+      result = scenarios.run_command("--listen 127.0.0.1:8090 --stations s.json --orbits o.json")
+      expect result.exit_code == 2 and result.stderr.contains(`"s.json":5`)
+    },
+  )
+}
+
+test "a bad speed leaves the last good stations in use" {
+  stations = each_bad_speed()
+  with_stations(() => {
+    good = table_from(utc(9, 0, 0, day: 9))
+    since = checkpoint()
+    write_file("stations.json", stations)
+    wait(15s)
+    expect good.is_outrun and table_from(utc(9, 0, 0, day: 9)) == good
+    expect since.was_logged("stations.json")
   })
 }

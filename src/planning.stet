@@ -18,6 +18,7 @@ pub data Table {
   set: Time,
   is_cut_short: Bool,  // the satellite may still be up after `set`
   is_partial: Bool,    // the antenna can't reach all of the pass
+  is_outrun: Bool,     // it would follow more seconds if it had no top speeds
   samples: List<Sample>,
 }
 
@@ -119,13 +120,16 @@ fn table_for(pass: Pass, antenna: Antenna, max_samples: Int) -> Table? {
   claim if result is some(table) { table.is_for(pass, antenna) }
   claim if result is none { antenna.is_best_track([], pass) }
 
-  followed = antenna.follow(pass)
+  var followed = antenna.follow(pass)
+  seconds_at_any_speed = followed.size
+  if antenna.speed is some(speed) { followed = antenna.pursue(pass, speed, none) }
   if followed.is_empty() { return none }
   Table {
     rise: pass.rise,
     set: pass.set,
     is_cut_short: pass.is_cut_short,
     is_partial: followed.size < pass.samples.size,
+    is_outrun: followed.size < seconds_at_any_speed,
     samples: thinning.thin(followed, max_samples),
   }
 }

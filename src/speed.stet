@@ -24,7 +24,7 @@ pub Speed is StandIn {
     }
   }
 
-  rejection = "must have an azimuth and an elevation, each 0.1 to 360 with at most two decimals"
+  rejection = "must have speeds for azimuth and elevation, 0.1 to 360, with at most two decimals"
 
   fn from_stand_in(take written: WrittenSpeed) -> Speed? {
     Speed { azimuth: try read_rate(written.azimuth), elevation: try read_rate(written.elevation) }

@@ -34,6 +34,7 @@ test "a table reads back, with its flags and its most extreme samples" {
     set: 64_900,
     is_cut_short: each(false, true),
     is_partial: each(false, true),
+    is_outrun: each(false, true),
     samples: [
       Sample { time: 100, azimuth: -108_000, elevation: -9_000 },
       Sample { time: 64_900, azimuth: 108_000, elevation: 9_000 },
