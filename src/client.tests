@@ -9,10 +9,16 @@ pub fn request(
   time: Int,
   size: Size = 1200,
   id: u32 = 7,
+  position: (Int, Int)? = none,
 ) -> List<u8> {
-  var bytes = copy "APQ1".bytes
+  var bytes = copy (if position is none { "APQ1" } else { "APQ2" }).bytes
   bytes.put_be32(id)
   bytes.put_be64(u64(time))
+  if position is some((azimuth, elevation)) {
+    bytes.put_be32(u32.wrap(azimuth))
+    bytes.put_be16(u16.wrap(elevation))
+  }
+
   for name in [satellite, station] {
     bytes.push(u8(name.size))
     bytes.extend(name)

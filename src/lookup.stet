@@ -9,6 +9,7 @@ spec fn spells_plan(reply: [u8], id: Int, plan: Plan) -> Bool {
     :pass(table) => wire.spells_table(reply, id, table)
     :no_pass(until) => wire.spells_no_pass(reply, id, until)
     :stale_orbit => wire.spells_refusal(reply, id, 5)
+    :no_speeds => wire.spells_refusal(reply, id, 6)
   }
 }
 
@@ -33,7 +34,7 @@ pub spec fn is_harmless(reply: [u8], catalog: Catalog, now: Moment, datagram: [u
 
 // Returns none if the datagram gets no reply.
 pub fn answer(catalog: Catalog, now: Moment, datagram: [u8]) -> List<u8>? {
-  claim (result is not none) == (datagram.size >= 9 and datagram.starts_with("APQ1"))
+  claim (result is not none) == wire.is_owed_a_reply(datagram)
   claim if result is some(reply) { reply.size <= min(datagram.size, 1_200) }
 
   // A datagram that spells no request is refused as malformed.
@@ -53,7 +54,14 @@ pub fn answer(catalog: Catalog, now: Moment, datagram: [u8]) -> List<u8>? {
         (some(orbit), some(station)) => spells_plan(
           reply,
           id,
-          planning.plan(orbit, station, request.time, now, wire.max_samples(datagram.size)),
+          planning.plan(
+            orbit,
+            station,
+            request.time,
+            request.position,
+            now,
+            wire.max_samples(datagram.size),
+          ),
         )
       }
     }
@@ -85,9 +93,11 @@ pub fn answer(catalog: Catalog, now: Moment, datagram: [u8]) -> List<u8>? {
     catalog.orbits.get(request.satellite) else return wire.refusal_reply(id, :unknown_satellite)
   station =
     catalog.stations.get(request.station) else return wire.refusal_reply(id, :unknown_station)
-  match planning.plan(orbit, station, request.time, now, wire.max_samples(datagram.size)) {
+  max_samples = wire.max_samples(datagram.size)
+  match planning.plan(orbit, station, request.time, request.position, now, max_samples) {
     :pass(table) => wire.pass_reply(id, table)
     :no_pass(until) => wire.no_pass_reply(id, until)
     :stale_orbit => wire.refusal_reply(id, :stale_orbit)
+    :no_speeds => wire.refusal_reply(id, :no_speeds)
   }
 }

@@ -139,6 +139,8 @@ test "a datagram that isn't a request gets no reply" {
     expect send("GET / HTTP/1.1\r\n\r\n").is_empty()
     expect send("APR1\0\0\0\x07\x02").is_empty()
     expect send("APQ1\0\0\0\x07").is_empty()
+    expect send("APQ2\0\0\0\x07").is_empty()
+    expect send("APQ3\0\0\0\x07\0").is_empty()
   })
 }
 
@@ -490,8 +492,8 @@ fn with_stations(stations: [u8] = paced_stations, scenario: fn()) {
   with_server(orbits_file, stations, scenario)
 }
 
-fn table_from(time: Int, size: Size = 64) -> Table {
-  read_pass(send(request("demo-1", "alps", time, size)))
+fn table_from(time: Int, position: (Int, Int)? = none, size: Size = 64) -> Table {
+  read_pass(send(request("demo-1", "alps", time, size, position: position)))
 }
 
 // Takes the flags as they're sent, and each sample's time, azimuth and elevation.
@@ -547,6 +549,102 @@ test "the same pass outruns a slow elevation" {
         (utc(9, 14, 41, day: 9), 77_43, 77_64),
         (utc(9, 17, 24, day: 9), 63_90, 13_36),
       ])
+  })
+}
+
+const table_a: Table = noon_table([-63_89, -41_67, 8_93, 80_23])
+const table_b: Table = noon_table([296_11, 318_33, 368_93, 440_23])
+
+test "the position matters only when time is short" {
+  with_stations(() => {
+    expect table_from(noon) == table_a
+    expect table_from(noon, (296_11, 5_79)) == table_a
+    expect table_from(noon, (1080_00, -90_00)) == table_a
+    expect table_from(utc(12, 23, 33), (296_11, 5_79)) == table_b
+  })
+}
+
+test "a move at exactly top speed is in time" {
+  with_stations(() => {
+    expect table_from(utc(12, 23, 33), (-33_89, 35_79)) == table_a
+
+    var late = Table { ..table_a, is_partial: true, is_outrun: true }
+    late.samples[0] = Sample { time: utc(12, 23, 44), azimuth: -63_81, elevation: 5_87 }
+    expect table_from(utc(12, 23, 33), (-33_88, 35_79)) == late
+    expect table_from(utc(12, 23, 33), (-33_89, 35_80)) == late
+  })
+}
+
+test "behind a mast, the next table starts on the turn that the antenna is on" {
+  stations = paced_stations.replace(
+    "[[0, 12], [45, 18.5], [90, 6], [150, 9], [200, 14], [270, 3.25], [320, 8]]",
+    "[[0, 6], [30, 6], [30.01, 60], [35, 60], [35.01, 6]]",
+  )
+  with_stations(stations, () => {
+    before = table_from(noon)
+    expect before.set == utc(12, 28, 8)
+    expect before.samples.last() == Sample { time: before.set, azimuth: 389_48, elevation: 34_34 }
+
+    var after = table_of(0, utc(12, 28, 17), utc(12, 31, 35), [
+      (utc(12, 28, 17), 395_33, 33_08),
+      (utc(12, 28, 52), 413_23, 26_87),
+      (utc(12, 29, 33), 426_20, 19_77),
+      (utc(12, 31, 35), 442_90, 6_06),
+    ])
+    expect table_from(utc(12, 28, 9), (389_48, 34_34)) == after
+
+    for edit sample in after.samples { sample.azimuth -= 360_00 }
+    expect table_from(utc(12, 28, 9)) == after
+  })
+}
+
+test "an antenna joins a pass late, or else is given the following one" {
+  with_stations(() => {
+    expect table_from(utc(12, 27, 0), (180_00, 90_00))
+      == table_of(6, utc(12, 27, 0), utc(12, 31, 4), [
+        (utc(12, 27, 54), 19_51, 35_71),
+        (utc(12, 28, 33), 44_46, 30_38),
+        (utc(12, 29, 12), 60_40, 23_25),
+        (utc(12, 31, 4), 80_23, 8_75),
+      ])
+
+    following = table_from(utc(12, 30, 50), (270_00, 90_00))
+    expect (following.flags(), following.rise, following.set) == (6, utc(14, 0, 33), utc(14, 8, 27))
+  })
+}
+
+// Returns the flags, and the first and the last samples.
+fn Table.outline(self) -> (Int, (Int, Int, Int), (Int, Int, Int)) {
+  samples = @samples.map(sample => (sample.time, sample.azimuth, sample.elevation))
+  (@flags(), samples[0], samples[samples.size - 1])
+}
+
+test "the position decides which side of a stop is followed" {
+  with_stations(paced_stations.replace("[-90, 450]", "[0, 360]"), () => {
+    rise = utc(12, 23, 43)
+    at_the_stop = (utc(12, 27, 28), 359_88, 35_73)
+    expect table_from(rise).outline() == (2, (rise, 296_11, 5_79), at_the_stop)
+    expect table_from(rise, (320_00, 5_00)).outline()
+      == (6, (utc(12, 23, 51), 296_73, 6_44), at_the_stop)
+    expect table_from(rise, (330_00, 5_00)).outline()
+      == (6, (utc(12, 27, 29), 62, 35_79), (utc(12, 31, 4), 80_23, 8_75))
+  })
+}
+
+test "a position for a station without speeds is refused, unless something else is wrong" {
+  with_server(three_day_orbits, paced_stations, () => {
+    stowed = (0, 90_00)
+    expect send(request("demo-1", "svalbard", new_year, 64, position: stowed))
+      == "APR1\0\0\0\x07\x06"
+    expect send(request("nothing", "svalbard", new_year, 64, position: stowed))[8] == 3
+    expect send(request("demo-1", "nowhere", new_year, 64, position: stowed))[8] == 4
+    expect send(request("demo-1", "svalbard", noon, 64, position: stowed))[8] == 5
+    for station in ["alps", "svalbard"] {
+      for position in [(1080_01, 0), (0, -90_01)] {
+        expect send(request("demo-1", station, noon, 64, position: position))
+          == "APR1\0\0\0\x07\x02"
+      }
+    }
   })
 }
 

@@ -8,7 +8,9 @@ import ./passes { Pass, is_clear_at, max_pass_seconds, points_at }
 import ./sky { View }
 import ./skyline { Skyline }
 import ./thinning
-import ./units { Sample, Time, full_turn, half_turn, is_in_time_order, last_time }
+import ./units {
+  Position, Sample, Time, full_turn, half_turn, is_in_time_order, last_time, origin_at,
+}
 
 // This bounds the work for one request. To look further ahead, the station asks again.
 const search_seconds = 86_400
@@ -22,7 +24,7 @@ pub data Table {
   samples: List<Sample>,
 }
 
-pub type Plan = pass(Table) | no_pass(until: Time) | stale_orbit
+pub type Plan = pass(Table) | no_pass(until: Time) | stale_orbit | no_speeds
 
 pub spec fn Table.is_in_order(self) -> Bool {
   @samples.size > 0
@@ -102,8 +104,8 @@ pub spec fn follows_a_long_pass(view: View, skyline: Skyline, time: Int) -> Bool
   every earlier in time - 18 * 3_600 - 1..time { is_clear_at(view, skyline, earlier) }
 }
 
-// Returns none if the antenna can't reach any of the pass.
-fn table_for(pass: Pass, antenna: Antenna, max_samples: Int) -> Table? {
+// Returns none if the antenna can't get to any of the pass.
+fn table_for(pass: Pass, antenna: Antenna, origin: Sample?, max_samples: Int) -> Table? {
   require max_samples >= 3
   claim (result is none) == antenna.follow(pass).is_empty()
   claim if result is some(table) {
@@ -122,7 +124,7 @@ fn table_for(pass: Pass, antenna: Antenna, max_samples: Int) -> Table? {
 
   var followed = antenna.follow(pass)
   seconds_at_any_speed = followed.size
-  if antenna.speed is some(speed) { followed = antenna.pursue(pass, speed, none) }
+  if antenna.speed is some(speed) { followed = antenna.pursue(pass, speed, origin) }
   if followed.is_empty() { return none }
   Table {
     rise: pass.rise,
@@ -134,8 +136,16 @@ fn table_for(pass: Pass, antenna: Antenna, max_samples: Int) -> Table? {
   }
 }
 
-// Plans the first pass from `time` on that the antenna can reach. `now` is the server's own time.
-pub fn plan(orbit: Orbit, station: Station, time: Time, now: Moment, max_samples: Int) -> Plan {
+// Plans the first pass from `time` on that the antenna can get to. `position` is where it is at
+// `time`, and `now` is the server's own time.
+pub fn plan(
+  orbit: Orbit,
+  station: Station,
+  time: Time,
+  position: Position?,
+  now: Moment,
+  max_samples: Int,
+) -> Plan {
   require max_samples >= 3
   claim (result is :stale_orbit)
     == not (orbit.is_within_age_limit(now.micros()) and orbit.is_within_age_limit(time * 1_000_000))
@@ -183,7 +193,7 @@ pub fn plan(orbit: Orbit, station: Station, time: Time, now: Moment, max_samples
             and follows_a_long_pass(seen, station.skyline, table.rise))
           or not is_clear_at(seen, station.skyline, table.rise - 1))
       :no_pass(until) => is_out_of_reach(seen, orbit, station, time, until + 1)
-      :stale_orbit => true
+      :stale_orbit | :no_speeds => true
     }
   }
 
@@ -191,6 +201,9 @@ pub fn plan(orbit: Orbit, station: Station, time: Time, now: Moment, max_samples
     return :stale_orbit
   }
 
+  if position is not none and station.antenna.speed is none { return :no_speeds }
+
+  origin = origin_at(time, position)
   view = View(orbit, station.site)
   last_set = min(orbit.expiry(), last_time)
   last_rise = min(time + search_seconds, last_set)
@@ -208,7 +221,7 @@ pub fn plan(orbit: Orbit, station: Station, time: Time, now: Moment, max_samples
 
     pass = passes.next_pass(view, station.skyline, from, last_rise, last_set)
       else return :no_pass(last_rise)
-    if table_for(pass, station.antenna, max_samples) is some(table) {
+    if table_for(pass, station.antenna, origin, max_samples) is some(table) {
       prove is_clear_at(view, station.skyline, pass.rise) by {
         prove points_at(view, pass.samples[0])
       }

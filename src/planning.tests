@@ -11,7 +11,7 @@ const open_station: Station = Station {
 }
 
 fn plan_at(orbit: Orbit, station: Station, time: Time) -> Plan {
-  plan(orbit, station, time, orbit.epoch, 146)
+  plan(orbit, station, time, none, orbit.epoch, 146)
 }
 
 fn table_at(orbit: Orbit, station: Station, time: Time) -> Table {
@@ -48,7 +48,8 @@ test "old data is refused, by the time asked or by the server's clock" {
   expect plan_at(geostationary, open_station, new_year + each(-72, 72) * hour) is :pass(_)
   expect plan_at(geostationary, open_station, new_year + each(-72 * hour - 1, 72 * hour + 1))
     == :stale_orbit
-  expect plan(geostationary, open_station, new_year, geostationary.epoch + 73h, 146) == :stale_orbit
+  expect plan(geostationary, open_station, new_year, none, geostationary.epoch + 73h, 146)
+    == :stale_orbit
 }
 
 test "a table ends when its data expires" {
@@ -90,7 +91,7 @@ test "each sample aims at the satellite, and no earlier pass could be reached" (
       }
     }
     :no_pass(until) => quiet_until = until
-    :stale_orbit => panic("it's at its epoch")
+    :stale_orbit | :no_speeds => panic("it's at its epoch, and gave no position")
   }
 
   for time in new_year..=quiet_until {

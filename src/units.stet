@@ -27,6 +27,15 @@ pub type Azimuth = Int where -max_turns * full_turn <= it <= max_turns * full_tu
 
 pub data Sample { time: Time, azimuth: Azimuth, elevation: Elevation }
 
+// Where a station says that its antenna's axes are. They may be stowed outside its limits.
+pub data Position { azimuth: Azimuth, elevation: Elevation }
+
+// Returns where the antenna sets off from, if that's known.
+pub fn origin_at(time: Time, position: Position?) -> Sample? {
+  Position { azimuth, elevation } = try position
+  Sample { time, azimuth, elevation }
+}
+
 pub spec fn is_in_time_order(samples: [Sample]) -> Bool {
   every j in 0..samples.size {
     every i in 0..j { samples[i].time < samples[j].time }

@@ -1,9 +1,10 @@
 // The bytes of requests and replies. README.md describes them for those who write clients.
 import cursor
 import ./planning { Table }
-import ./units { Sample, Time }
+import ./units { Azimuth, Elevation, Position, Sample, Time }
 
-const request_mark = "APQ1"
+const plain_request_mark = "APQ1"
+const position_request_mark = "APQ2"
 const reply_mark = "APR1"
 
 // Every reply begins with its mark, the request's id and a status.
@@ -22,7 +23,7 @@ const max_reply_size = 1_200
 // request with zeros, to at least this size.
 pub const min_request_size = 64
 
-pub data Request { time: Time, satellite: Text, station: Text }
+pub data Request { time: Time, position: Position? = none, satellite: Text, station: Text }
 
 const pass_status: u8 = 0
 const no_pass_status: u8 = 1
@@ -32,15 +33,22 @@ pub table Refusal   | status: u8 {
   unknown_satellite | 3
   unknown_station   | 4
   stale_orbit       | 5
+  no_speeds         | 6
+}
+
+pub spec fn is_owed_a_reply(datagram: [u8]) -> Bool {
+  datagram.size >= 9 and (datagram.starts_with("APQ1") or datagram.starts_with("APQ2"))
 }
 
 // Returns none for a datagram that mustn't be answered. That includes a reply, since two servers
 // that refused each other's replies would never stop.
 pub fn request_id(datagram: [u8]) -> u32? {
-  claim (result is not none) == (datagram.size >= 9 and datagram.starts_with("APQ1"))
+  claim (result is not none) == is_owed_a_reply(datagram)
   claim if result is some(id) { datagram.be32(4) == id }
 
-  if datagram.size < reply_head_size or not datagram.starts_with(request_mark) { return none }
+  is_marked =
+    datagram.starts_with(plain_request_mark) or datagram.starts_with(position_request_mark)
+  if datagram.size < reply_head_size or not is_marked { return none }
   datagram.be32(4)
 }
 
@@ -49,18 +57,35 @@ fn read_name(edit fields: cursor.Cursor) -> Text {
   fields.bytes(size).utf8() else fail Refusal.bad_request
 }
 
+fn read_position(edit fields: cursor.Cursor) -> Position {
+  azimuth = Azimuth.of(i32.wrap(fields.be32())) else fail Refusal.bad_request
+  elevation = Elevation.of(i16.wrap(fields.be16())) else fail Refusal.bad_request
+  Position { azimuth, elevation }
+}
+
+spec fn spells_position(datagram: [u8], position: Position?) -> Bool {
+  Position { azimuth, elevation } = position else return not datagram.starts_with("APQ2")
+  datagram.starts_with("APQ2")
+    and datagram.be32(16) is some(sent_azimuth)
+    and signed(sent_azimuth, 1 << 32) == azimuth
+    and datagram.be16(20) is some(sent_elevation)
+    and signed(sent_elevation, 1 << 16) == elevation
+}
+
 spec fn spells_name(datagram: [u8], at: Int, name: [u8]) -> Bool {
   datagram.get(at) is some(size) and size == name.size and appears_at(datagram, name, at + 1)
 }
 
 // True if what follows the mark and the id is this request, as README.md lays it out.
 pub spec fn spells_request(datagram: [u8], request: Request) -> Bool {
+  names = if request.position is none { 16 } else { 22 }
   datagram.size >= 64
     and datagram.be64(8) is some(time)
     and time == request.time
-    and spells_name(datagram, 16, request.satellite)
-    and spells_name(datagram, 17 + request.satellite.size, request.station)
-    and every at in 18 + request.satellite.size + request.station.size..datagram.size {
+    and spells_position(datagram, request.position)
+    and spells_name(datagram, names, request.satellite)
+    and spells_name(datagram, names + 1 + request.satellite.size, request.station)
+    and every at in names + 2 + request.satellite.size + request.station.size..datagram.size {
       datagram[at] == 0
     }
 }
@@ -76,10 +101,16 @@ pub fn read_request(datagram: [u8]) -> Request fails Refusal {
   var fields = cursor.new(datagram[8..])
   {
     time = Time.of(fields.be64()) else fail Refusal.bad_request
+    position: Position? = if datagram.starts_with(position_request_mark) {
+      read_position(edit fields)
+    } else {
+      none
+    }
+
     satellite = read_name(edit fields)
     station = read_name(edit fields)
     if fields.rest.any(byte => byte != 0) { fail Refusal.bad_request }
-    Request { time, satellite, station }
+    Request { time, position, satellite, station }
   } catch cursor.Error(_) {
     fail Refusal.bad_request
   }

@@ -6,6 +6,26 @@ test "a request reads back" (time: Time) {
   expect read_request(bytes) == Request { time, satellite: "Ørsted", station: "Tromsø" }
 }
 
+test "a request with a position reads back" (time: Time, position: Position) {
+  bytes = request("a", "b", time, id: 9, position: (position.azimuth, position.elevation))
+  expect request_id(bytes) == 9
+  expect read_request(bytes) == Request { time, position, satellite: "a", station: "b" }
+}
+
+test "a position may be at ±1080° and ±90°, and no further" {
+  sign = each(-1, 1)
+  expect read_request(request("a", "b", 5, position: (sign * 1080_00, sign * 90_00))) succeeds
+
+  position = each((sign * 1080_01, 0), (0, sign * 90_01), (-(1 << 31), 0), (0, -(1 << 15)))
+  expect read_request(request("a", "b", 5, position: position)) fails :bad_request
+}
+
+test "a request with a position is padded in the same way" {
+  expect read_request(request("a", "b", 5, size: 64, position: (1, 1))) succeeds
+  expect read_request(request("a", "b", 5, size: 63, position: (1, 1))) fails :bad_request
+  expect read_request(request("a", "b", 5, position: (1, 1)) + [1]) fails :bad_request
+}
+
 test "a request has to be padded, and only with zeros" {
   expect read_request(request("a", "b", 5, size: 64)).time == 5
   expect read_request(request("a", "b", 5, size: 63)) fails :bad_request
