@@ -1,0 +1,43 @@
+#!/usr/bin/env python3
+"""Runs the example client against the built server, with and without a position."""
+import json
+import subprocess
+import sys
+from pathlib import Path
+
+EXAMPLE = Path(__file__).resolve().parent.parent / "example"
+sys.dont_write_bytecode = True
+
+from support.server import ADDRESS, running
+
+
+def run(station, time, *options):
+    command = [sys.executable, EXAMPLE / "ask.py", "%s:%d" % ADDRESS, "demo-1", station]
+    command += ["--time", f"2027-01-07T{time}Z", "--size", "64", *options]
+    return subprocess.run(command, capture_output=True, text=True)
+
+
+stations = json.loads((EXAMPLE / "stations.json").read_text())
+stations["alps"]["antenna"]["speed"] = {"azimuth": 3, "elevation": 3}
+
+with running(stations, json.loads((EXAMPLE / "orbits.json").read_text())):
+    assert run("alps", "12:27:00", "--position", "180", "90").stdout.splitlines() == [
+        "rise 2027-01-07T12:27:00Z",
+        "set  2027-01-07T12:31:04Z",
+        "the antenna can't reach all of this pass",
+        "it would follow more of it if it were faster",
+        "2027-01-07T12:27:54Z  az   19.51  el 35.71",
+        "2027-01-07T12:28:33Z  az   44.46  el 30.38",
+        "2027-01-07T12:29:12Z  az   60.40  el 23.25",
+        "2027-01-07T12:31:04Z  az   80.23  el  8.75",
+    ]
+
+    # This is exactly in time, so a position that was rounded the wrong way would lose a second.
+    whole = run("alps", "12:00:00").stdout
+    assert "az  -63.89" in whole and "reach" not in whole and "faster" not in whole
+    assert run("alps", "12:23:33", "--position", "-33.89", "35.79").stdout == whole
+    assert "faster" in run("alps", "12:23:33", "--position", "-33.88", "35.79").stdout
+
+    refused = run("svalbard", "12:00:00", "--position", "0", "90")
+    assert refused.returncode == 1 and "no top speeds" in refused.stderr
+    assert run("alps", "12:00:00", "--position", "0", "1000").returncode == 2
