@@ -77,6 +77,25 @@ fn Antenna.turns_after(self, before: TurnSet, from: Waypoint, to: Waypoint) -> T
   after
 }
 
+// True if every way goes from one waypoint to the next on the turn that it was on.
+fn Antenna.keeps_its_turn(self, from: Waypoint, to: Waypoint) -> Bool {
+  ways = ways_between(from, to)
+  ways.fewest == 0 and ways.most == 0 and @turns_facing(from) == @turns_facing(to)
+}
+
+// Returns the first waypoint after `from` that would be in time on the nearest turn, or else the
+// number of waypoints. None before it is in time on any turn.
+fn first_chance(speed: Speed, points: [Waypoint], from: Size) -> Size {
+  start = points[from]
+  for at in from + 1..points.size {
+    point = points[at]
+    swing = shorter_swing(start.bearing, point.bearing)
+    if speed.covers(swing, point.elevation - start.elevation, point.time - start.time) { return at }
+  }
+
+  points.size
+}
+
 // The waypoint and the turn to take next, and the score of all that's taken from there on.
 data Onward { at: Size, turns: Int, score: Score }
 
@@ -92,19 +111,26 @@ fn Antenna.score_from(self, azimuth: Int, onward: Onward) -> Score {
 
 // Returns the best place to rejoin the satellite after taking a waypoint. A way can fork while the
 // antenna is behind, and each fork is rejoined at its first waypoint that's in time.
+//
+// A slow antenna can be behind for half an hour, so this skips the waypoints before `chance`. It
+// stops at the end of each leg, where a way may fork, change its turn or meet a stop.
 fn Antenna.best_onward(
   self,
   speed: Speed,
   points: [Waypoint],
+  leg_ends: [Size],
   onwards: [Onwards],
   from: Size,
   from_turns: Int,
+  chance: Size,
 ) -> Onward {
   taken = points[from].sample_on(from_turns)
   var best = nowhere, best_swing = 0, behind = [false; turn_count]
   behind[from_turns + max_turns] = true
-  for at in from + 1..points.size {
-    behind = @turns_after(behind, points[at - 1], points[at])
+  var at = from
+  while at + 1 < points.size and behind.has(true) {
+    behind = @turns_after(behind, points[at], points[at + 1])
+    at = max(at + 1, min(chance, leg_ends[at + 1]))
     for turns in -max_turns..max_turns + 1 {
       if not behind[turns + max_turns] { continue }
       sample = points[at].sample_on(turns)
@@ -118,20 +144,33 @@ fn Antenna.best_onward(
         best_swing = swing
       }
     }
-
-    if not behind.has(true) { break }
   }
 
   best
 }
 
+// A leg is a run of waypoints along which every way keeps its turn. Returns the last waypoint of
+// each one's leg.
+fn Antenna.leg_ends(self, points: [Waypoint]) -> List<Size> {
+  var ends = List.filled(points.size, Size(0))
+  for at in reverse 0..points.size {
+    goes_on = at + 1 < points.size and @keeps_its_turn(points[at], points[at + 1])
+    ends[at] = if goes_on { ends[at + 1] } else { at }
+  }
+
+  ends
+}
+
 // It works back from the last waypoint, since the best fork depends on what's still to come.
 fn Antenna.choose_onwards(self, speed: Speed, points: [Waypoint]) -> List<Onwards> {
+  leg_ends = @leg_ends(points)
   var onwards = List.filled(points.size, [nowhere; turn_count])
   for at in reverse 0..points.size {
     (fewest, most) = @turns_facing(points[at])
+    chance = first_chance(speed, points, at)
     for turns in fewest..most + 1 {
-      onwards[at][turns + max_turns] = @best_onward(speed, points, onwards, at, turns)
+      onwards[at][turns + max_turns] =
+        @best_onward(speed, points, leg_ends, onwards, at, turns, chance)
     }
   }
 

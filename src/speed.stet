@@ -42,10 +42,13 @@ pub spec fn Speed.can_start(self, origin: Sample?, first: Sample) -> Bool {
   if origin is some(position) { @is_in_time(position, first) } else { true }
 }
 
+// True if the axes can change by this much in this time.
+pub fn Speed.covers(self, across: Int, up: Int, seconds: Int) -> Bool {
+  across.abs() <= @azimuth * seconds and up.abs() <= @elevation * seconds
+}
+
 pub fn Speed.allows(self, from: Sample, to: Sample) -> Bool {
   claim result == @is_in_time(from, to)
 
-  seconds = to.time - from.time
-  (to.azimuth - from.azimuth).abs() <= @azimuth * seconds
-    and (to.elevation - from.elevation).abs() <= @elevation * seconds
+  @covers(to.azimuth - from.azimuth, to.elevation - from.elevation, to.time - from.time)
 }

@@ -12,7 +12,7 @@ from pathlib import Path
 sys.dont_write_bytecode = True
 sys.path.append(str(Path(__file__).resolve().parent.parent / "example"))
 
-from ask import NoPass, Refused, ask, request, utc
+from ask import NoPass, Refused, Sample, ask, request, utc
 from support.server import ADDRESS, running
 
 START = 1798761600
@@ -51,6 +51,11 @@ stations["well"] = station([[b / 100, 90 if b else -90] for b in range(36000)])
 stations["well"]["antenna"]["elevation"] = [0, 90]
 stations[LONGEST_NAME] = station([[b / 100, -90] for b in range(36000)])
 
+# The slowest antenna, under an endless pass of the fastest orbit, is behind for longest.
+orbits["fastest"] = orbit(6479, 0, 180, -3)
+stations["slow"] = station(stations[LONGEST_NAME]["skyline"], 10)
+stations["slow"]["antenna"]["speed"] = {"azimuth": 0.1, "elevation": 0.1}
+
 
 def timed(label, work):
     began = time.monotonic()
@@ -65,6 +70,17 @@ def check_costliest():
     for satellite in (LONGEST_NAME, "low-1"):
         answer = timed("longest pass", lambda: ask(ADDRESS, satellite, LONGEST_NAME, START, 65507))
         assert answer.is_cut_short and answer.set == START + 64800 and 3 <= len(answer.samples) <= 146
+
+
+def check_slowest_antenna():
+    for satellite in (LONGEST_NAME, "fastest"):
+        for position in (None, (-1080, 90)):
+            answer = timed("slowest antenna", lambda: ask(ADDRESS, satellite, "slow", START, 1200, position))
+            assert answer.set == START + 64800 and (answer.is_outrun or satellite == LONGEST_NAME)
+            path = ([Sample(START, *position)] if position else []) + answer.samples
+            for a, b in zip(path, path[1:]):
+                move = max(abs(b.azimuth - a.azimuth), abs(b.elevation - a.elevation))
+                assert round(move * 100) <= 10 * (b.time - a.time)
 
 
 def check_crowd():
@@ -128,6 +144,7 @@ def check_reloads(server):
 
 with running(stations, orbits) as server:
     check_costliest()
+    check_slowest_antenna()
     check_crowd()
     check_burst()
     check_junk()
