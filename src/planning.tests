@@ -1,6 +1,7 @@
 import ./fixtures {
   AnyHills, AnyOrbit, AnySite, alps, geostationary, hills, limits, low_orbit, new_year,
 }
+import ./speed { Speed }
 
 const hour = 3_600
 
@@ -146,4 +147,86 @@ test "a pass that goes over half a turn while it's too high is followed again as
   table = table_at(orbit, Station { ..open_station, antenna }, new_year)
   expect table.samples.first() == whole.samples.first()
   expect table.samples.last() == whole.samples.last() and table.is_partial
+}
+
+fn at_speed(station: Station, azimuth: Int, elevation: Int) -> Station {
+  Station { ..station, antenna: Antenna { ..station.antenna, speed: Speed { azimuth, elevation } } }
+}
+
+test "an antenna that's fast enough gets the table that it would without speeds" {
+  (orbit, place) =
+    each((low_orbit, open_station), (Orbit { ..low_orbit, inclination: 0.0 }, equator))
+  station = Station {
+    ..place,
+    antenna: limits(each((-180, 180), (0, 360), (-1_080, 1_080)), (5, each(60, 90))),
+  }
+
+  var time = new_year
+  for _ in 0..8 {
+    table = table_at(orbit, station, time)
+    expect table_at(orbit, at_speed(station, 360_00, 360_00), time) == table
+    time = table.set + 1
+  }
+}
+
+test "an antenna that has hours of unwinding to do is given the first pass after that" {
+  station = at_speed(Station { ..open_station, antenna: limits((0, 360)) }, 10, 10)
+  stowed = Position { azimuth: -1080_00, elevation: 0 }
+  :pass(table) = plan(geostationary, station, new_year, stowed, geostationary.epoch, 3)
+    else panic("it never sets")
+  first = table.samples[0]
+  expect table.rise == new_year and table.is_outrun
+  expect first.time - new_year == (first.azimuth + 1080_00).ceil_div(10)
+
+  expiring = new_year + 71 * hour
+  expect plan(geostationary, station, expiring, stowed, geostationary.epoch, 3)
+    == :no_pass(new_year + 72 * hour)
+}
+
+test "no table is too fast for its antenna, and none that it could get to is passed over" (
+  any_orbit: AnyOrbit,
+  site: AnySite,
+  any_hills: AnyHills,
+  rates: (u8, u8),
+  position: Position,
+  room: u8,
+) {
+  orbit = Orbit {
+    ..AnyOrbit { ..any_orbit, perigee_km: any_orbit.perigee_km % 2_000 }.orbit(),
+    max_age_hours: 4,
+  }
+
+  (across, up) = (10 + Int(rates.0), 10 + Int(rates.1))
+  antenna = limits((-90, 450), (5, 80))
+  station =
+    at_speed(Station { site: site.site(), skyline: any_hills.skyline(), antenna }, across, up)
+  view = View(orbit, station.site)
+  var quiet_until = new_year
+  match plan(orbit, station, new_year, position, orbit.epoch, 3 + Int(room) % 144) {
+    :pass(table) => {
+      quiet_until = table.rise - 1
+      expect table.is_partial or not table.is_outrun
+
+      var last = Sample { time: new_year, azimuth: position.azimuth, elevation: position.elevation }
+      for sample in table.samples {
+        expect (sample.azimuth - last.azimuth).abs() <= across * (sample.time - last.time)
+        expect (sample.elevation - last.elevation).abs() <= up * (sample.time - last.time)
+        last = sample
+      }
+    }
+    :no_pass(until) => quiet_until = until
+    :stale_orbit | :no_speeds => panic("it's at its epoch, and has speeds")
+  }
+
+  for time in new_year..=quiet_until {
+    look = view.look(time)
+    can_tilt = 5_00 <= look.elevation <= 80_00
+      and (look.elevation - position.elevation).abs() <= up * (time - new_year)
+    can_turn = [look.bearing - 360_00, look.bearing, look.bearing + 360_00].any(azimuth => {
+      -90_00 <= azimuth <= 450_00
+        and (azimuth - position.azimuth).abs() <= across * (time - new_year)
+    })
+
+    expect not (can_tilt and can_turn and station.skyline.is_clear(look.bearing, look.elevation))
+  }
 }
