@@ -1,5 +1,5 @@
 // An antenna's rotation limits, and how it follows a pass within them.
-part pursuit, proofs/antenna
+part pursuit, proofs/antenna, proofs/pursuit
 
 import json { Json }
 import ./passes { Pass, max_pass_seconds }
@@ -111,6 +111,8 @@ pub spec fn Antenna.is_track(self, track: [Sample], pass: Pass) -> Bool {
 
 // Returns how near a track comes to a stop in azimuth.
 pub spec fn Antenna.slack(self, track: [Sample]) -> Int {
+  claim result <= max_turns * full_turn
+
   first = track.first() else return max_turns * full_turn
   min(min(first.azimuth - @min_azimuth, @max_azimuth - first.azimuth), @slack(track[1..]))
 }
@@ -125,6 +127,32 @@ pub spec fn Antenna.is_best_track(self, track: [Sample], pass: Pass) -> Bool {
   @is_track(track, pass) and every other: List<Sample> {
     if @is_track(other, pass) { @rank(other) <= @rank(track) }
   }
+}
+
+// A drive stays on the satellite, and within the antenna's limits and speeds. It may leave out any
+// seconds, but if it has them all, it's a track.
+pub spec fn Antenna.is_drive(self, drive: [Sample], pass: Pass, origin: Sample?) -> Bool {
+  is_in_time_order(drive)
+    and every sample in drive { @can_reach(sample) and pass.is_aimed_at_by(sample) }
+    and @can_keep_up(origin, drive)
+    and (drive.size < pass.samples.size or @is_track(drive, pass))
+}
+
+// True if no track that the antenna could keep up with has more seconds.
+pub spec fn Antenna.is_longest_drive(self, drive: [Sample], pass: Pass, origin: Sample?) -> Bool {
+  @is_drive(drive, pass, origin) and every other: List<Sample> {
+    if @is_track(other, pass) and @can_keep_up(origin, other) { other.size <= drive.size }
+  }
+}
+
+// True if these are the seconds that the rules give this antenna, with top speeds or without.
+pub spec fn Antenna.is_best_drive(self, drive: [Sample], pass: Pass, origin: Sample?) -> Bool {
+  @is_longest_drive(drive, pass, origin)
+    and if @speed is some(speed) {
+      @is_best_pursuit(drive, pass, speed, origin)
+    } else {
+      @is_best_track(drive, pass) and @loses_nothing_to_the_cable(drive, pass)
+    }
 }
 
 // True if these azimuths face the satellite at each second of the pass, whatever its elevation,

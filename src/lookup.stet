@@ -1,7 +1,8 @@
 // Turns a request into its reply.
+import ./antenna { Antenna }
 import ./catalog { Catalog }
-import ./planning { Plan }
-import ./units { Sample }
+import ./planning { Plan, Table }
+import ./units { Position, Sample, origin_at }
 import ./wire { Request }
 
 spec fn spells_plan(reply: [u8], id: Int, plan: Plan) -> Bool {
@@ -13,8 +14,31 @@ spec fn spells_plan(reply: [u8], id: Int, plan: Plan) -> Bool {
   }
 }
 
+// True if the antenna is fast enough to get from the request's position to whatever can be read as
+// the reply's first sample, and from each sample to the next.
+spec fn is_slow_enough(reply: [u8], rise: Int, antenna: Antenna, request: Request) -> Bool {
+  every at in 0..(reply.size - 28) / 8 {
+    every sample: Sample {
+      if wire.spells_sample(reply[28 + 8 * at..36 + 8 * at], rise, sample) {
+        if at > 0 {
+          every before: Sample {
+            if wire.spells_sample(reply[20 + 8 * at..28 + 8 * at], rise, before) {
+              antenna.can_get_to(before, sample)
+            }
+          }
+        } else if request.position is some(Position { azimuth, elevation }) {
+          antenna.speed is some(speed)
+            and speed.is_in_time(Sample { time: request.time, azimuth, elevation }, sample)
+        } else {
+          true
+        }
+      }
+    }
+  }
+}
+
 // True if whatever can be read as a sample in the reply is safe for the station that was named, and
-// the named satellite's data is within its age limit at `now`.
+// in time, and the named satellite's data is within its age limit at `now`.
 pub spec fn is_harmless(reply: [u8], catalog: Catalog, now: Moment, datagram: [u8]) -> Bool {
   reply.size <= 28 or any request: Request {
     wire.spells_request(datagram, request)
@@ -22,6 +46,7 @@ pub spec fn is_harmless(reply: [u8], catalog: Catalog, now: Moment, datagram: [u
       and catalog.stations.get(request.station) is some(station)
       and orbit.is_within_age_limit(now.micros())
       and reply.be64(12) is some(rise)
+      and is_slow_enough(reply, rise, station.antenna, request)
       and every at in 0..(reply.size - 28) / 8 {
         every sample: Sample {
           if wire.spells_sample(reply[28 + 8 * at..36 + 8 * at], rise, sample) {
@@ -29,6 +54,27 @@ pub spec fn is_harmless(reply: [u8], catalog: Catalog, now: Moment, datagram: [u
           }
         }
       }
+  }
+}
+
+proof fn paced_table_is_slow_enough(
+  reply: [u8],
+  id: Int,
+  table: Table,
+  antenna: Antenna,
+  request: Request,
+) {
+  require wire.spells_table(reply, id, table)
+  require antenna.can_keep_up(origin_at(request.time, request.position), table.samples)
+  require request.position is none or antenna.speed is not none
+  claim is_slow_enough(reply, table.rise, antenna, request)
+
+  prove every at in 0..table.samples.size {
+    every sample: Sample {
+      if wire.spells_sample(reply[28 + 8 * at..36 + 8 * at], table.rise, sample) {
+        sample == table.samples[at]
+      }
+    }
   }
 }
 
@@ -89,13 +135,18 @@ pub fn answer(catalog: Catalog, now: Moment, datagram: [u8]) -> List<u8>? {
 
   id = try wire.request_id(datagram)
   request = wire.read_request(datagram) catch refusal { return wire.refusal_reply(id, refusal) }
+  spec asked = request
   orbit =
     catalog.orbits.get(request.satellite) else return wire.refusal_reply(id, :unknown_satellite)
   station =
     catalog.stations.get(request.station) else return wire.refusal_reply(id, :unknown_station)
   max_samples = wire.max_samples(datagram.size)
   match planning.plan(orbit, station, request.time, request.position, now, max_samples) {
-    :pass(table) => wire.pass_reply(id, table)
+    :pass(table) => {
+      reply = wire.pass_reply(id, table)
+      proof paced_table_is_slow_enough(reply, id, table, station.antenna, asked)
+      reply
+    }
     :no_pass(until) => wire.no_pass_reply(id, until)
     :stale_orbit => wire.refusal_reply(id, :stale_orbit)
     :no_speeds => wire.refusal_reply(id, :no_speeds)

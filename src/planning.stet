@@ -40,17 +40,19 @@ pub spec fn is_safe(sample: Sample, orbit: Orbit, station: Station) -> Bool {
     and orbit.is_within_age_limit(sample.time * 1_000_000)
 }
 
-// True if the table has the pass's times and flags, and is a thinning of the antenna's best track.
-pub spec fn Table.is_for(self, pass: Pass, antenna: Antenna) -> Bool {
+// True if the table has the pass's times and flags, and is a thinning of the antenna's best drive.
+pub spec fn Table.is_for(self, pass: Pass, antenna: Antenna, origin: Sample?) -> Bool {
   @rise == pass.rise
     and @set == pass.set
     and @is_cut_short == pass.is_cut_short
-    and any track: List<Sample> {
-      antenna.is_best_track(track, pass)
-        and antenna.loses_nothing_to_the_cable(track, pass)
-        and @is_partial == (track.size < pass.samples.size)
-        and thinning.keeps_first_highest_and_last(@samples, track)
-        and every sample in @samples { track.has(sample) }
+    and any drive: List<Sample> {
+      antenna.is_best_drive(drive, pass, origin)
+        and @is_partial == (drive.size < pass.samples.size)
+        and thinning.keeps_first_highest_and_last(@samples, drive)
+        and (every sample in @samples { drive.has(sample) })
+        and any track: List<Sample> {
+          antenna.is_best_track(track, pass) and @is_outrun == (drive.size < track.size)
+        }
     }
 }
 
@@ -71,8 +73,16 @@ pub spec fn is_whole_drive(
     }
 }
 
-pub spec fn can_follow_whole(view: View, antenna: Antenna, rise: Int, set: Int) -> Bool {
-  any drive: List<Sample> { is_whole_drive(drive, view, antenna, rise, set) }
+pub spec fn can_follow_whole(
+  view: View,
+  antenna: Antenna,
+  origin: Sample?,
+  rise: Int,
+  set: Int,
+) -> Bool {
+  any drive: List<Sample> {
+    is_whole_drive(drive, view, antenna, rise, set) and antenna.can_keep_up(origin, drive)
+  }
 }
 
 // True if the samples begin at the rise, end at the set, and include the satellite's highest point.
@@ -86,16 +96,19 @@ pub spec fn Table.spans_its_pass(self, view: View) -> Bool {
   }
 }
 
-// True if there's no safe way to aim at the satellite, from `from` until just before `to`.
+// True if there's no safe way to aim at the satellite in time, from `from` until just before `to`.
 pub spec fn is_out_of_reach(
   view: View,
   orbit: Orbit,
   station: Station,
+  origin: Sample?,
   from: Int,
   to: Int,
 ) -> Bool {
   every sample: Sample {
-    if from <= sample.time < to and points_at(view, sample) { not is_safe(sample, orbit, station) }
+    if from <= sample.time < to and points_at(view, sample) {
+      not (is_safe(sample, orbit, station) and station.antenna.can_get_to(origin, sample))
+    }
   }
 }
 
@@ -107,32 +120,41 @@ pub spec fn follows_a_long_pass(view: View, skyline: Skyline, time: Int) -> Bool
 // Returns none if the antenna can't get to any of the pass.
 fn table_for(pass: Pass, antenna: Antenna, origin: Sample?, max_samples: Int) -> Table? {
   require max_samples >= 3
-  claim (result is none) == antenna.follow(pass).is_empty()
   claim if result is some(table) {
     table.rise == pass.rise
       and table.set == pass.set
       and table.is_in_order()
       and table.samples.size <= max_samples
-      and thinning.keeps_first_highest_and_last(table.samples, antenna.follow(pass))
+      and antenna.can_keep_up(origin, table.samples)
       and every sample in table.samples {
         antenna.can_reach(sample) and pass.is_aimed_at_by(sample)
       }
   }
 
-  claim if result is some(table) { table.is_for(pass, antenna) }
-  claim if result is none { antenna.is_best_track([], pass) }
+  claim if result is some(table) { table.is_for(pass, antenna, origin) }
+  claim if result is some(table) and table.is_outrun {
+    table.is_partial and antenna.speed is not none
+  }
+
+  claim if result is none { antenna.is_longest_drive([], pass, origin) }
 
   var followed = antenna.follow(pass)
+  spec track = followed
+  proof antenna.track_fits_its_pass(track, pass)
   seconds_at_any_speed = followed.size
   if antenna.speed is some(speed) { followed = antenna.pursue(pass, speed, origin) }
+  prove antenna.is_best_drive(followed, pass, origin)
   if followed.is_empty() { return none }
+
+  samples = thinning.thin(followed, max_samples)
+  proof thinning_keeps_the_pace(antenna, origin, followed, samples)
   Table {
     rise: pass.rise,
     set: pass.set,
     is_cut_short: pass.is_cut_short,
     is_partial: followed.size < pass.samples.size,
     is_outrun: followed.size < seconds_at_any_speed,
-    samples: thinning.thin(followed, max_samples),
+    samples,
   }
 }
 
@@ -149,6 +171,8 @@ pub fn plan(
   require max_samples >= 3
   claim (result is :stale_orbit)
     == not (orbit.is_within_age_limit(now.micros()) and orbit.is_within_age_limit(time * 1_000_000))
+  claim (result is :no_speeds)
+    == (result is not :stale_orbit and position is not none and station.antenna.speed is none)
   claim if result is :pass(table) {
     table.rise >= time
       and table.is_in_order()
@@ -157,12 +181,20 @@ pub fn plan(
       and every sample in table.samples { is_safe(sample, orbit, station) }
   }
 
-  // The table is for a pass that the station really sees, and no other track of it is better.
+  // No move in the table is too fast, and only an antenna that lost seconds to its speeds is told
+  // so.
+  spec parked = origin_at(time, position)
+  claim if result is :pass(table) {
+    station.antenna.can_keep_up(parked, table.samples)
+      and (not table.is_outrun or (table.is_partial and station.antenna.speed is not none))
+  }
+
+  // The table is for a pass that the station really sees, and no other way to follow it is better.
   spec seen = View(orbit, station.site)
   claim if result is :pass(table) {
     any pass: Pass {
       pass.is_seen(seen, station.skyline, min(orbit.expiry(), last_time))
-        and table.is_for(pass, station.antenna)
+        and table.is_for(pass, station.antenna, parked)
     }
   }
 
@@ -170,7 +202,8 @@ pub fn plan(
   // follow, and a table that isn't called partial has the rise, the peak and the set.
   claim if result is :pass(table) {
     (every sample in table.samples { points_at(seen, sample) })
-      and table.is_partial == not can_follow_whole(seen, station.antenna, table.rise, table.set)
+      and table.is_partial
+        == not can_follow_whole(seen, station.antenna, parked, table.rise, table.set)
       and (table.is_partial or table.spans_its_pass(seen))
   }
 
@@ -186,13 +219,13 @@ pub fn plan(
   // unless the pass was under way, or follows on from one that was cut short.
   claim if seen.can_skip_safely(station.skyline.lowest, time, horizon) {
     match result {
-      :pass(table) => is_out_of_reach(seen, orbit, station, time, table.rise)
+      :pass(table) => is_out_of_reach(seen, orbit, station, parked, time, table.rise)
         and table.rise <= horizon
         and (table.rise == time
           or (table.rise > time + 18 * 3_600
             and follows_a_long_pass(seen, station.skyline, table.rise))
           or not is_clear_at(seen, station.skyline, table.rise - 1))
-      :no_pass(until) => is_out_of_reach(seen, orbit, station, time, until + 1)
+      :no_pass(until) => is_out_of_reach(seen, orbit, station, parked, time, until + 1)
       :stale_orbit | :no_speeds => true
     }
   }
@@ -211,7 +244,7 @@ pub fn plan(
   loop {
     invariant from >= time
     invariant if view.can_skip_safely(station.skyline.lowest, time, last_rise) {
-      is_out_of_reach(view, orbit, station, time, from)
+      is_out_of_reach(view, orbit, station, origin, time, from)
     }
 
     invariant from == time
@@ -234,11 +267,11 @@ pub fn plan(
         not is_clear_at(view, station.skyline, pass.rise - 1)
       }
 
-      proof best_table_is_faithful(view, station.antenna, pass, table)
+      proof best_table_is_faithful(view, station.antenna, origin, pass, table)
       return :pass(table)
     }
 
-    proof pass_with_no_track_is_out_of_reach(view, orbit, station, pass)
+    proof pass_with_no_track_is_out_of_reach(view, orbit, station, origin, pass)
     proof pass_is_clear_throughout(view, station.skyline, pass, last_set)
     from = pass.set + 1
   }

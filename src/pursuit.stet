@@ -1,19 +1,14 @@
 // How an antenna with top speeds follows a pass that may outrun it.
 part of antenna
 
-// Returns the seconds of `way` that the antenna takes, if the last one that it took was `from`.
-pub spec fn taken_after(speed: Speed, from: Sample, way: [Sample]) -> [Sample] {
-  next = way.first() else return []
-  if speed.is_in_time(from, next) {
-    [next] + taken_after(speed, next, way[1..])
-  } else {
-    taken_after(speed, from, way[1..])
-  }
-}
-
+// The antenna takes each second of a way that it can get to in time from the last one that it took.
 pub spec fn taken_along(speed: Speed, way: [Sample]) -> [Sample] {
-  first = way.first() else return []
-  [first] + taken_after(speed, first, way[1..])
+  claim result.size <= way.size and result.first() == way.first()
+
+  if way.size <= 1 { return way }
+  taken = taken_along(speed, way[..way.size - 1])
+  next = way[way.size - 1]
+  if speed.is_in_time(taken[taken.size - 1], next) { taken + [next] } else { taken }
 }
 
 // A way is a track whose start the antenna can get to in time.
@@ -53,6 +48,12 @@ fn Waypoint.sample_on(self, turns: Int) -> Sample {
 
 // Returns the fewest and the most turns on which the antenna can face a waypoint.
 fn Antenna.turns_facing(self, point: Waypoint) -> (Int, Int) {
+  claim -max_turns <= result.0 <= max_turns + 1 and -max_turns - 1 <= result.1 <= max_turns
+  claim every turns: Int {
+    (result.0 <= turns <= result.1)
+      == (@min_azimuth <= point.bearing + turns * full_turn <= @max_azimuth)
+  }
+
   (
     (@min_azimuth - point.bearing).ceil_div(full_turn),
     (@max_azimuth - point.bearing).floor_div(full_turn),
@@ -64,12 +65,28 @@ type TurnSet = [Bool; turn_count]
 
 // Returns the turns that a way can be on at `to`, if it was on one of `before` at `from`.
 fn Antenna.turns_after(self, before: TurnSet, from: Waypoint, to: Waypoint) -> TurnSet {
+  claim every next in -max_turns..max_turns + 1 {
+    result[next + max_turns] == @leads_to(before, max_turns + 1, from, to, next)
+  }
+
+  claim never panics
+
   ways = ways_between(from, to)
   (fewest, most) = @turns_facing(to)
   var after = [false; turn_count]
   for turns in -max_turns..max_turns + 1 {
+    invariant every next in -max_turns..max_turns + 1 {
+      after[next + max_turns] == @leads_to(before, turns, from, to, next)
+    }
+
     if not before[turns + max_turns] { continue }
     for next in max(turns + ways.fewest, fewest)..min(turns + ways.most, most) + 1 {
+      invariant every done in -max_turns..max_turns + 1 {
+        after[done + max_turns]
+          == (@leads_to(before, turns, from, to, done)
+            or max(turns + ways.fewest, fewest) <= done < next)
+      }
+
       after[next + max_turns] = true
     }
   }
@@ -86,6 +103,11 @@ fn Antenna.keeps_its_turn(self, from: Waypoint, to: Waypoint) -> Bool {
 // Returns the first waypoint after `from` that would be in time on the nearest turn, or else the
 // number of waypoints. None before it is in time on any turn.
 fn first_chance(speed: Speed, points: [Waypoint], from: Size) -> Size {
+  proved require from < points.size
+  claim from < result <= points.size
+  claim every at in from + 1..result { not could_be_in_time(speed, points[from], points[at]) }
+  claim never panics
+
   start = points[from]
   for at in from + 1..points.size {
     point = points[at]
@@ -124,20 +146,63 @@ fn Antenna.best_onward(
   from_turns: Int,
   chance: Size,
 ) -> Onward {
+  proved require @can_stand(points, from, from_turns)
+    and onwards.size == points.size
+    and are_small(onwards)
+  proved require @are_leg_ends(points, leg_ends)
+  proved require chance <= points.size
+    and every at in from + 1..chance { not could_be_in_time(speed, points[from], points[at]) }
+  spec chase = Chase { antenna: self, speed, from, turns: from_turns }
+  claim chase.is_best(points, onwards, result)
+  claim result.score.size < points.size - from
+  claim never panics
+
+  prove chase.has_no_chance_before(points, chance)
   taken = points[from].sample_on(from_turns)
   var best = nowhere, best_swing = 0, behind = [false; turn_count]
   behind[from_turns + max_turns] = true
   var at = from
   while at + 1 < points.size and behind.has(true) {
+    decreases points.size - at
+    invariant from <= at < points.size and best.score.size < points.size - from
+    invariant every turns in -max_turns..max_turns + 1 {
+      behind[turns + max_turns] == chase.is_behind(points, at, turns)
+    }
+
+    invariant chase.can_choose(points, onwards, best)
+    invariant chase.is_unbeaten_before(points, onwards, at + 1, best)
+
+    spec next = at + 1
+    proof one_step_arrives(chase, points, at, behind)
     behind = @turns_after(behind, points[at], points[at + 1])
     at = max(at + 1, min(chance, leg_ends[at + 1]))
+    proof skipping_changes_nothing(chase, points, next, at)
+    prove chase.is_unbeaten_before(points, onwards, at, best)
     for turns in -max_turns..max_turns + 1 {
+      invariant best.score.size < points.size - from
+      invariant every other in -max_turns..max_turns + 1 {
+        behind[other + max_turns]
+          == if other < turns {
+            chase.is_behind(points, at, other)
+          } else {
+            chase.arrives(points, at, other)
+          }
+      }
+
+      invariant chase.can_choose(points, onwards, best)
+      invariant chase.is_unbeaten_before(points, onwards, at, best)
+      invariant every done in -max_turns..turns {
+        chase.is_unbeaten_at(points, onwards, at, done, best)
+      }
+
       if not behind[turns + max_turns] { continue }
       sample = points[at].sample_on(turns)
+      prove speed.is_in_time(taken, sample) == chase.is_in_time(points, at, turns)
       if not speed.allows(taken, sample) { continue }
 
       behind[turns + max_turns] = false
       score = @score_from(sample.azimuth, onwards[at][turns + max_turns])
+      prove score.pair() == @outlook(points, onwards, at, turns)
       swing = (sample.azimuth - taken.azimuth).abs()
       if (score, -at, -swing) > (best.score, -best.at, -best_swing) {
         best = Onward { at, turns, score }
@@ -146,15 +211,28 @@ fn Antenna.best_onward(
     }
   }
 
+  prove every later in at + 1..points.size {
+    every turns in -max_turns..max_turns + 1 { not chase.arrives(points, later, turns) }
+  } by {
+    nothing_arrives_later(chase, points, at, later)
+  }
+
   best
 }
 
 // A leg is a run of waypoints along which every way keeps its turn. Returns the last waypoint of
 // each one's leg.
 fn Antenna.leg_ends(self, points: [Waypoint]) -> List<Size> {
+  claim @are_leg_ends(points, result)
+  claim never panics
+
   var ends = List.filled(points.size, Size(0))
   for at in reverse 0..points.size {
+    invariant ends.size == points.size
+    invariant every done in at..points.size { @is_leg(points, done, ends[done]) }
+
     goes_on = at + 1 < points.size and @keeps_its_turn(points[at], points[at + 1])
+    prove if goes_on { @keeps_turns_at(points, at) }
     ends[at] = if goes_on { ends[at + 1] } else { at }
   }
 
@@ -163,14 +241,39 @@ fn Antenna.leg_ends(self, points: [Waypoint]) -> List<Size> {
 
 // It works back from the last waypoint, since the best fork depends on what's still to come.
 fn Antenna.choose_onwards(self, speed: Speed, points: [Waypoint]) -> List<Onwards> {
+  claim @are_chosen_from(speed, points, result, 0) and are_small(result)
+  claim never panics
+
   leg_ends = @leg_ends(points)
   var onwards = List.filled(points.size, [nowhere; turn_count])
   for at in reverse 0..points.size {
+    invariant @are_chosen_from(speed, points, onwards, at) and are_small(onwards)
+
     (fewest, most) = @turns_facing(points[at])
     chance = first_chance(speed, points, at)
+    var row = [nowhere; turn_count]
     for turns in fewest..most + 1 {
-      onwards[at][turns + max_turns] =
-        @best_onward(speed, points, leg_ends, onwards, at, turns, chance)
+      invariant every turn in 0..turn_count { row[turn].score.size < points.size - at }
+      invariant every done in fewest..turns {
+        Chase { antenna: self, speed, from: at, turns: done }.is_best(
+          points,
+          onwards,
+          row[done + max_turns],
+        )
+      }
+
+      row[turns + max_turns] = @best_onward(speed, points, leg_ends, onwards, at, turns, chance)
+    }
+
+    spec before = onwards
+    onwards[at] = row
+    prove every from in at..points.size {
+      every turns in -max_turns..max_turns + 1 { @is_chosen(speed, points, onwards, from, turns) }
+    } by {
+      if @can_stand(points, from, turns) {
+        prove from == at or @is_chosen(speed, points, before, from, turns)
+        later_choices_stand(self, speed, points, before, onwards, from, turns)
+      }
     }
   }
 
@@ -184,14 +287,34 @@ fn Antenna.best_start(
   points: [Waypoint],
   onwards: [Onwards],
 ) -> Onward {
+  proved require onwards.size == points.size and are_small(onwards)
+  claim @can_begin_with(speed, origin, points, onwards, result)
+  claim @has_no_better_start(speed, origin, points, onwards, points.size, result)
+  claim never panics
+
   var best = nowhere, best_azimuth = 0
   for at, point in points {
+    invariant @can_begin_with(speed, origin, points, onwards, best) and best.at <= at
+    invariant best_azimuth
+      == if best == nowhere { 0 } else { azimuth_at(points, best.at, best.turns) }
+    invariant @has_no_better_start(speed, origin, points, onwards, at, best)
+
     (fewest, most) = @turns_facing(point)
     for turns in fewest..most + 1 {
+      invariant @can_begin_with(speed, origin, points, onwards, best) and best.at <= at
+      invariant best_azimuth
+        == if best == nowhere { 0 } else { azimuth_at(points, best.at, best.turns) }
+      invariant @has_no_better_start(speed, origin, points, onwards, at, best)
+      invariant every done in fewest..turns {
+        @is_no_better_start(speed, origin, points, onwards, at, done, best)
+      }
+
       sample = point.sample_on(turns)
+      prove speed.can_start(origin, sample) == can_start_at(speed, origin, points, at, turns)
       if origin is some(position) and not speed.allows(position, sample) { continue }
 
       score = @score_from(sample.azimuth, onwards[at][turns + max_turns])
+      prove score.pair() == @outlook(points, onwards, at, turns)
       if (score, -sample.azimuth) > (best.score, -best_azimuth) {
         best = Onward { at, turns, score }
         best_azimuth = sample.azimuth
@@ -203,11 +326,78 @@ fn Antenna.best_start(
 }
 
 fn Antenna.best_pursuit(self, speed: Speed, origin: Sample?, points: [Waypoint]) -> List<Sample> {
+  proved require are_in_time_order(points)
+  claim any way: List<Sample> {
+    any first in 0..points.size + 1 {
+      @is_run_from_origin(way, points, first, speed, origin) and result == taken_along(speed, way)
+    }
+  }
+
+  claim every other: List<Sample> {
+    every first in 0..points.size + 1 {
+      if @is_run_from_origin(other, points, first, speed, origin) {
+        @pursuit_rank(taken_along(speed, other)) <= @pursuit_rank(result)
+      }
+    }
+  }
+
+  claim never panics
+
   onwards = @choose_onwards(speed, points)
-  var taken = List<Sample>(), next = @best_start(speed, origin, points, onwards)
+  start = @best_start(speed, origin, points, onwards)
+  var taken = List<Sample>(), next = start
+  spec var way: [Sample] = []
+  spec var last = nowhere
   while next.score.size > 0 {
-    taken.push(points[next.at].sample_on(next.turns))
+    decreases next.score.size
+    invariant next == nowhere or @is_scored(points, onwards, next)
+    invariant taken == taken_along(speed, way)
+      and @joined(taken, next.score.pair()) == start.score.pair()
+    invariant if way.is_empty() {
+      next == start
+    } else {
+      @runs_to(way, points, start.at, last.at, last.turns)
+        and taken.last() == way[way.size - 1]
+        and is_sample_at(taken[0], points, start.at, start.turns)
+        and Chase { antenna: self, speed, from: last.at, turns: last.turns }.can_choose(
+          points, onwards, next,
+        )
+    }
+
+    sample = points[next.at].sample_on(next.turns)
+    spec chase = Chase { antenna: self, speed, from: last.at, turns: last.turns }
+    spec longer: [Sample] = if way.is_empty() {
+      [sample]
+    } else {
+      chase.carried_on(points, way, next.at, next.turns)
+    }
+
+    prove @runs_to(longer, points, start.at, next.at, next.turns)
+        and taken_along(speed, longer) == taken + [sample] by {
+      if not way.is_empty() {
+        carrying_on_takes_only_the_rejoin(chase, points, way, start.at, next.at, next.turns)
+      }
+    }
+
+    proof slack_with_one_more(self, taken, sample)
+    prove @is_chosen(speed, points, onwards, next.at, next.turns)
+    spec way = longer
+    spec last = next
+
+    taken.push(sample)
     next = onwards[next.at][next.turns + max_turns]
+  }
+
+  prove @lives_up_to(taken, points, start)
+  prove @is_run_from_origin(way, points, start.at, speed, origin)
+  prove every other: List<Sample> {
+    every first in 0..points.size + 1 {
+      if @is_run_from_origin(other, points, first, speed, origin) {
+        @pursuit_rank(taken_along(speed, other)) <= @pursuit_rank(taken)
+      }
+    }
+  } by {
+    no_run_beats_the_best_start(self, speed, origin, points, onwards, start, taken, other, first)
   }
 
   taken
@@ -216,5 +406,31 @@ fn Antenna.best_pursuit(self, speed: Speed, origin: Sample?, points: [Waypoint])
 // Returns a sample for each second that the antenna takes, which may be none. `origin` is where its
 // axes are, and when. Without one, it's taken to be waiting at the first sample.
 pub fn Antenna.pursue(self, pass: Pass, speed: Speed, origin: Sample?) -> List<Sample> {
-  @best_pursuit(speed, origin, @within_elevation(pass))
+  proved require @speed == speed
+  claim @is_best_pursuit(result, pass, speed, origin)
+  claim @is_longest_drive(result, pass, origin)
+
+  points = @within_elevation(pass)
+  taken = @best_pursuit(speed, origin, points)
+
+  prove every way: List<Sample> {
+    every first in 0..points.size + 1 {
+      if @is_run_from_origin(way, points, first, speed, origin) {
+        @is_way(way, pass, speed, origin)
+      }
+    }
+  } by {
+    run_is_track(self, way, pass, points, first)
+  }
+
+  prove every other: List<Sample> {
+    if @is_way(other, pass, speed, origin) {
+      @pursuit_rank(taken_along(speed, other)) <= @pursuit_rank(taken)
+    }
+  } by {
+    track_is_run(self, other, pass, points)
+  }
+
+  proof best_pursuit_is_the_longest_drive(self, speed, origin, pass, taken)
+  taken
 }

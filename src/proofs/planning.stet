@@ -25,17 +25,19 @@ proof fn aiming_at_the_pass_is_pointing(view: View, pass: Pass) {
   }
 }
 
-proof fn best_track_is_whole_if_any_is(
+proof fn longest_drive_is_whole_if_any_is(
   view: View,
   antenna: Antenna,
+  origin: Sample?,
   pass: Pass,
-  track: List<Sample>,
+  drive: List<Sample>,
 ) {
   require every sample in pass.samples { points_at(view, sample) }
-  require antenna.is_best_track(track, pass)
-  claim (track.size >= pass.samples.size) == can_follow_whole(view, antenna, pass.rise, pass.set)
+  require antenna.is_longest_drive(drive, pass, origin)
+  claim (drive.size >= pass.samples.size)
+    == can_follow_whole(view, antenna, origin, pass.rise, pass.set)
 
-  if track.size >= pass.samples.size { full_track_has_every_second(antenna, track, pass) }
+  if drive.size >= pass.samples.size { full_track_has_every_second(antenna, drive, pass) }
 }
 
 proof fn thinned_full_track_spans_the_pass(
@@ -59,30 +61,37 @@ proof fn thinned_full_track_spans_the_pass(
   }
 }
 
-proof fn best_table_is_faithful(view: View, antenna: Antenna, pass: Pass, table: Table) {
+proof fn best_table_is_faithful(
+  view: View,
+  antenna: Antenna,
+  origin: Sample?,
+  pass: Pass,
+  table: Table,
+) {
   require every sample in pass.samples { points_at(view, sample) }
-  require table.is_for(pass, antenna)
+  require table.is_for(pass, antenna, origin)
   claim every sample in table.samples { points_at(view, sample) }
-  claim table.is_partial == not can_follow_whole(view, antenna, table.rise, table.set)
+  claim table.is_partial == not can_follow_whole(view, antenna, origin, table.rise, table.set)
   claim table.is_partial or table.spans_its_pass(view)
 
   aiming_at_the_pass_is_pointing(view, pass)
-  prove every track: List<Sample> {
-    if antenna.is_best_track(track, pass) {
-      (track.size >= pass.samples.size) == can_follow_whole(view, antenna, pass.rise, pass.set)
+  prove every drive: List<Sample> {
+    if antenna.is_longest_drive(drive, pass, origin) {
+      (drive.size >= pass.samples.size)
+        == can_follow_whole(view, antenna, origin, pass.rise, pass.set)
     }
   } by {
-    best_track_is_whole_if_any_is(view, antenna, pass, track)
+    longest_drive_is_whole_if_any_is(view, antenna, origin, pass, drive)
   }
 
-  prove every track: List<Sample> {
-    if antenna.is_best_track(track, pass)
-        and track.size >= pass.samples.size
-        and thinning.keeps_first_highest_and_last(table.samples, track) {
+  prove every drive: List<Sample> {
+    if antenna.is_longest_drive(drive, pass, origin)
+        and drive.size >= pass.samples.size
+        and thinning.keeps_first_highest_and_last(table.samples, drive) {
       table.spans_its_pass(view)
     }
   } by {
-    thinned_full_track_spans_the_pass(view, antenna, pass, track, table)
+    thinned_full_track_spans_the_pass(view, antenna, pass, drive, table)
   }
 }
 
@@ -90,16 +99,56 @@ proof fn pass_with_no_track_is_out_of_reach(
   view: View,
   orbit: Orbit,
   station: Station,
+  origin: Sample?,
   pass: Pass,
 ) {
   require every sample in pass.samples { points_at(view, sample) }
-  require station.antenna.is_best_track([], pass)
-  claim is_out_of_reach(view, orbit, station, pass.rise, pass.set + 1)
+  require station.antenna.is_longest_drive([], pass, origin)
+  claim is_out_of_reach(view, orbit, station, origin, pass.rise, pass.set + 1)
 
   prove every sample: Sample {
-    if pass.is_aimed_at_by(sample) { not station.antenna.can_reach(sample) }
+    if pass.is_aimed_at_by(sample) {
+      not (station.antenna.can_reach(sample) and station.antenna.can_get_to(origin, sample))
+    }
   } by {
     prove if station.antenna.can_reach(sample) { station.antenna.is_track([sample], pass) }
+    prove if station.antenna.can_get_to(origin, sample) {
+      station.antenna.can_keep_up(origin, [sample])
+    }
+  }
+}
+
+proof fn moves_in_time_add_up(
+  antenna: Antenna,
+  origin: Sample?,
+  drive: [Sample],
+  from: Int,
+  to: Int,
+) {
+  require antenna.can_keep_up(origin, drive), 0 <= from <= to < drive.size
+  decreases to
+  claim antenna.can_get_to(drive[from], drive[to])
+
+  if to > from {
+    moves_in_time_add_up(antenna, origin, drive, from, to - 1)
+    prove antenna.can_get_to(drive[to - 1], drive[to])
+  }
+}
+
+proof fn thinning_keeps_the_pace(
+  antenna: Antenna,
+  origin: Sample?,
+  drive: [Sample],
+  thinned: [Sample],
+) {
+  require antenna.can_keep_up(origin, drive), is_in_time_order(drive), is_in_time_order(thinned)
+  require thinned.first() == drive.first(), every sample in thinned { drive.has(sample) }
+  claim antenna.can_keep_up(origin, thinned)
+
+  prove every to in 0..drive.size {
+    every from in 0..to + 1 { antenna.can_get_to(drive[from], drive[to]) }
+  } by {
+    moves_in_time_add_up(antenna, origin, drive, from, to)
   }
 }
 
