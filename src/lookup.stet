@@ -68,14 +68,6 @@ proof fn paced_table_is_slow_enough(
   require antenna.can_keep_up(origin_at(request.time, request.position), table.samples)
   require request.position is none or antenna.speed is not none
   claim is_slow_enough(reply, table.rise, antenna, request)
-
-  prove every at in 0..table.samples.size {
-    every sample: Sample {
-      if wire.spells_sample(reply[28 + 8 * at..36 + 8 * at], table.rise, sample) {
-        sample == table.samples[at]
-      }
-    }
-  }
 }
 
 // Returns none if the datagram gets no reply.

@@ -259,14 +259,6 @@ pub fn plan(
         prove points_at(view, pass.samples[0])
       }
 
-      prove pass.rise > from
-        or pass.rise == time
-        or (pass.rise > time + max_pass_seconds
-          and follows_a_long_pass(view, station.skyline, pass.rise))
-      prove if view.can_skip_safely(station.skyline.lowest, time, last_rise) and pass.rise > from {
-        not is_clear_at(view, station.skyline, pass.rise - 1)
-      }
-
       proof best_table_is_faithful(view, station.antenna, origin, pass, table)
       return :pass(table)
     }

@@ -75,18 +75,8 @@ fn Antenna.turns_after(self, before: TurnSet, from: Waypoint, to: Waypoint) -> T
   (fewest, most) = @turns_facing(to)
   var after = [false; turn_count]
   for turns in -max_turns..max_turns + 1 {
-    invariant every next in -max_turns..max_turns + 1 {
-      after[next + max_turns] == @leads_to(before, turns, from, to, next)
-    }
-
     if not before[turns + max_turns] { continue }
     for next in max(turns + ways.fewest, fewest)..min(turns + ways.most, most) + 1 {
-      invariant every done in -max_turns..max_turns + 1 {
-        after[done + max_turns]
-          == (@leads_to(before, turns, from, to, done)
-            or max(turns + ways.fewest, fewest) <= done < next)
-      }
-
       after[next + max_turns] = true
     }
   }
@@ -164,12 +154,13 @@ fn Antenna.best_onward(
   var at = from
   while at + 1 < points.size and behind.has(true) {
     decreases points.size - at
-    invariant from <= at < points.size and best.score.size < points.size - from
     invariant every turns in -max_turns..max_turns + 1 {
       behind[turns + max_turns] == chase.is_behind(points, at, turns)
     }
 
     invariant chase.can_choose(points, onwards, best)
+
+    // No place to rejoin so far, even among those that were skipped, is better than `best`.
     invariant chase.is_unbeaten_before(points, onwards, at + 1, best)
 
     spec next = at + 1
@@ -177,7 +168,6 @@ fn Antenna.best_onward(
     behind = @turns_after(behind, points[at], points[at + 1])
     at = max(at + 1, min(chance, leg_ends[at + 1]))
     proof skipping_changes_nothing(chase, points, next, at)
-    prove chase.is_unbeaten_before(points, onwards, at, best)
     for turns in -max_turns..max_turns + 1 {
       invariant best.score.size < points.size - from
       invariant every other in -max_turns..max_turns + 1 {
@@ -189,7 +179,6 @@ fn Antenna.best_onward(
           }
       }
 
-      invariant chase.can_choose(points, onwards, best)
       invariant chase.is_unbeaten_before(points, onwards, at, best)
       invariant every done in -max_turns..turns {
         chase.is_unbeaten_at(points, onwards, at, done, best)
@@ -202,7 +191,6 @@ fn Antenna.best_onward(
 
       behind[turns + max_turns] = false
       score = @score_from(sample.azimuth, onwards[at][turns + max_turns])
-      prove score.pair() == @outlook(points, onwards, at, turns)
       swing = (sample.azimuth - taken.azimuth).abs()
       if (score, -at, -swing) > (best.score, -best.at, -best_swing) {
         best = Onward { at, turns, score }
@@ -228,9 +216,6 @@ fn Antenna.leg_ends(self, points: [Waypoint]) -> List<Size> {
 
   var ends = List.filled(points.size, Size(0))
   for at in reverse 0..points.size {
-    invariant ends.size == points.size
-    invariant every done in at..points.size { @is_leg(points, done, ends[done]) }
-
     goes_on = at + 1 < points.size and @keeps_its_turn(points[at], points[at + 1])
     prove if goes_on { @keeps_turns_at(points, at) }
     ends[at] = if goes_on { ends[at + 1] } else { at }
@@ -253,7 +238,6 @@ fn Antenna.choose_onwards(self, speed: Speed, points: [Waypoint]) -> List<Onward
     chance = first_chance(speed, points, at)
     var row = [nowhere; turn_count]
     for turns in fewest..most + 1 {
-      invariant every turn in 0..turn_count { row[turn].score.size < points.size - at }
       invariant every done in fewest..turns {
         Chase { antenna: self, speed, from: at, turns: done }.is_best(
           points,
@@ -294,11 +278,6 @@ fn Antenna.best_start(
 
   var best = nowhere, best_azimuth = 0
   for at, point in points {
-    invariant @can_begin_with(speed, origin, points, onwards, best) and best.at <= at
-    invariant best_azimuth
-      == if best == nowhere { 0 } else { azimuth_at(points, best.at, best.turns) }
-    invariant @has_no_better_start(speed, origin, points, onwards, at, best)
-
     (fewest, most) = @turns_facing(point)
     for turns in fewest..most + 1 {
       invariant @can_begin_with(speed, origin, points, onwards, best) and best.at <= at
@@ -310,11 +289,9 @@ fn Antenna.best_start(
       }
 
       sample = point.sample_on(turns)
-      prove speed.can_start(origin, sample) == can_start_at(speed, origin, points, at, turns)
       if origin is some(position) and not speed.allows(position, sample) { continue }
 
       score = @score_from(sample.azimuth, onwards[at][turns + max_turns])
-      prove score.pair() == @outlook(points, onwards, at, turns)
       if (score, -sample.azimuth) > (best.score, -best_azimuth) {
         best = Onward { at, turns, score }
         best_azimuth = sample.azimuth

@@ -112,9 +112,6 @@ proof fn pass_with_no_track_is_out_of_reach(
     }
   } by {
     prove if station.antenna.can_reach(sample) { station.antenna.is_track([sample], pass) }
-    prove if station.antenna.can_get_to(origin, sample) {
-      station.antenna.can_keep_up(origin, [sample])
-    }
   }
 }
 
@@ -129,10 +126,7 @@ proof fn moves_in_time_add_up(
   decreases to
   claim antenna.can_get_to(drive[from], drive[to])
 
-  if to > from {
-    moves_in_time_add_up(antenna, origin, drive, from, to - 1)
-    prove antenna.can_get_to(drive[to - 1], drive[to])
-  }
+  if to > from { moves_in_time_add_up(antenna, origin, drive, from, to - 1) }
 }
 
 proof fn thinning_keeps_the_pace(

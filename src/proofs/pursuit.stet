@@ -111,10 +111,7 @@ proof fn skipping_changes_nothing(chase: Chase, points: [Waypoint], first: Int, 
     chase.arrives(points, last, turns) == chase.arrives(points, first, turns)
   }
 
-  if last > first {
-    skipping_changes_nothing(chase, points, first, last - 1)
-    prove chase.antenna.keeps_turns_at(points, last - 1)
-  }
+  if last > first { skipping_changes_nothing(chase, points, first, last - 1) }
 }
 
 proof fn nothing_arrives_later(chase: Chase, points: [Waypoint], at: Int, later: Int) {
@@ -243,12 +240,6 @@ proof fn later_choices_stand(
     after[from][turns + max_turns],
   )
   claim antenna.is_chosen(speed, points, after, from, turns)
-
-  prove every at in from + 1..points.size {
-    every next in -max_turns..max_turns + 1 {
-      antenna.outlook(points, after, at, next) == antenna.outlook(points, before, at, next)
-    }
-  }
 }
 
 spec fn can_start_at(
@@ -321,10 +312,7 @@ proof fn slack_with_one_more(antenna: Antenna, track: [Sample], sample: Sample) 
     min(sample.azimuth - antenna.min_azimuth, antenna.max_azimuth - sample.azimuth),
   )
 
-  if track.size > 0 {
-    slack_with_one_more(antenna, track[1..], sample)
-    prove (track + [sample])[1..] == track[1..] + [sample]
-  }
+  if track.size > 0 { slack_with_one_more(antenna, track[1..], sample) }
 }
 
 // Returns the size and the slack of a pursuit that has taken these seconds, and goes on as `rest`.
@@ -370,25 +358,16 @@ proof fn no_run_beats_its_outlook(
   ) <= antenna.outlook(points, onwards, first, turns_of(run[0]))
 
   end = run.size - 1
-  prove is_sample_at(run[end], points, first + end, turns_of(run[end]))
-  if end == 0 {
-    prove taken_along(speed, run) == [run[0]]
-    slack_with_one_more(antenna, [], run[0])
-    return
-  }
+  if end == 0 { return }
 
   shorter = run[..end]
   no_run_beats_its_outlook(antenna, speed, points, onwards, shorter, first)
   before = last_taken(speed, shorter)
   chase = Chase { antenna, speed, from: first + before, turns: turns_of(run[before]) }
-  prove is_sample_at(run[before], points, chase.from, chase.turns)
-  prove is_sample_at(run[end - 1], points, first + end - 1, turns_of(run[end - 1]))
-  prove can_go_on(points, first + end - 1, turns_of(run[end - 1]), turns_of(run[end]))
   prove chase.arrives(points, first + end, turns_of(run[end]))
   prove chase.is_in_time(points, first + end, turns_of(run[end]))
     == speed.is_in_time(run[before], run[end])
   if speed.is_in_time(run[before], run[end]) {
-    prove antenna.is_chosen(speed, points, onwards, chase.from, chase.turns)
     prove chase.is_unbeaten_at(
       points,
       onwards,
@@ -396,12 +375,7 @@ proof fn no_run_beats_its_outlook(
       turns_of(run[end]),
       onwards[chase.from][chase.turns + max_turns],
     )
-    prove antenna.outlook(points, onwards, first + end, turns_of(run[end]))
-      <= score_after(onwards, chase.from, chase.turns)
-    prove taken_along(speed, run) == taken_along(speed, shorter) + [run[end]]
     slack_with_one_more(antenna, taken_along(speed, shorter), run[end])
-  } else {
-    prove taken_along(speed, run) == taken_along(speed, shorter)
   }
 }
 
@@ -448,17 +422,9 @@ proof fn no_run_beats_the_best_start(
   if run.size > 0 {
     no_run_beats_its_outlook(antenna, speed, points, onwards, run, first)
     last = last_taken(speed, run)
-    other = taken_along(speed, run)
-    prove is_sample_at(run[last], points, first + last, turns_of(run[last]))
     prove antenna.is_chosen(speed, points, onwards, first + last, turns_of(run[last]))
     prove score_after(onwards, first + last, turns_of(run[last])) >= empty_score.pair()
-    prove antenna.slack(other) <= max_turns * full_turn
-    prove (other.size, antenna.slack(other))
-      <= antenna.outlook(points, onwards, first, turns_of(run[0]))
-    prove is_sample_at(run[0], points, first, turns_of(run[0]))
-    prove can_start_at(speed, origin, points, first, turns_of(run[0]))
     prove antenna.is_no_better_start(speed, origin, points, onwards, first, turns_of(run[0]), start)
-    prove other[0] == run[0]
   }
 }
 
@@ -509,22 +475,6 @@ spec fn Antenna.runs_to(
     and is_sample_at(way[way.size - 1], points, at, turns)
 }
 
-proof fn run_goes_on(
-  antenna: Antenna,
-  way: [Sample],
-  points: [Waypoint],
-  first: Int,
-  at: Int,
-  before: Int,
-  turns: Int,
-  sample: Sample,
-) {
-  require antenna.runs_to(way, points, first, at - 1, before),
-    can_go_on(points, at - 1, before, turns)
-  require antenna.can_stand(points, at, turns), is_sample_at(sample, points, at, turns)
-  claim antenna.runs_to(way + [sample], points, first, at, turns)
-}
-
 proof fn carrying_on_takes_only_the_rejoin(
   chase: Chase,
   points: [Waypoint],
@@ -549,19 +499,9 @@ proof fn carrying_on_takes_only_the_rejoin(
 
   before = chase.turn_before(points, at, turns, max_turns)
   prove chase.is_behind(points, at - 1, before) and can_go_on(points, at - 1, before, turns)
-  shorter = chase.carried_on(points, way, at - 1, before)
   if at - 1 > chase.from {
     carrying_on_takes_only_the_rejoin(chase, points, way, first, at - 1, before)
-  } else {
-    prove shorter == way
   }
-
-  prove taken_along(chase.speed, shorter) == taken_along(chase.speed, way)
-  sample = longer[longer.size - 1]
-  prove longer == shorter + [sample] and is_sample_at(sample, points, at, turns)
-  run_goes_on(chase.antenna, shorter, points, first, at, before, turns, sample)
-  prove longer[..longer.size - 1] == shorter
-  prove chase.is_in_time(points, at, turns) == chase.speed.is_in_time(way[way.size - 1], sample)
 }
 
 proof fn run_is_track(antenna: Antenna, run: [Sample], pass: Pass, points: [Waypoint], first: Int) {
@@ -622,6 +562,5 @@ proof fn best_pursuit_is_the_longest_drive(
     }
   } by {
     a_way_in_time_is_taken_whole(speed, other)
-    prove antenna.is_way(other, pass, speed, origin)
   }
 }
