@@ -39,7 +39,7 @@ None.
   position only rules out the starts that are too far away, so the nearest isn't preferred.
 - With top speeds, the antenna takes each second of its way that it can get to in time from the last
   one that it took. It never holds back to gain more later, though it may start later. The seconds
-  that it leaves out have to be between the azimuth stops too, or the way ends there.
+  that it's too slow for have to be between the azimuth stops too, or the way ends there.
 - If two ways from the same start are as good for the rest of the pass, the antenna takes the one that
   it rejoins sooner, then the one with the shorter swing, and then the anticlockwise one.
 - A position is for the time asked, even if the pass that's given is a later one.

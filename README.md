@@ -2,7 +2,7 @@
 
 A UDP server for ground stations. A station sends a satellite, its own name and a time. It gets back
 the next pass's rise and set times, and a table of where to point that clears its hills, stays
-within its antenna's limits and fits in one packet.
+within its antenna's limits and top speeds, and fits in one packet.
 
 ## Running it
 
@@ -24,8 +24,11 @@ Then ask from another terminal, with the example client:
 The negative azimuths are the starting turn: this pass crosses north, and the antenna stays further
 from its stops by starting at -64° than at 296°.
 
-Requests aren't authenticated or rationed, and a few hundred costly ones a second keep every station
-waiting. So listen only on a network that you trust.
+If the station has [top speeds](#top-speeds), add `--position AZIMUTH ELEVATION` to say where its
+antenna is at that time, in degrees. The example's stations have none.
+
+Requests aren't authenticated or rationed, and a few dozen of the costliest a second keep every
+station waiting. So listen only on a network that you trust.
 
 ## The two files
 
@@ -45,7 +48,7 @@ A station, as in [example/stations.json](example/stations.json), has:
 |-|-|
 | `site` | `latitude`, `longitude` (east is positive) and `altitude_m`, on the WGS 84 ellipsoid |
 | `skyline` | `[azimuth, elevation]` points, with azimuths rising from 0 to 359.99. Straight lines join them, and the last joins the first |
-| `antenna` | `[min, max]` for `azimuth`, within ±1080, and for `elevation`, within ±90 |
+| `antenna` | `[min, max]` for `azimuth`, within ±1080, and for `elevation`, within ±90. It may also have a `speed`, such as `{"azimuth": 3, "elevation": 1.5}`, in degrees a second. Both are needed, each a number from 0.1 to 360 |
 
 An orbit, as in [example/orbits.json](example/orbits.json), has:
 
@@ -56,9 +59,28 @@ An orbit, as in [example/orbits.json](example/orbits.json), has:
 | `semi_major_axis_km`, `eccentricity` | The ellipse, whose perigee has to be 100 km up |
 | `inclination`, `ascending_node`, `argument_of_perigee`, `mean_anomaly` | Against the equator and equinox of date |
 
-Angles are in degrees, and those of a skyline or an antenna have at most two decimal places. Azimuth
-runs clockwise from true north. The model is two bodies and a turning Earth. It has no drag,
-equatorial bulge or refraction, and doesn't limit how fast an antenna turns.
+Angles are in degrees. Those of a skyline or an antenna have at most two decimal places, and so do
+speeds. Azimuth runs clockwise from true north. The model is two bodies and a turning Earth. It has no
+drag, equatorial bulge or refraction.
+
+## Top speeds
+
+A move is **in time** if neither axis changes by more than its speed times the seconds taken. That's
+judged on angles as they're sent, with the cable's turns in them. The axes move together, and
+acceleration is ignored. For an antenna without a `speed`, every move is in time.
+
+For one that has it, the table is chosen like this:
+- A way follows one stretch of the pass, from any second and on any turn, without unwinding or going
+  past a stop.
+- If the request has a position, the move from there to the way's start has to be in time. It may be
+  of any length, so the antenna can unwind before the table. The server remembers no position, and
+  without one the antenna is taken to be waiting at the table's first sample.
+- Along a way, the antenna takes each second that it can get to in time from the last one that it
+  took. So where the satellite outruns it, it rejoins as soon as it can.
+- The way that takes the most seconds wins. Ties go to the one whose seconds stay furthest from the
+  azimuth stops, then to the lowest starting azimuth, and then to the earliest start.
+- Thinning keeps the first, highest and last of the seconds taken. Rise and set still follow the
+  skyline alone, and a pass with no second that the antenna can get to is passed over.
 
 ## The protocol
 
@@ -68,33 +90,39 @@ A request is one datagram:
 
 | Bytes | Field |
 |-|-|
-| 4 | `APQ1` |
+| 4 | `APQ1`, or `APQ2` to give a position |
 | 4 | An id, which the reply repeats |
 | 8 | The time to look from, up to the end of the year 9999 |
+| 6, in `APQ2` only | Where the axes are at that time: azimuth (4, signed) and elevation (2, signed) |
 | 1 + n | The size of the satellite's name, and the name in UTF-8 |
 | 1 + n | The same for the station |
 | the rest | Zeros, to make at least 64 bytes in all |
 
+A position may be behind a hill or outside the station's limits, since antennas get stowed. Beyond
+±1080° or ±90°, it's malformed.
+
 **A reply is never larger than its request,** or than 1,200 bytes. So pad a request to the size of
 packet that you want back: 64 bytes has room for 4 samples, and 1,200 for 146. A datagram that
-doesn't begin with `APQ1`, or has under 9 bytes, gets no reply. If a reply is lost, ask again.
+doesn't begin with `APQ1` or `APQ2`, or has under 9 bytes, gets no reply. If a reply is lost, ask
+again.
 
 A reply begins with `APR1`, the id, and a byte of status:
 
 | Status | Meaning | What follows |
 |-|-|-|
 | 0 | A pass | See below |
-| 1 | No pass that the antenna can reach, in the next 24 hours or before the orbit data expires | The last time that was searched (8) |
+| 1 | No pass that the antenna can reach in time, in the next 24 hours or before the orbit data expires | The last time that was searched (8) |
 | 2 | The request is malformed | |
 | 3 | The satellite is unknown | |
 | 4 | The station is unknown | |
 | 5 | The orbit data is past its age limit, now or at the time asked | |
+| 6 | The request has a position, but the station has no top speeds. Statuses 2 to 5 come first | |
 
 A pass goes on with:
 
 | Bytes | Field |
 |-|-|
-| 1 | Flags. 1: the pass was cut short, after 18 hours or because the orbit data expires. 2: the antenna can't reach all of it |
+| 1 | Flags. 1: the pass was cut short, after 18 hours or because the orbit data expires. 2: the antenna doesn't follow every second of it. 4: it follows fewer seconds than if it had no top speeds, which always comes with 2 |
 | 2 | The number of samples, which is at least 1 |
 | 8 | Rise: the first second that's clear of the skyline, or the time asked if it's already up |
 | 8 | Set: the last such second |
@@ -113,17 +141,22 @@ arithmetic puts it, at whole seconds and rounded as it's sent. That arithmetic i
 Proved, for every request and every catalog:
 - Every sample is above the station's skyline, within its rotation limits, and aimed at the satellite
   at its time. That covers the samples, and not the antenna's path between them.
+- The move from each sample to the next is in time, however small the packet, and so is the move from
+  the request's position to the first sample.
 - The satellite is clear of the skyline at each second from the rise to the set, and hidden in the
   next, unless the pass is flagged as cut short. That happens only after 18 hours, or where the orbit
   data or the year 9999 ends.
 - If the antenna can follow a whole pass, it's given the whole pass, and otherwise the reply is
   flagged as partial. To follow is to stay on the satellite and within the limits, without swinging
-  over half a turn from one second to the next.
-- If some starting turn keeps the satellite's bearing between the azimuth stops for the whole pass,
-  the only seconds that are left out are those that are too high or too low. Across them, the antenna
-  swings at most half a turn, or as far round as the satellite went.
+  over half a turn from one second to the next, and with every move in time.
+- Without top speeds, if some starting turn keeps the satellite's bearing between the azimuth stops
+  for the whole pass, the only seconds that are left out are those that are too high or too low.
+  Across them, the antenna swings at most half a turn, or as far round as the satellite went.
 - No other way to follow one stretch of the pass covers more seconds, or as many while staying further
   from the azimuth stops. Of those that tie, none starts at a lower azimuth.
+- With top speeds, the seconds that are followed are just those that are taken along one way, as
+  described above. Ways are compared on those seconds, and of those that still tie, none starts
+  earlier. Flag 4 is set exactly when the best way without speeds would have more seconds.
 - Thinning keeps the first, highest and last of the seconds that are followed, invents none, and
   leaves them in strict time order. Unless the table is partial, those are the rise, the satellite's
   highest point and the set.
@@ -131,17 +164,18 @@ Proved, for every request and every catalog:
   gets status 5 exactly when the time asked is past that limit, or the server's clock is as it takes
   up the request.
 - A datagram is read, and its reply is written, as the protocol above says, with the right id, status
-  and flags. A well-formed request for a known satellite and station, with fresh data, isn't refused.
+  and flags. A well-formed request for a known satellite and station, with fresh data, is refused
+  only if it gives a position and the station has no speeds. Then it always gets status 6.
 - Taking up a datagram sends at most one reply, which goes to its sender, and is no larger than the
   datagram or than 1,200 bytes.
 - Working out a reply always ends, and no number overflows and no index is out of range.
 
 Proved, on one condition:
-- The pass is the next one that the antenna can reach, however brief, and status 1 means that there's
-  none up to the time given. The satellite is hidden in the second before the rise, unless it was
-  already up at the time asked or has been up for over 18 hours. The condition is that the search is
-  right to skip time while the satellite is far below the skyline. That's tested at every second of
-  the fastest, slowest and most stretched orbits, and by comparing the search with one that skips
+- The pass is the next one that the antenna can reach in time, however brief, and status 1 means that
+  there's none up to the time given. The satellite is hidden in the second before the rise, unless it
+  was already up at the time asked or has been up for over 18 hours. The condition is that the search
+  is right to skip time while the satellite is far below the skyline. That's tested at every second
+  of the fastest, slowest and most stretched orbits, and by comparing the search with one that skips
   nothing.
 
 Only tested:
@@ -149,6 +183,7 @@ Only tested:
   rounding, and its parts match textbook examples.
 - Which other samples thinning keeps. It stops early only if nothing is missed by over 0.01°, and a
   full packet's table follows the test passes to within 0.03°.
+- Which way is taken when two from the same start tie on everything above.
 - Reading the two files, and reloading each by itself, also while stations are asking. That's tried on
   drawn runs of edits, mistakes, removals, hung disks and signals.
 - That each datagram which arrives is taken up just once, with its real sender, and that its reply is
@@ -158,4 +193,6 @@ Checked at run time, where a failure would drop just that request: that Kepler's
 and that the angles and the time to skip are finite and in range.
 
 With 30,000 satellites and 1,000 stations the server starts in 37 MB. A usual request takes under half
-a millisecond, and the costliest that we could build takes about 60 ms.
+a millisecond, with top speeds or without. The costliest that we could build takes about 60 ms without
+speeds. With the slowest antenna allowed, under a pass of 18 hours, it takes about 120 ms, and a burst
+of those on four cores took the server to 180 MB.
