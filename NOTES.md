@@ -5,7 +5,8 @@ None.
 
 ## Rules that must always hold
 1. No sample aims my antenna at a hill: every one is on the satellite, above my station's skyline.
-2. My antenna is never driven past a stop: every sample is within its rotation limits.
+2. My antenna is never driven past a stop: every sample, as it's sent with any offset in it, is within
+   its rotation limits.
 3. My antenna never has to unwind in the middle of a table, and if some starting turn fits the whole
    pass, I get all of it that my antenna can tilt to and get to in time.
 4. Thinning never loses the first, highest or last sample, and the samples are in strict time order.
@@ -19,6 +20,10 @@ None.
 9. No reply comes from any part of a file that was refused.
 10. No table asks my antenna to exceed its top speeds: not between two samples, however small the
     packet, nor from the position that I gave to the first sample.
+11. When my axis reads a sample's azimuth at that sample's time, the antenna faces the satellite,
+    however my mount is turned from true north.
+12. An offset doesn't move my hills, or when the satellite clears them. An offset of 0 gets the same
+    replies as none.
 
 ## Other rules
 - A direction that only touches the skyline is hidden, but an antenna's stop itself can be reached.
@@ -42,6 +47,8 @@ None.
   that it's too slow for have to be between the azimuth stops too, or the way ends there.
 - If two ways from the same start are as good for the rest of the pass, the antenna takes the one that
   it rejoins sooner, then the one with the shorter swing, and then the anticlockwise one.
+- Every choice of a turn or a way is made on what the axis reads. So with an offset, a table may start
+  on another turn or follow another part of the pass, and another pass may be the next within reach.
 - A position is for the time asked, even if the pass that's given is a later one.
 - Thinning adds the sample that a steady move would miss by most, on either axis, until the packet is
   full or nothing is missed by over 0.01°. So a table may not fill its packet.
