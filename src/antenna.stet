@@ -2,6 +2,7 @@
 part pursuit, proofs/antenna, proofs/pursuit
 
 import json { Json }
+import ./mount { Mount, true_mount }
 import ./passes { Pass, max_pass_seconds }
 import ./speed { Speed }
 import ./units {
@@ -17,12 +18,14 @@ pub data Antenna {
   min_elevation: Elevation,
   max_elevation: Elevation,
   speed: Speed? = none,  // without one, it's taken to be able to make any move in time
+  mount: Mount = true_mount,
 } where min_azimuth <= max_azimuth and min_elevation <= max_elevation
 
 pub data WrittenLimits {
   azimuth: (WrittenAngle, WrittenAngle),
   elevation: (WrittenAngle, WrittenAngle),
   speed: Speed? = none,
+  azimuth_offset: Mount = true_mount,
 }
 
 pub WrittenLimits is Json { null_is_none = false }
@@ -33,13 +36,14 @@ pub Antenna is StandIn {
       azimuth: (WrittenAngle.units(@min_azimuth), WrittenAngle.units(@max_azimuth)),
       elevation: (WrittenAngle.units(@min_elevation), WrittenAngle.units(@max_elevation)),
       speed: @speed,
+      azimuth_offset: @mount,
     }
   }
 
   rejection = "must have [min, max] for azimuth, within ±1080, and for elevation, within ±90"
 
   fn from_stand_in(take limits: WrittenLimits) -> Antenna? {
-    WrittenLimits { azimuth, elevation, speed } = limits
+    WrittenLimits { azimuth, elevation, speed, azimuth_offset } = limits
     if azimuth.0 > azimuth.1 or elevation.0 > elevation.1 { return none }
     Antenna {
       min_azimuth: try Azimuth.of(azimuth.0.units),
@@ -47,6 +51,7 @@ pub Antenna is StandIn {
       min_elevation: try Elevation.of(elevation.0.units),
       max_elevation: try Elevation.of(elevation.1.units),
       speed,
+      mount: azimuth_offset,
     }
   }
 }

@@ -1,5 +1,6 @@
 import system { FakeDisk }
 import ./fixtures { alps, hills, limits, low_orbit, orbits_file, stations_file }
+import ./mount { Offset }
 import ./speed { Speed }
 import ./units { Azimuth, Elevation }
 
@@ -97,4 +98,44 @@ test "anything but two speeds from 0.1 to 360, with at most two decimal places, 
     `null`,
   )
   expect load_with_speed(written) fails settings.Invalid { .. }
+}
+
+fn load_with_offset(offset: Str) -> Offset? {
+  catalog = load_changed("[5, 90]", `[5, 90], "azimuth_offset": ` + offset)
+  catalog.stations.get("alps")?.antenna.mount.offset
+}
+
+test "an offset is read to the hundredth of a degree" (offset: Offset) {
+  expect load_with_offset("{F64(offset) / 100.0}") == offset
+}
+
+test "an offset may be half a turn either way, and may be written as any JSON number" {
+  (written, offset) = each(
+    ("180", 180_00),
+    ("-180.00", -180_00),
+    ("-0.01", -1),
+    ("-0", 0),
+    ("2.500", 2_50),
+    ("25e-1", 2_50),
+    ("  2.5  ", 2_50),
+  )
+  expect load_with_offset(written) == offset
+}
+
+test "any offset but a number from -180 to 180, with at most two decimal places, is refused" {
+  written = each(
+    "180.01",
+    "-180.01",
+    "1.234",
+    "1e-3",
+    "1e400",
+    "99999999999999999999",
+    `"2.5"`,
+    ` "2.5"`,
+    "null",
+    "true",
+    "[2.5]",
+    `{"offset": 2.5}`,
+  )
+  expect load_with_offset(written) fails settings.Invalid { .. }
 }

@@ -1,6 +1,6 @@
 // How fast an antenna can turn, and so which moves it can make in time.
 import json { RawJson }
-import ./units { Sample, WrittenAngle, full_turn }
+import ./units { Sample, WrittenAngle, full_turn, read_hundredths }
 
 // In hundredths of a degree a second.
 pub type Rate = Int where 10 <= it <= full_turn
@@ -10,11 +10,7 @@ pub data Speed { azimuth: Rate, elevation: Rate }
 
 pub data WrittenSpeed { azimuth: RawJson, elevation: RawJson }
 
-// A Decimal by itself would also be read from a string, such as "3".
-fn read_rate(written: RawJson) -> Rate? {
-  if written.text().starts_with(`"`) { return none }
-  Rate.of((try json.try_decode<WrittenAngle>(written.text())).units)
-}
+fn read_rate(written: RawJson) -> Rate? { Rate.of(try read_hundredths(written)) }
 
 pub Speed is StandIn {
   fn stand_in(self) -> WrittenSpeed {

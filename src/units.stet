@@ -1,4 +1,5 @@
 // The units that the rules and the protocol share.
+import json { RawJson }
 
 pub const last_time = 253_402_300_799  // the end of the year 9999
 
@@ -18,6 +19,12 @@ pub type Elevation = Int where -quarter_turn <= it <= quarter_turn
 
 // An angle as the operator writes it, in degrees. Its `units` are hundredths.
 pub type WrittenAngle = Decimal(2)
+
+// Reads a number as hundredths. A Decimal by itself would also be read from a string, such as "3".
+pub fn read_hundredths(written: RawJson) -> Int? {
+  if written.text().starts_with(`"`) { return none }
+  (try json.try_decode<WrittenAngle>(written.text())).units
+}
 
 // How far a cable can be wound, each way from north.
 pub const max_turns = 3

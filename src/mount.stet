@@ -1,0 +1,21 @@
+// How an antenna's mount is turned from true north.
+import json { RawJson }
+import ./units { WrittenAngle, half_turn, read_hundredths }
+
+// In hundredths of a degree.
+pub type Offset = Int where -half_turn <= it <= half_turn
+
+// The offset is what the azimuth axis reads when the antenna faces true north.
+pub data Mount { offset: Offset }
+
+pub const true_mount: Mount = Mount { offset: 0 }
+
+pub Mount is StandIn {
+  fn stand_in(self) -> RawJson { json.encode_raw(WrittenAngle.units(@offset)) }
+
+  rejection = "must be a number from -180 to 180, with at most two decimals"
+
+  fn from_stand_in(take written: RawJson) -> Mount? {
+    Mount { offset: try Offset.of(try read_hundredths(written)) }
+  }
+}
