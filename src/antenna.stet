@@ -10,8 +10,8 @@ import ./units {
   max_turns,
 }
 
-// An azimuth range of over a full turn can reach some bearings in more than one way, and one of
-// less can't reach them all.
+// The stops are what the axes read. An azimuth range of over a full turn can reach some bearings in
+// more than one way, and one of less can't reach them all.
 pub data Antenna {
   min_azimuth: Azimuth,
   max_azimuth: Azimuth,
@@ -104,7 +104,7 @@ pub spec fn is_fair_swing(from: Sample, to: Sample, pass: Pass) -> Bool {
 // within the limits, never unwinds, and leaves out only the seconds that are too high or too low.
 pub spec fn Antenna.is_track(self, track: [Sample], pass: Pass) -> Bool {
   is_in_time_order(track)
-    and every sample in track { @can_reach(sample) and pass.is_aimed_at_by(sample) }
+    and every sample in track { @can_reach(sample) and pass.is_aimed_at_by(@mount, sample) }
     and every at in 1..track.size {
       is_fair_swing(track[at - 1], track[at], pass) and every skipped in pass.samples {
         if track[at - 1].time < skipped.time < track[at].time {
@@ -138,7 +138,7 @@ pub spec fn Antenna.is_best_track(self, track: [Sample], pass: Pass) -> Bool {
 // seconds, but if it has them all, it's a track.
 pub spec fn Antenna.is_drive(self, drive: [Sample], pass: Pass, origin: Sample?) -> Bool {
   is_in_time_order(drive)
-    and every sample in drive { @can_reach(sample) and pass.is_aimed_at_by(sample) }
+    and every sample in drive { @can_reach(sample) and pass.is_aimed_at_by(@mount, sample) }
     and @can_keep_up(origin, drive)
     and (drive.size < pass.samples.size or @is_track(drive, pass))
 }
@@ -166,7 +166,7 @@ pub spec fn Antenna.can_turn_along(self, azimuths: [Int], pass: Pass) -> Bool {
   azimuths.size == pass.samples.size
     and every at, azimuth in azimuths {
       @min_azimuth <= azimuth <= @max_azimuth
-        and azimuth.floor_mod(full_turn) == pass.samples[at].azimuth
+        and @mount.bearing_at(azimuth) == pass.samples[at].azimuth
     }
     and every at in 1..azimuths.size { (azimuths[at] - azimuths[at - 1]).abs() <= half_turn }
 }
@@ -209,7 +209,7 @@ type Turned = Int where -max_pass_seconds * half_turn <= it <= max_pass_seconds 
 // Where the satellite is at one second, and how far it has gone clockwise since it rose.
 data Waypoint {
   time: Time,
-  bearing: Bearing,
+  bearing: Bearing,  // from the axis's zero, so that the stops are met where they really are
   elevation: Elevation,
   least_turned: Turned,
   most_turned: Turned,
@@ -227,10 +227,11 @@ fn shorter_swing(from: Bearing, to: Bearing) -> Int {
   }
 }
 
-fn waypoints_of(samples: [Sample]) -> List<Waypoint> {
+fn waypoints_of(samples: [Sample], mount: Mount) -> List<Waypoint> {
   require samples.size <= max_pass_seconds + 1
   proved require are_bearings(samples)
-  claim result.size == samples.size and every at, point in result { point.is_for(samples, at) }
+  claim result.size == samples.size
+    and every at, point in result { point.is_for(samples, mount, at) }
 
   var points = List<Waypoint>(), least_turned = 0, most_turned = 0
   points.reserve(samples.size)
@@ -245,7 +246,13 @@ fn waypoints_of(samples: [Sample]) -> List<Waypoint> {
     swing = if at == 0 { 0 } else { shorter_swing(samples[at - 1].azimuth, bearing) }
     least_turned += swing
     most_turned += if swing == -half_turn { half_turn } else { swing }
-    points.push(Waypoint { time, bearing, elevation, least_turned, most_turned })
+    points.push(Waypoint {
+      time,
+      bearing: mount.on_axis(bearing),
+      elevation,
+      least_turned,
+      most_turned,
+    })
   }
 
   points
@@ -405,7 +412,8 @@ fn Antenna.best_track(self, points: [Waypoint]) -> List<Sample> {
 fn Antenna.within_elevation(self, pass: Pass) -> List<Waypoint> {
   claim @is_within_elevation(result, pass)
 
-  waypoints_of(pass.samples).filter(point => @min_elevation <= point.elevation <= @max_elevation)
+  waypoints_of(pass.samples, @mount)
+    .filter(point => @min_elevation <= point.elevation <= @max_elevation)
 }
 
 // Returns a sample for each second at which the antenna is aimed at the satellite, which may be

@@ -6,7 +6,7 @@ import ./sky { View }
 // Returns the azimuths by which an antenna with this range follows these bearings, all in degrees.
 fn follow_bearings(range: (Int, Int), bearings: [Int]) -> List<Int> {
   samples = bearings.map(bearing => Sample { time: 0, azimuth: bearing * 100, elevation: 0 })
-  limits(range).best_track(waypoints_of(samples)).map(sample => sample.azimuth / 100)
+  limits(range).best_track(waypoints_of(samples, true_mount)).map(sample => sample.azimuth / 100)
 }
 
 test "the starting turn leaves room for the whole pass" {
@@ -48,8 +48,8 @@ test "exactly half a turn is made whichever way leaves room for the rest" {
 
 // The same, if the satellite is too high at all but the first and the last.
 fn follow_across(range: (Int, Int), bearings: [Int]) -> List<Int> {
-  points =
-    waypoints_of(bearings.map(bearing => Sample { time: 0, azimuth: bearing * 100, elevation: 0 }))
+  samples = bearings.map(bearing => Sample { time: 0, azimuth: bearing * 100, elevation: 0 })
+  points = waypoints_of(samples, true_mount)
   limits(range).best_track([points[0], points[points.size - 1]]).map(sample => sample.azimuth / 100)
 }
 
@@ -133,7 +133,7 @@ fn path_of(angles: [(Int, Int)]) -> List<Sample> {
 }
 
 fn pursue_path(antenna: Antenna, speed: Speed, origin: Sample?, path: [Sample]) -> List<Sample> {
-  points = waypoints_of(path)
+  points = waypoints_of(path, antenna.mount)
     .filter(point => antenna.min_elevation <= point.elevation <= antenna.max_elevation)
   antenna.best_pursuit(speed, origin, points)
 }

@@ -476,7 +476,7 @@ test "each file's last good version is in use within eleven seconds, whatever is
   })
 }
 
-// The rest of these tests are about top speeds. Times of day are on 2027-01-07 unless they say.
+// These tests are about top speeds. Times of day are on 2027-01-07 unless they say.
 
 fn utc(hours: Int, minutes: Int, seconds: Int, day: Int = 7) -> Int {
   new_year + (day - 1) * 86_400 + hours * 3_600 + minutes * 60 + seconds
@@ -575,12 +575,15 @@ test "a move at exactly top speed is in time" {
   })
 }
 
-test "behind a mast, the next table starts on the turn that the antenna is on" {
-  stations = paced_stations.replace(
+fn with_mast(stations: [u8]) -> List<u8> {
+  stations.replace(
     "[[0, 12], [45, 18.5], [90, 6], [150, 9], [200, 14], [270, 3.25], [320, 8]]",
     "[[0, 6], [30, 6], [30.01, 60], [35, 60], [35.01, 6]]",
   )
-  with_stations(stations, () => {
+}
+
+test "behind a mast, the next table starts on the turn that the antenna is on" {
+  with_stations(with_mast(paced_stations), () => {
     before = table_from(noon)
     expect before.set == utc(12, 28, 8)
     expect before.samples.last() == Sample { time: before.set, azimuth: 389_48, elevation: 34_34 }
@@ -681,5 +684,114 @@ test "a bad speed leaves the last good stations in use" {
     wait(15s)
     expect good.is_outrun and table_from(utc(9, 0, 0, day: 9)) == good
     expect since.was_logged("stations.json")
+  })
+}
+
+// These tests are about mounts that don't face true north.
+
+fn with_offset(offset: Str, stations: [u8] = stations_file) -> List<u8> {
+  stations.replace("[5, 90]", `[5, 90], "azimuth_offset": ` + offset)
+}
+
+const small_offset_table: Table = noon_table([-61_39, -39_17, 11_43, 82_73])
+const negative_offset_table: Table = noon_table([-68_14, -45_92, 4_68, 75_98])
+
+test "an offset is added to each azimuth" {
+  (stations, expected) = each(
+    (with_offset("2.5"), small_offset_table),
+    (with_offset("-4.25"), negative_offset_table),
+    (with_offset("0"), table_a),
+    (copy stations_file, table_a),
+  )
+  with_stations(stations, () => { expect table_from(noon) == expected })
+}
+
+test "a mount that faces south gets azimuths of over a turn" {
+  with_stations(with_offset(each("180", "-180")), () => {
+    expect table_from(utc(9, 0, 0, day: 9))
+      == table_of(0, utc(9, 10, 45, day: 9), utc(9, 17, 24, day: 9), [
+        (utc(9, 10, 45, day: 9), 420_84, 7_81),
+        (utc(9, 14, 8, day: 9), 413_27, 69_86),
+        (utc(9, 14, 29, day: 9), 328_99, 86_73),
+        (utc(9, 17, 24, day: 9), 243_90, 13_36),
+      ])
+  })
+}
+
+test "an offset leaves the mast where it is" {
+  with_stations(with_offset("5", with_mast(stations_file)), () => {
+    expect table_from(noon) == table_of(0, utc(12, 23, 46), utc(12, 28, 8), [
+      (utc(12, 23, 46), 301_34, 6_03),
+      (utc(12, 26, 9), 323_64, 23_12),
+      (utc(12, 27, 40), 373_93, 36_16),
+      (utc(12, 28, 8), 394_48, 34_34),
+    ])
+  })
+}
+
+test "an offset is added for an antenna with top speeds" {
+  with_stations(with_offset("2.5", paced_stations), () => {
+    expect table_from(utc(9, 0, 0, day: 9))
+      == table_of(6, utc(9, 10, 45, day: 9), utc(9, 17, 24, day: 9), [
+        (utc(9, 10, 45, day: 9), 243_34, 7_81),
+        (utc(9, 14, 22, day: 9), 219_02, 82_53),
+        (utc(9, 15, 12, day: 9), 69_28, 52_65),
+        (utc(9, 17, 24, day: 9), 66_40, 13_36),
+      ])
+    expect table_from(noon, (0, 90_00)) == small_offset_table
+  })
+}
+
+test "a position is what the axis reads" {
+  with_stations(with_offset("2.5", paced_stations), () => {
+    expect table_from(utc(12, 23, 33), (-31_39, 35_79)) == small_offset_table
+    expect table_from(utc(12, 23, 33), (-31_38, 35_79)).samples[0].time == utc(12, 23, 44)
+  })
+}
+
+test "an offset that would put the table past a stop moves it to another turn" {
+  with_stations(with_offset("-30"), () => {
+    expect table_from(noon) == noon_table([266_11, 288_33, 338_93, 410_23])
+  })
+}
+
+test "the stops are what the axis reads, to the hundredth of a degree" {
+  (offset, flags, last) =
+    each(("9.77", 0, (utc(12, 31, 4), 450_00, 8_75)), ("9.78", 2, (utc(12, 31, 3), 449_91, 8_84)))
+  with_stations(with_offset(offset, moved_stop), () => {
+    outline = table_from(noon).outline()
+    expect (outline.0, outline.2) == (flags, last)
+  })
+}
+
+fn each_bad_offset() -> List<u8> {
+  with_offset(each("180.01", "-180.01", "1.234", `"2.5"`, "null"))
+}
+
+test "the server doesn't start with a bad offset" {
+  stations = each_bad_offset()
+  scenarios.run(
+    main,
+    autostart: false,
+    files: [("s.json", stations), ("o.json", orbits_file)],
+    () => {
+      result = scenarios.run_command("--listen 127.0.0.1:8090 --stations s.json --orbits o.json")
+      expect result.exit_code == 2 and result.stderr.contains(`"s.json":5`)
+      expect result.stderr.contains("azimuth_offset")
+    },
+  )
+}
+
+test "a bad offset leaves the last good stations in use, and a new one is taken up" {
+  stations = each_bad_offset()
+  with_stations(with_offset("2.5"), () => {
+    since = checkpoint()
+    write_file("stations.json", stations)
+    wait(15s)
+    expect table_from(noon) == small_offset_table and since.was_logged("stations.json")
+
+    write_file("stations.json", with_offset("-4.25"))
+    wait(15s)
+    expect table_from(noon) == negative_offset_table
   })
 }

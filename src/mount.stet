@@ -1,6 +1,6 @@
 // How an antenna's mount is turned from true north.
 import json { RawJson }
-import ./units { WrittenAngle, half_turn, read_hundredths }
+import ./units { Bearing, WrittenAngle, full_turn, half_turn, read_hundredths }
 
 // In hundredths of a degree.
 pub type Offset = Int where -half_turn <= it <= half_turn
@@ -19,3 +19,9 @@ pub Mount is StandIn {
     Mount { offset: try Offset.of(try read_hundredths(written)) }
   }
 }
+
+// Returns the true bearing that the antenna faces when its axis reads `azimuth`.
+pub spec fn Mount.bearing_at(self, azimuth: Int) -> Int { (azimuth - @offset).floor_mod(full_turn) }
+
+// Returns a true bearing as it's measured from the axis's zero.
+pub fn Mount.on_axis(self, bearing: Bearing) -> Bearing { (bearing + @offset).floor_mod(full_turn) }

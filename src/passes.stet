@@ -1,4 +1,5 @@
 // Finds when a satellite is clear of a station's skyline.
+import ./mount { Mount, true_mount }
 import ./sky { View }
 import ./skyline { Skyline }
 import ./units { Sample, Time, full_turn, last_time }
@@ -19,16 +20,16 @@ pub type Pass {
   }
 
 // True if the sample points where the satellite is at its time, on any turn of the cable.
-pub spec fn Pass.is_aimed_at_by(self, sample: Sample) -> Bool {
+pub spec fn Pass.is_aimed_at_by(self, mount: Mount, sample: Sample) -> Bool {
   @rise <= sample.time <= @set
     and sample.elevation == @samples[sample.time - @rise].elevation
-    and sample.azimuth.floor_mod(full_turn) == @samples[sample.time - @rise].azimuth
+    and mount.bearing_at(sample.azimuth) == @samples[sample.time - @rise].azimuth
 }
 
 // True if the sample points where the view has the satellite at its time, on any turn of the cable.
-pub spec fn points_at(view: View, sample: Sample) -> Bool {
+pub spec fn points_at(view: View, mount: Mount, sample: Sample) -> Bool {
   view.look(sample.time) returns _
-    and sample.azimuth.floor_mod(full_turn) == view.look(sample.time).bearing
+    and mount.bearing_at(sample.azimuth) == view.look(sample.time).bearing
     and sample.elevation == view.look(sample.time).elevation
 }
 
@@ -43,7 +44,7 @@ pub spec fn is_clear_at(view: View, skyline: Skyline, time: Int) -> Bool {
 pub spec fn Pass.is_seen(self, view: View, skyline: Skyline, last_set: Int) -> Bool {
   @set <= last_set
     and every sample in @samples {
-      points_at(view, sample) and skyline.is_below(sample.azimuth, sample.elevation)
+      points_at(view, true_mount, sample) and skyline.is_below(sample.azimuth, sample.elevation)
     }
     and if @is_cut_short {
       @set == min(@rise + 18 * 3_600, last_set)
@@ -101,7 +102,7 @@ pub fn next_pass(
     invariant samples.size == time - rise
 
     invariant every sample in samples {
-      points_at(view, sample) and skyline.is_below(sample.azimuth, sample.elevation)
+      points_at(view, true_mount, sample) and skyline.is_below(sample.azimuth, sample.elevation)
     }
 
     look = view.look(time)

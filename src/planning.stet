@@ -3,14 +3,13 @@ part proofs/planning
 
 import ./antenna { Antenna }
 import ./catalog { Station }
+import ./mount { Mount, true_mount }
 import ./orbit { Orbit }
 import ./passes { Pass, is_clear_at, max_pass_seconds, points_at }
 import ./sky { View }
 import ./skyline { Skyline }
 import ./thinning
-import ./units {
-  Position, Sample, Time, full_turn, half_turn, is_in_time_order, last_time, origin_at,
-}
+import ./units { Position, Sample, Time, half_turn, is_in_time_order, last_time, origin_at }
 
 // This bounds the work for one request. To look further ahead, the station asks again.
 const search_seconds = 86_400
@@ -35,7 +34,7 @@ pub spec fn Table.is_in_order(self) -> Bool {
 
 // Everything that has to be true of a sample that's sent.
 pub spec fn is_safe(sample: Sample, orbit: Orbit, station: Station) -> Bool {
-  station.skyline.is_below(sample.azimuth.floor_mod(full_turn), sample.elevation)
+  station.skyline.is_below(station.antenna.mount.bearing_at(sample.azimuth), sample.elevation)
     and station.antenna.can_reach(sample)
     and orbit.is_within_age_limit(sample.time * 1_000_000)
 }
@@ -66,7 +65,9 @@ pub spec fn is_whole_drive(
 ) -> Bool {
   drive.size == set - rise + 1
     and every at, sample in drive {
-      sample.time == rise + at and points_at(view, sample) and antenna.can_reach(sample)
+      sample.time == rise + at
+        and points_at(view, antenna.mount, sample)
+        and antenna.can_reach(sample)
     }
     and every at in 1..drive.size {
       (drive[at].azimuth - drive[at - 1].azimuth).abs() <= half_turn
@@ -89,7 +90,7 @@ pub spec fn can_follow_whole(
 pub spec fn Table.spans_its_pass(self, view: View) -> Bool {
   @samples.first()?.time == @rise and @samples.last()?.time == @set and any peak in @samples {
     every other: Sample {
-      if @rise <= other.time <= @set and points_at(view, other) {
+      if @rise <= other.time <= @set and points_at(view, true_mount, other) {
         other.elevation <= peak.elevation
       }
     }
@@ -106,7 +107,7 @@ pub spec fn is_out_of_reach(
   to: Int,
 ) -> Bool {
   every sample: Sample {
-    if from <= sample.time < to and points_at(view, sample) {
+    if from <= sample.time < to and points_at(view, station.antenna.mount, sample) {
       not (is_safe(sample, orbit, station) and station.antenna.can_get_to(origin, sample))
     }
   }
@@ -127,7 +128,7 @@ fn table_for(pass: Pass, antenna: Antenna, origin: Sample?, max_samples: Int) ->
       and table.samples.size <= max_samples
       and antenna.can_keep_up(origin, table.samples)
       and every sample in table.samples {
-        antenna.can_reach(sample) and pass.is_aimed_at_by(sample)
+        antenna.can_reach(sample) and pass.is_aimed_at_by(antenna.mount, sample)
       }
   }
 
@@ -201,7 +202,7 @@ pub fn plan(
   // The antenna is never aimed away from the satellite, or made to give up a pass that it could
   // follow, and a table that isn't called partial has the rise, the peak and the set.
   claim if result is :pass(table) {
-    (every sample in table.samples { points_at(seen, sample) })
+    (every sample in table.samples { points_at(seen, station.antenna.mount, sample) })
       and table.is_partial
         == not can_follow_whole(seen, station.antenna, parked, table.rise, table.set)
       and (table.is_partial or table.spans_its_pass(seen))
@@ -256,7 +257,7 @@ pub fn plan(
       else return :no_pass(last_rise)
     if table_for(pass, station.antenna, origin, max_samples) is some(table) {
       prove is_clear_at(view, station.skyline, pass.rise) by {
-        prove points_at(view, pass.samples[0])
+        prove points_at(view, true_mount, pass.samples[0])
       }
 
       proof best_table_is_faithful(view, station.antenna, origin, pass, table)

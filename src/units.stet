@@ -11,7 +11,7 @@ pub const full_turn = 36_000
 pub const half_turn = 18_000
 pub const quarter_turn = 9_000
 
-// Clockwise from true north.
+// Clockwise from true north, unless a field says otherwise.
 pub type Bearing = Int where 0 <= it < full_turn
 
 // Up from the level horizon.
@@ -26,10 +26,11 @@ pub fn read_hundredths(written: RawJson) -> Int? {
   (try json.try_decode<WrittenAngle>(written.text())).units
 }
 
-// How far a cable can be wound, each way from north.
+// How far a cable can be wound, each way from the axis's zero.
 pub const max_turns = 3
 
-// Where an antenna's azimuth axis stands. It's a bearing plus any whole turns of the cable.
+// What an antenna's azimuth axis reads: a bearing, plus its mount's offset, plus any whole turns of
+// the cable.
 pub type Azimuth = Int where -max_turns * full_turn <= it <= max_turns * full_turn
 
 pub data Sample { time: Time, azimuth: Azimuth, elevation: Elevation }

@@ -5,9 +5,9 @@ spec fn are_bearings(samples: [Sample]) -> Bool {
   every sample in samples { 0 <= sample.azimuth < full_turn }
 }
 
-spec fn Waypoint.is_for(self, samples: [Sample], at: Int) -> Bool {
+spec fn Waypoint.is_for(self, samples: [Sample], mount: Mount, at: Int) -> Bool {
   0 <= at < samples.size
-    and (@time, @bearing, @elevation)
+    and (@time, mount.bearing_at(@bearing), @elevation)
       == (samples[at].time, samples[at].azimuth, samples[at].elevation)
     and (@least_turned, @most_turned) == turned_by(samples, at)
 }
@@ -196,7 +196,7 @@ spec fn Antenna.is_within_elevation(self, points: [Waypoint], pass: Pass) -> Boo
     every i in 0..j { points[i].time < points[j].time }
   })
     and every point in points {
-      @can_tilt_to(point.elevation) and point.is_for(pass.samples, point.time - pass.rise)
+      @can_tilt_to(point.elevation) and point.is_for(pass.samples, @mount, point.time - pass.rise)
     }
     and every sample in pass.samples {
       if @can_tilt_to(sample.elevation) {

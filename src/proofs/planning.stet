@@ -17,11 +17,11 @@ proof fn full_track_has_every_second(antenna: Antenna, track: [Sample], pass: Pa
   times_spread_out(track, 0, track.size - 1)
 }
 
-proof fn aiming_at_the_pass_is_pointing(view: View, pass: Pass) {
-  require every sample in pass.samples { points_at(view, sample) }
+proof fn aiming_at_the_pass_is_pointing(view: View, mount: Mount, pass: Pass) {
+  require every sample in pass.samples { points_at(view, true_mount, sample) }
   claim every sample: Sample {
-    pass.is_aimed_at_by(sample)
-      == (pass.rise <= sample.time <= pass.set and points_at(view, sample))
+    pass.is_aimed_at_by(mount, sample)
+      == (pass.rise <= sample.time <= pass.set and points_at(view, mount, sample))
   }
 }
 
@@ -32,7 +32,7 @@ proof fn longest_drive_is_whole_if_any_is(
   pass: Pass,
   drive: List<Sample>,
 ) {
-  require every sample in pass.samples { points_at(view, sample) }
+  require every sample in pass.samples { points_at(view, true_mount, sample) }
   require antenna.is_longest_drive(drive, pass, origin)
   claim (drive.size >= pass.samples.size)
     == can_follow_whole(view, antenna, origin, pass.rise, pass.set)
@@ -47,7 +47,7 @@ proof fn thinned_full_track_spans_the_pass(
   track: [Sample],
   table: Table,
 ) {
-  require every sample in pass.samples { points_at(view, sample) }
+  require every sample in pass.samples { points_at(view, true_mount, sample) }
   require antenna.is_track(track, pass), track.size >= pass.samples.size
   require table.rise == pass.rise, table.set == pass.set
   require thinning.keeps_first_highest_and_last(table.samples, track)
@@ -55,7 +55,7 @@ proof fn thinned_full_track_spans_the_pass(
 
   full_track_has_every_second(antenna, track, pass)
   prove every other: Sample {
-    if pass.rise <= other.time <= pass.set and points_at(view, other) {
+    if pass.rise <= other.time <= pass.set and points_at(view, true_mount, other) {
       other.elevation == track[other.time - pass.rise].elevation
     }
   }
@@ -68,13 +68,13 @@ proof fn best_table_is_faithful(
   pass: Pass,
   table: Table,
 ) {
-  require every sample in pass.samples { points_at(view, sample) }
+  require every sample in pass.samples { points_at(view, true_mount, sample) }
   require table.is_for(pass, antenna, origin)
-  claim every sample in table.samples { points_at(view, sample) }
+  claim every sample in table.samples { points_at(view, antenna.mount, sample) }
   claim table.is_partial == not can_follow_whole(view, antenna, origin, table.rise, table.set)
   claim table.is_partial or table.spans_its_pass(view)
 
-  aiming_at_the_pass_is_pointing(view, pass)
+  aiming_at_the_pass_is_pointing(view, antenna.mount, pass)
   prove every drive: List<Sample> {
     if antenna.is_longest_drive(drive, pass, origin) {
       (drive.size >= pass.samples.size)
@@ -102,12 +102,12 @@ proof fn pass_with_no_track_is_out_of_reach(
   origin: Sample?,
   pass: Pass,
 ) {
-  require every sample in pass.samples { points_at(view, sample) }
+  require every sample in pass.samples { points_at(view, true_mount, sample) }
   require station.antenna.is_longest_drive([], pass, origin)
   claim is_out_of_reach(view, orbit, station, origin, pass.rise, pass.set + 1)
 
   prove every sample: Sample {
-    if pass.is_aimed_at_by(sample) {
+    if pass.is_aimed_at_by(station.antenna.mount, sample) {
       not (station.antenna.can_reach(sample) and station.antenna.can_get_to(origin, sample))
     }
   } by {
@@ -149,6 +149,6 @@ proof fn thinning_keeps_the_pace(
 proof fn pass_is_clear_throughout(view: View, skyline: Skyline, pass: Pass, last_set: Int) {
   require pass.is_seen(view, skyline, last_set)
   claim every time in pass.rise..pass.set + 1 { is_clear_at(view, skyline, time) } by {
-    prove points_at(view, pass.samples[time - pass.rise])
+    prove points_at(view, true_mount, pass.samples[time - pass.rise])
   }
 }
