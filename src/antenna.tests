@@ -228,8 +228,8 @@ fn model_can_swing(path: [Sample], from: Sample, to: Sample) -> Bool {
 }
 
 fn on_each_turn(antenna: Antenna, sample: Sample) -> List<Sample> {
-  [-3, -2, -1, 0, 1, 2, 3]
-    .map(turns => sample.azimuth + turns * 36_000)
+  [-4, -3, -2, -1, 0, 1, 2, 3]
+    .map(turns => sample.azimuth + turns * 36_000 + antenna.mount.offset)
     .filter(azimuth => antenna.min_azimuth <= azimuth <= antenna.max_azimuth)
     .map(azimuth => Sample { ..sample, azimuth })
 }
@@ -271,6 +271,7 @@ fn model_rank(antenna: Antenna, taken: [Sample]) -> (Int, Int, Int, Int) {
 }
 
 test "the seconds taken are those of the best of all the ways" (seed: u64) {
+  has_offset = each(false, true)
   var rng = random.new(seed), bearing = 0
   for _ in 0..20 {
     // Coarse angles make ties, exact half turns and moves at exactly top speed common.
@@ -280,7 +281,11 @@ test "the seconds taken are those of the best of all the ways" (seed: u64) {
     }))
 
     low = rng.below(72) * 10 - 540
-    antenna = limits((low, low + rng.below(90) * 10), (0, 80))
+    antenna = Antenna {
+      ..limits((low, low + rng.below(90) * 10), (0, 80)),
+      mount: Mount { offset: if has_offset { (rng.below(37) - 18) * 10_00 } else { 0 } },
+    }
+
     speed = Speed {
       azimuth: [5, 10, 30, 60, 90, 180, 360][rng.below(7)] * 100,
       elevation: [5, 10, 20, 360][rng.below(4)] * 100,

@@ -1,6 +1,7 @@
 import ./fixtures {
   AnyHills, AnyOrbit, AnySite, alps, geostationary, hills, limits, low_orbit, new_year,
 }
+import ./mount { Offset }
 import ./speed { Speed }
 
 const hour = 3_600
@@ -70,16 +71,23 @@ test "the first and last times that can be asked about" {
   expect table_at(orbit, see_through, time).rise == time
 }
 
+fn with_offset(station: Station, offset: Offset) -> Station {
+  Station { ..station, antenna: Antenna { ..station.antenna, mount: Mount { offset } } }
+}
+
 test "each sample aims at the satellite, and no earlier pass could be reached" (
   any_orbit: AnyOrbit,
   site: AnySite,
   any_hills: AnyHills,
   min_azimuth: i8,
   width: u8,
+  any_offset: Offset,
 ) {
+  offset = each(0, any_offset)
   orbit = Orbit { ..any_orbit.orbit(), max_age_hours: 4 }
   antenna = limits((Int(min_azimuth) * 3, Int(min_azimuth) * 3 + 540 - Int(width) * 2), (5, 80))
-  station = Station { site: site.site(), skyline: any_hills.skyline(), antenna }
+  station =
+    with_offset(Station { site: site.site(), skyline: any_hills.skyline(), antenna }, offset)
   view = View(orbit, station.site)
   var quiet_until = new_year
   match plan_at(orbit, station, new_year) {
@@ -88,7 +96,7 @@ test "each sample aims at the satellite, and no earlier pass could be reached" (
       for sample in table.samples {
         look = view.look(sample.time)
         expect (look.bearing, look.elevation)
-          == (sample.azimuth.floor_mod(36_000), sample.elevation)
+          == ((sample.azimuth - offset).floor_mod(36_000), sample.elevation)
       }
     }
     :no_pass(until) => quiet_until = until
@@ -98,7 +106,7 @@ test "each sample aims at the satellite, and no earlier pass could be reached" (
   for time in new_year..=quiet_until {
     look = view.look(time)
     is_in_range = 500 <= look.elevation <= 8_000
-      and (look.bearing - antenna.min_azimuth).floor_mod(36_000)
+      and (look.bearing + offset - antenna.min_azimuth).floor_mod(36_000)
         <= antenna.max_azimuth - antenna.min_azimuth
     expect not (is_in_range and station.skyline.is_clear(look.bearing, look.elevation))
   }
@@ -228,5 +236,64 @@ test "no table is too fast for its antenna, and none that it could get to is pas
     })
 
     expect not (can_tilt and can_turn and station.skyline.is_clear(look.bearing, look.elevation))
+  }
+}
+
+test "moving the offset, the stops and the position together moves only the table's azimuths" (
+  any_orbit: AnyOrbit,
+  site: AnySite,
+  any_hills: AnyHills,
+  stops: (i8, u8),
+  rate: u8?,
+  parked_at: i16,
+  offset: Offset,
+) {
+  orbit = Orbit {
+    ..AnyOrbit { ..any_orbit, perigee_km: any_orbit.perigee_km % 2_000 }.orbit(),
+    max_age_hours: 4,
+  }
+
+  low = Int(stops.0) * 3
+  antenna = limits((low, low + 520 - Int(stops.1) * 2), (5, 80))
+  var station = Station { site: site.site(), skyline: any_hills.skyline(), antenna }
+  if rate is some(extra) {
+    station = at_speed(station, 10 + Int(extra), 10 + Int(extra))
+  }
+
+  position = rate.map(_ => Position { azimuth: Int(parked_at), elevation: 45_00 })
+
+  var expected = plan(orbit, station, new_year, position, orbit.epoch, 20)
+  if edit expected is :pass(table) {
+    for edit sample in table.samples { sample.azimuth += offset }
+  }
+
+  var turned = with_offset(station, offset)
+  turned.antenna = Antenna {
+    ..turned.antenna,
+    min_azimuth: antenna.min_azimuth + offset,
+    max_azimuth: antenna.max_azimuth + offset,
+  }
+
+  reading = position.map(parked => Position { ..parked, azimuth: parked.azimuth + offset })
+  expect plan(orbit, turned, new_year, reading, orbit.epoch, 20) == expected
+}
+
+test "an offset can bring a satellite within the stops, or put it beyond them" {
+  facing_north = Station { ..open_station, antenna: limits((-45, 45)) }
+  expect plan_at(geostationary, with_offset(facing_north, each(-180_00, 180_00)), new_year)
+    is :pass(_)
+
+  facing_south = Station { ..open_station, antenna: limits((135, 225)) }
+  expect plan_at(geostationary, facing_south, new_year) is :pass(_)
+  expect plan_at(geostationary, with_offset(facing_south, 90_00), new_year)
+    == :no_pass(new_year + 24 * hour)
+}
+
+test "the cable's outermost turns can be used, whatever the offset" (offset: Offset) {
+  for low in [-1_080, 720] {
+    station = with_offset(Station { ..open_station, antenna: limits((low, low + 360)) }, offset)
+    first = table_at(geostationary, station, new_year + 71 * hour).samples[0]
+    bearing = View(geostationary, alps).look(first.time).bearing
+    expect (first.azimuth - offset).floor_mod(36_000) == bearing
   }
 }

@@ -55,6 +55,7 @@ stations[LONGEST_NAME] = station([[b / 100, -90] for b in range(36000)])
 orbits["fastest"] = orbit(6479, 0, 180, -3)
 stations["slow"] = station(stations[LONGEST_NAME]["skyline"], 10)
 stations["slow"]["antenna"]["speed"] = {"azimuth": 0.1, "elevation": 0.1}
+stations["slow-turned"] = stations["slow"] | {"antenna": stations["slow"]["antenna"] | {"azimuth_offset": -180}}
 
 
 def timed(label, work):
@@ -72,10 +73,10 @@ def check_costliest():
         assert answer.is_cut_short and answer.set == START + 64800 and 3 <= len(answer.samples) <= 146
 
 
-def check_slowest_antenna():
+def check_slowest_antenna(name):
     for satellite in (LONGEST_NAME, "fastest"):
         for position in (None, (-1080, 90)):
-            answer = timed("slowest antenna", lambda: ask(ADDRESS, satellite, "slow", START, 1200, position))
+            answer = timed("slowest antenna", lambda: ask(ADDRESS, satellite, name, START, 1200, position))
             assert answer.set == START + 64800 and (answer.is_outrun or satellite == LONGEST_NAME)
             path = ([Sample(START, *position)] if position else []) + answer.samples
             for a, b in zip(path, path[1:]):
@@ -144,7 +145,8 @@ def check_reloads(server):
 
 with running(stations, orbits) as server:
     check_costliest()
-    check_slowest_antenna()
+    check_slowest_antenna("slow")
+    check_slowest_antenna("slow-turned")
     check_crowd()
     check_burst()
     check_junk()

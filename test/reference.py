@@ -94,6 +94,7 @@ def check_day(satellite, positions, name, station):
     """Checks every pass of one day, and returns how many there were."""
     skyline, antenna = station["skyline"], station["antenna"]
     lowest, highest = antenna["elevation"]
+    offset = antenna.get("azimuth_offset", 0)
 
     def true_look(time):
         return look(station["site"], positions[time - START], time)
@@ -118,9 +119,10 @@ def check_day(satellite, positions, name, station):
         assert answer.is_cut_short or clearance(answer.set + 1) < 2 * ROUNDING, context
         for sample in answer.samples:
             bearing, elevation = true_look(sample.time)
-            assert abs((sample.azimuth - bearing + 180) % 360 - 180) < ROUNDING, context
+            facing = (sample.azimuth - offset) % 360
+            assert abs((facing - bearing + 180) % 360 - 180) < ROUNDING, context
             assert abs(sample.elevation - elevation) < ROUNDING, context
-            assert sample.elevation > hill_height(skyline, sample.azimuth % 360), context
+            assert sample.elevation > hill_height(skyline, facing), context
             assert antenna["azimuth"][0] <= sample.azimuth <= antenna["azimuth"][1], context
             assert lowest <= sample.elevation <= highest, context
 
@@ -140,6 +142,9 @@ stations["andes"] = {
     "skyline": [[30, -1.5], [100, 25], [170, 4]],
     "antenna": {"azimuth": [-360, 360], "elevation": [-2, 90]},
 }
+for name, offset in (("alps", 2.5), ("andes", -137.21)):
+    antenna = stations[name]["antenna"] | {"azimuth_offset": offset}
+    stations[f"{name}-turned"] = stations[name] | {"antenna": antenna}
 orbits = {
     "low": orbit(6796, 0.0005, 51.64, 200, 80),
     "polar": orbit(7078, 0.001, 98.2, -35, 300),
