@@ -21,7 +21,17 @@ pub Mount is StandIn {
 }
 
 // Returns the true bearing that the antenna faces when its axis reads `azimuth`.
-pub spec fn Mount.bearing_at(self, azimuth: Int) -> Int { (azimuth - @offset).floor_mod(full_turn) }
+pub spec fn Mount.bearing_at(self, azimuth: Int) -> Int {
+  // It faces true north when the axis reads the offset.
+  claim if azimuth == @offset { result == 0 }
+
+  (azimuth - @offset).floor_mod(full_turn)
+}
 
 // Returns a true bearing as it's measured from the axis's zero.
-pub fn Mount.on_axis(self, bearing: Bearing) -> Bearing { (bearing + @offset).floor_mod(full_turn) }
+pub fn Mount.on_axis(self, bearing: Bearing) -> Bearing {
+  claim @bearing_at(result) == bearing
+  claim if @offset == 0 { result == bearing }
+
+  (bearing + @offset).floor_mod(full_turn)
+}
