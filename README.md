@@ -48,7 +48,7 @@ A station, as in [example/stations.json](example/stations.json), has:
 |-|-|
 | `site` | `latitude`, `longitude` (east is positive) and `altitude_m`, on the WGS 84 ellipsoid |
 | `skyline` | `[azimuth, elevation]` points, with azimuths rising from 0 to 359.99. Straight lines join them, and the last joins the first |
-| `antenna` | `[min, max]` for `azimuth`, within ±1080, and for `elevation`, within ±90. It may also have a `speed`, such as `{"azimuth": 3, "elevation": 1.5}`, in degrees a second. Both are needed, each a number from 0.1 to 360 |
+| `antenna` | `[min, max]` for `azimuth`, within ±1080, and for `elevation`, within ±90. It may also have a `speed`, such as `{"azimuth": 3, "elevation": 1.5}`, in degrees a second. Both are needed, each a number from 0.1 to 360. It may have an [`azimuth_offset`](#a-mount-that-doesnt-face-true-north) too, a number from -180 to 180 |
 
 An orbit, as in [example/orbits.json](example/orbits.json), has:
 
@@ -60,8 +60,26 @@ An orbit, as in [example/orbits.json](example/orbits.json), has:
 | `inclination`, `ascending_node`, `argument_of_perigee`, `mean_anomaly` | Against the equator and equinox of date |
 
 Angles are in degrees. Those of a skyline or an antenna have at most two decimal places, and so do
-speeds. Azimuth runs clockwise from true north. The model is two bodies and a turning Earth. It has no
-drag, equatorial bulge or refraction.
+speeds. Azimuth runs clockwise: from true north in a skyline, and from the axis's zero everywhere else.
+The model is two bodies and a turning Earth. It has no drag, equatorial bulge or refraction.
+
+## A mount that doesn't face true north
+
+An antenna's `azimuth_offset` is **what its azimuth axis reads when it faces true north.** Without
+one, it's 0. If yours then reads 2.5°, write:
+
+    "antenna": { "azimuth": [-90, 450], "elevation": [5, 90], "azimuth_offset": 2.5 }
+
+A satellite that's due east is now sent as 92.5°, and the table above begins at -61.39° instead of
+-63.89°. If the axis reads 355.75° at true north, write -4.25, and that table begins at -68.14°. The
+sum is exact, and isn't reduced to 0°–360°.
+
+- The skyline stays as it was surveyed, from true north. An offset doesn't move the hills, or when the
+  satellite clears them.
+- The antenna's `azimuth` limits, a request's position and a reply's samples are all what the axis
+  reads. So the turn is chosen with the offset already added, and it may not be the same one. With
+  -30, that table can't begin at -93.89°, which is past the stop, so it begins at 266.11°.
+- There's no offset for elevation, and the example's stations have none for azimuth.
 
 ## Top speeds
 
@@ -128,9 +146,10 @@ A pass goes on with:
 | 8 | Set: the last such second |
 | 8 each | A sample: seconds after the rise (2), azimuth (4, signed) and elevation (2, signed) |
 
-An azimuth is a position of the axis, with the cable's turns in it, so don't reduce it to 0°–360°.
-Move steadily from each sample to the next. In a small table that path can cut through a hill, so ask
-for a full packet if that matters. For the following pass, ask from a second after the set.
+An azimuth is what the axis reads, with the offset and the cable's turns in it, so don't reduce it to
+0°–360°. Move steadily from each sample to the next. In a small table that path can cut through a
+hill, so ask for a full packet if that matters. For the following pass, ask from a second after the
+set.
 
 ## What's proved, and what's tested
 
@@ -140,7 +159,8 @@ arithmetic puts it, at whole seconds and rounded as it's sent. That arithmetic i
 
 Proved, for every request and every catalog:
 - Every sample is above the station's skyline, within its rotation limits, and aimed at the satellite
-  at its time. That covers the samples, and not the antenna's path between them.
+  at its time. That covers the samples, and not the antenna's path between them. The limits are
+  judged on the azimuth that's sent, and the skyline and the aim on that azimuth less the offset.
 - The move from each sample to the next is in time, however small the packet, and so is the move from
   the request's position to the first sample.
 - The satellite is clear of the skyline at each second from the rise to the set, and hidden in the
@@ -149,9 +169,9 @@ Proved, for every request and every catalog:
 - If the antenna can follow a whole pass, it's given the whole pass, and otherwise the reply is
   flagged as partial. To follow is to stay on the satellite and within the limits, without swinging
   over half a turn from one second to the next, and with every move in time.
-- Without top speeds, if some starting turn keeps the satellite's bearing between the azimuth stops
-  for the whole pass, the only seconds that are left out are those that are too high or too low.
-  Across them, the antenna swings at most half a turn, or as far round as the satellite went.
+- Without top speeds, if some starting turn lets the axis face the satellite between its stops for
+  the whole pass, the only seconds that are left out are those that are too high or too low. Across
+  them, the antenna swings at most half a turn, or as far round as the satellite went.
 - No other way to follow one stretch of the pass covers more seconds, or as many while staying further
   from the azimuth stops. Of those that tie, none starts at a lower azimuth.
 - With top speeds, the seconds that are followed are just those that are taken along one way, as
@@ -184,6 +204,8 @@ Only tested:
 - Which other samples thinning keeps. It stops early only if nothing is missed by over 0.01°, and a
   full packet's table follows the test passes to within 0.03°.
 - Which way is taken when two from the same start tie on everything above.
+- That moving the offset, the stops and the position by the same angle adds just that angle to each
+  azimuth, and that an offset of 0 gets the same replies as none.
 - Reading the two files, and reloading each by itself, also while stations are asking. That's tried on
   drawn runs of edits, mistakes, removals, hung disks and signals.
 - That each datagram which arrives is taken up just once, with its real sender, and that its reply is
