@@ -147,60 +147,67 @@ A pass goes on with:
 | 8 each | A sample: seconds after the rise (2), azimuth (4, signed) and elevation (2, signed) |
 
 An azimuth is what the axis reads, with the offset and the cable's turns in it, so don't reduce it to
-0°–360°. Move steadily from each sample to the next. In a small table that path can cut through a
-hill, so ask for a full packet if that matters. For the following pass, ask from a second after the
-set.
+0°–360°. Move steadily from each sample to the next. That path can cut through a hill. A full packet
+keeps it close to the satellite, but not across seconds that the antenna doesn't follow (flag 2), as
+when it's outrun. For the following pass, ask from a second after the set.
 
 ## What's proved, and what's tested
 
-The proofs begin with a loaded catalog, a datagram's bytes and the server's clock, and end with the
-bytes that are handed to the socket. In them, the satellite is wherever the server's own orbital
-arithmetic puts it, at whole seconds and rounded as it's sent. That arithmetic is only tested.
+The proofs begin with the stations and orbits as they were loaded, a datagram's bytes and the server's
+clock. They end with the reply's bytes. They leave two gaps:
+- The satellite is wherever the server's own orbital arithmetic puts it, at whole seconds and rounded
+  as it's sent. That arithmetic is only tested.
+- Only the samples are checked against the skyline. The path between them, or from the request's
+  position, can cut through a hill, even in a full packet.
 
-Proved, for every request and every catalog:
-- Every sample is above the station's skyline, within its rotation limits, and aimed at the satellite
-  at its time. That covers the samples, and not the antenna's path between them. The limits are
-  judged on the azimuth that's sent, and the skyline and the aim on that azimuth less the offset.
-- The move from each sample to the next is in time, however small the packet, and so is the move from
-  the request's position to the first sample.
-- The satellite is clear of the skyline at each second from the rise to the set, and hidden in the
-  next, unless the pass is flagged as cut short. That happens only after 18 hours, or where the orbit
+Proved of every table:
+- Every sample is within the rotation limits. With the offset taken off, it faces the satellite at its
+  time, and is above the skyline.
+- With top speeds, the move from each sample to the next is in time, however small the packet. So is
+  the move from the request's position to the first sample.
+- The satellite is clear of the skyline at each second from the rise to the set. It's hidden a second
+  later, unless the pass is flagged as cut short. That happens only after 18 hours, or where the orbit
   data or the year 9999 ends.
-- If the antenna can follow a whole pass, it's given the whole pass, and otherwise the reply is
-  flagged as partial. To follow is to stay on the satellite and within the limits, without swinging
-  over half a turn from one second to the next, and with every move in time.
-- Without top speeds, if some starting turn lets the axis face the satellite between its stops for
-  the whole pass, the only seconds that are left out are those that are too high or too low. Across
-  them, the antenna swings at most half a turn, or as far round as the satellite went.
-- No other way to follow one stretch of the pass covers more seconds, or as many while staying further
-  from the azimuth stops. Of those that tie, none starts at a lower azimuth.
-- With top speeds, the seconds that are followed are just those that are taken along one way, as
-  described above. Ways are compared on those seconds, and of those that still tie, none starts
-  earlier. Flag 4 is set exactly when the best way without speeds would have more seconds.
 - Thinning keeps the first, highest and last of the seconds that are followed, invents none, and
-  leaves them in strict time order. Unless the table is partial, those are the rise, the satellite's
-  highest point and the set.
-- No sample or set time is past the orbit's age limit. A request for a known satellite and station
-  gets status 5 exactly when the time asked is past that limit, or the server's clock is as it takes
-  up the request.
+  leaves them in strict time order. Unless the table is partial (flag 2), those are the rise, the
+  satellite's highest point and the set.
+- No sample or set time is past the orbit's age limit.
+
+Proved of how much of a pass is followed:
+- The table is partial exactly when the antenna can't stay on the satellite for the whole pass: within
+  its limits and top speeds, and swinging at most half a turn in any second.
+- The antenna never unwinds during a table. Across seconds that are too high or too low, it swings at
+  most half a turn, or as far round as the satellite went.
+- Without top speeds, if some starting turn keeps the whole pass between the azimuth stops, the only
+  seconds that are left out are those that are too high or too low.
+- Of the ways to follow one stretch of the pass without unwinding, the table's has the most seconds.
+  Ties go to the one that stays furthest from the azimuth stops, and then to the lowest starting
+  azimuth.
+- With top speeds, a way counts just the seconds that are [taken along it](#top-speeds), and a tie
+  that's left goes to the earliest start. An antenna that held back to gain more later might follow
+  more. Flag 4 is set exactly when the best way without speeds would have more seconds.
+
+Proved of requests and replies:
 - A datagram is read, and its reply is written, as the protocol above says, with the right id, status
-  and flags. A well-formed request for a known satellite and station, with fresh data, is refused
-  only if it gives a position and the station has no speeds. Then it always gets status 6.
+  and flags.
+- A well-formed request for a known satellite and station is refused in just two cases. It gets status
+  5 if the time asked or the server's clock is past the orbit's age limit. Otherwise it gets status 6 if
+  it gives a position and the station has no top speeds.
 - Taking up a datagram sends at most one reply, which goes to its sender, and is no larger than the
   datagram or than 1,200 bytes.
 - Working out a reply always ends, and no number overflows and no index is out of range.
 
-Proved, on one condition:
-- The pass is the next one that the antenna can reach in time, however brief, and status 1 means that
-  there's none up to the time given. The satellite is hidden in the second before the rise, unless it
-  was already up at the time asked or has been up for over 18 hours. The condition is that the search
-  is right to skip time while the satellite is far below the skyline. That's tested at every second
-  of the fastest, slowest and most stretched orbits, and by comparing the search with one that skips
-  nothing.
+Proved, if the search is right to skip time while the satellite is far below the skyline:
+- The pass is the next one that the antenna can reach in time, however brief. Status 1 means that
+  there's none up to the time given.
+- The satellite is hidden in the second before the rise, unless it was already up at the time asked or
+  has been up for over 18 hours.
 
 Only tested:
 - The orbital arithmetic. The built server agrees with a separate numerical integration to within its
   rounding, and its parts match textbook examples.
+- That the search is right to skip time. That's tried at every second of the fastest, slowest and most
+  stretched orbits, and by comparing the search with one that skips nothing.
 - Which other samples thinning keeps. It stops early only if nothing is missed by over 0.01°, and a
   full packet's table follows the test passes to within 0.03°.
 - Which way is taken when two from the same start tie on everything above.
