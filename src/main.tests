@@ -1,6 +1,7 @@
 // These tests run the real main on a simulated network and clock.
 import file_details
 import io
+import system { FileTime }
 import tasks
 import server/scenarios {
   checkpoint, move_clock, reload_config, remove_file, send_sigterm, set_disk_fault, udp_connect_to,
@@ -379,6 +380,35 @@ test "an orbit that's kept from the last good file still expires" {
 
     move_clock(Moment.from_seconds(noon) + 4h + 1s - Clock.now())
     expect ask("demo-1")[8] == 5
+  })
+}
+
+// Overwrites a file as `cp -p` would, from one that's dated on New Year's Day.
+fn copy_with_date(path: Path, contents: [u8]) {
+  write_file(path.display(), contents)
+  file_details.set_times(path, FileTime.from_seconds(new_year), FileTime.from_seconds(new_year))
+}
+
+fn with_dated_files(scenario: fn()) {
+  with_settled_server(() => {
+    copy_with_date("stations.json", stations_file)
+    copy_with_date("orbits.json", orbits_file)
+    wait(15s)
+    scenario()
+  })
+}
+
+test "a change that keeps a file's size and date is taken up" {
+  with_dated_files(() => {
+    expect read_pass(ask("demo-1")) == old_stop_table
+
+    copy_with_date("stations.json", stations_file.replace("[-90, 450]", "[-10, 450]"))
+    wait(15s)
+    expect read_pass(ask("demo-1")) == moved_stop_table
+
+    copy_with_date("orbits.json", orbits_file.replace("demo-1", "demo-2"))
+    wait(15s)
+    expect read_pass(ask("demo-2")) == moved_stop_table and ask("demo-1")[8] == 3
   })
 }
 
