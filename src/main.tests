@@ -506,6 +506,61 @@ test "each file's last good version is in use within eleven seconds, whatever is
   })
 }
 
+// All the versions have one size and one date. There are few, so that an earlier one comes back.
+type Number = Int where 1 <= it <= 3
+type QuietEdit = overwrite(Number) | rename(Number) | spoil | empty | remove
+
+type Watched = stations | orbits
+
+fn Watched.version(self, number: Number) -> Version {
+  if self is :stations { stations_version(number) } else { orbits_version(number) }
+}
+
+fn QuietEdit.apply(self, file: Watched) {
+  path = file.version(1).path
+  match self {
+    :overwrite(number) => copy_with_date(path, file.version(number).good)
+    :rename(number) => {
+      copy_with_date("new.json", file.version(number).good)
+      io.rename("new.json", path)
+    }
+    :spoil => copy_with_date(path, file.version(1).good.replace(":", ";"))
+    :empty => copy_with_date(path, "")
+    :remove => remove_file(path.display())
+  }
+}
+
+data Step { change: QuietEdit, sends_sighup: Bool, pause: Int where 0 <= it < pauses.size }
+
+const pauses = [100ms, 700ms, 1.3s, 2.1s, 3.4s, 40s]
+
+test "whatever came before, a good version is in use within ten seconds, and then the log is quiet" (
+  steps: [Step; 4],
+  last: Number,
+) {
+  file = each(Watched.all)
+  with_settled_server(() => {
+    for step in steps {
+      step.change.apply(file)
+      if step.sends_sighup { reload_config([]) }
+      wait(pauses[step.pause])
+    }
+
+    // The second of these replaces a good file that has long been in use.
+    for number in [last, last % 3 + 1] {
+      version = file.version(number)
+      copy_with_date(version.path, version.good)
+      wait(10s)
+      reply = if file is :orbits { ask(version.name) } else { ask("demo-1", version.name) }
+      expect read_pass(reply) == old_stop_table
+
+      since = checkpoint()
+      wait(70s)
+      expect since.log_lines() == []
+    }
+  })
+}
+
 // These tests are about top speeds. Times of day are on 2027-01-07 unless they say.
 
 fn utc(hours: Int, minutes: Int, seconds: Int, day: Int = 7) -> Int {
