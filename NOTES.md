@@ -15,8 +15,8 @@ None.
 6. The pass that I'm given is the next one that my antenna can reach in time, however brief it is.
 7. A reply fits one packet, and is never larger than its request, so nobody can use the server to
    multiply a flood.
-8. A good change to one file takes effect, whatever is wrong with the other. Taking up one never loses
-   a change to the other, or brings back an earlier version of it.
+8. A good change to one file takes effect, whatever its size and date, and whatever is wrong with the
+   other. Taking up one never loses a change to the other, or brings back an earlier version of it.
 9. No reply comes from any part of a file that was refused.
 10. No table asks my antenna to exceed its top speeds: not between two samples, however small the
     packet, nor from the position that I gave to the first sample.

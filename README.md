@@ -39,6 +39,8 @@ all, within a few seconds of a change, whatever state the other is in. SIGHUP re
   exit code 2.
 - A file may be replaced by a rename every few seconds. One that's rewritten in place has to stay the
   same for a second or two.
+- A change that keeps the file's size and date, as `cp -p` may, is taken up too. To see it, the server
+  reads both files through once a second. It logs nothing about a good file that hasn't changed.
 - Each reply comes from one version of each file. If both change together, a reply may briefly come
   from the new version of one and the old version of the other.
 
@@ -214,7 +216,8 @@ Only tested:
 - That moving the offset, the stops and the position by the same angle adds just that angle to each
   azimuth, and that an offset of 0 gets the same replies as none.
 - Reading the two files, and reloading each by itself, also while stations are asking. That's tried on
-  drawn runs of edits, mistakes, removals, hung disks and signals.
+  drawn runs of edits, mistakes, removals, hung disks and signals, and of edits that keep a file's size
+  and date.
 - That each datagram which arrives is taken up just once, with its real sender, and that its reply is
   then sent, also under load.
 

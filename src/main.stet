@@ -4,23 +4,18 @@
 import cli
 import cores
 import io
-import json { Json }
 import net
 import serving
-import settings
 import tasks
 import ./catalog { Catalog, Entries, Station }
 import ./lookup
 import ./orbit { Orbit }
+import ./reloading
 
 const max_datagram_size = 65_535
 
 // Further requests wait in the socket's buffer, and the system drops those that don't fit there.
 const max_requests_at_once = 64
-
-// This has to be shorter than the time between a job's renewals. Two renames between checks can
-// bring back the same inode, which looks like a file that's still being written in place.
-const reload_interval = 1s
 
 claim never uses Udp.reply except [reply_to]
 
@@ -43,21 +38,13 @@ fn Loaded.replace_stations(edit self, take stations: Entries<Station>) {
 
 fn Loaded.replace_orbits(edit self, take orbits: Entries<Orbit>) { @latest.orbits = orbits }
 
-// If the file has a mistake or can't be read, that's logged and `put` isn't called.
-fn watch<T: Json + Owned>(file: Path, put: concurrent fn(take Entries<T>)) {
-  // A disk that has hung would otherwise block the other watcher and the requests too.
-  cores.without_blocking(() => {
-    settings.on_reload([file], reload_interval, _ => catalog.load_entries<T>(file), put)
-  }) catch cores.Interrupted(_) {}  // The server is stopping.
-}
-
 // Each file has its own watcher, so that trouble with one can't hold back the other.
 fn reload_on_change(options: Options) {
   stations = options.stations.path()
   orbits = options.orbits.path()
   _ = tasks.all(
-    () => watch<Station>(stations, latest => Current.replace_stations(latest)),
-    () => watch<Orbit>(orbits, latest => Current.replace_orbits(latest)),
+    () => reloading.watch<Station>(stations, latest => Current.replace_stations(latest)),
+    () => reloading.watch<Orbit>(orbits, latest => Current.replace_orbits(latest)),
   )
 }
 

@@ -412,6 +412,30 @@ test "a change that keeps a file's size and date is taken up" {
   })
 }
 
+test "a mistake that keeps a file's size and date is logged, and isn't used" {
+  with_dated_files(() => {
+    since = checkpoint()
+    copy_with_date("stations.json", stations_file.replace("[-90, 450]", "[450, -10]"))
+    wait(10s)
+    expect since.was_logged(`"stations.json":6`) and read_pass(ask("demo-1")) == old_stop_table
+  })
+}
+
+test "a job that keeps copying the same file doesn't fill the log" {
+  had_sighup = each(false, true)
+  with_dated_files(() => {
+    if had_sighup { reload_config([]) }
+    wait(5s)
+    since = checkpoint()
+    for _ in 0..10 {
+      copy_with_date("stations.json", stations_file)
+      wait(3s)
+    }
+
+    expect since.log_lines() == []
+  })
+}
+
 // What's done to a file. Only a good edit leaves a new version that the server should use.
 table Edit          | is_good: Bool | repeats: Bool {
   nothing           | false         | false
@@ -506,9 +530,10 @@ test "each file's last good version is in use within eleven seconds, whatever is
   })
 }
 
-// All the versions have one size and one date. There are few, so that an earlier one comes back.
+// All the versions have one size, and only `redate` gives another date. There are few of them, so
+// that an earlier one comes back.
 type Number = Int where 1 <= it <= 3
-type QuietEdit = overwrite(Number) | rename(Number) | spoil | empty | remove
+type QuietEdit = overwrite(Number) | rename(Number) | redate(Number) | spoil | empty | remove
 
 type Watched = stations | orbits
 
@@ -524,6 +549,7 @@ fn QuietEdit.apply(self, file: Watched) {
       copy_with_date("new.json", file.version(number).good)
       io.rename("new.json", path)
     }
+    :redate(number) => write_file(path.display(), file.version(number).good)
     :spoil => copy_with_date(path, file.version(1).good.replace(":", ";"))
     :empty => copy_with_date(path, "")
     :remove => remove_file(path.display())

@@ -1,6 +1,7 @@
 #!/usr/bin/env python3
 """Runs the built server with a large catalog, the costliest requests, a crowd, junk and reloads."""
 import json
+import os
 import random
 import signal
 import socket
@@ -137,10 +138,15 @@ def check_reloads(server):
     Path("new.json").rename("orbits.json")
     assert timed("renamed orbits", lambda: wait_until_known("added", "site-900")) == expected
 
+    dated = os.stat("orbits.json")
+    Path("orbits.json").write_text(json.dumps(orbits | {"quiet": orbits["low-1"]}))
+    os.utime("orbits.json", ns=(dated.st_atime_ns, dated.st_mtime_ns))
+    assert timed("orbits of the same size and date", lambda: wait_until_known("quiet", "site-900")) == expected
+
     Path("orbits.json").unlink()
     Path("stations.json").write_text(json.dumps(stations | {"added": stations["site-900"]}))
     server.send_signal(signal.SIGHUP)
-    assert timed("stations on SIGHUP", lambda: wait_until_known("added", "added")) == expected
+    assert timed("stations on SIGHUP", lambda: wait_until_known("quiet", "added")) == expected
 
 
 with running(stations, orbits) as server:
