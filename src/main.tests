@@ -686,11 +686,15 @@ test "a move at exactly top speed is in time" {
   })
 }
 
-fn with_mast(stations: [u8]) -> List<u8> {
+fn with_skyline(points: Str, stations: [u8] = stations_file) -> List<u8> {
   stations.replace(
     "[[0, 12], [45, 18.5], [90, 6], [150, 9], [200, 14], [270, 3.25], [320, 8]]",
-    "[[0, 6], [30, 6], [30.01, 60], [35, 60], [35.01, 6]]",
+    points,
   )
+}
+
+fn with_mast(stations: [u8]) -> List<u8> {
+  with_skyline("[[0, 6], [30, 6], [30.01, 60], [35, 60], [35.01, 6]]", stations)
 }
 
 test "behind a mast, the next table starts on the turn that the antenna is on" {
@@ -729,7 +733,7 @@ test "an antenna joins a pass late, or else is given the following one" {
 
 // Returns the flags, and the first and the last samples.
 fn Table.outline(self) -> (Int, (Int, Int, Int), (Int, Int, Int)) {
-  samples = @samples.map(sample => (sample.time, sample.azimuth, sample.elevation))
+  samples = @points()
   (@flags(), samples[0], samples[samples.size - 1])
 }
 
@@ -904,5 +908,71 @@ test "a bad offset leaves the last good stations in use, and a new one is taken 
     write_file("stations.json", with_offset("-4.25"))
     wait(15s)
     expect table_from(noon) == negative_offset_table
+  })
+}
+
+// These tests are about the path between samples.
+
+fn Table.points(self) -> List<(Int, Int, Int)> {
+  @samples.map(sample => (sample.time, sample.azimuth, sample.elevation))
+}
+
+fn Table.point_after(self, point: (Int, Int, Int)) -> (Int, Int, Int)? {
+  points = @points()
+  points.get((try points.find(point)) + 1)
+}
+
+const slow_by_a_mast: List<u8> = with_mast(with_speed(`{"azimuth": 1, "elevation": 1}`))
+
+test "a slow antenna is warned that it will swing through a mast" {
+  with_stations(slow_by_a_mast, () => {
+    table = table_from(utc(6, 0, 0, day: 53), size: 1_200)
+    expect (table.flags(), table.rise, table.set)
+      == (14, utc(6, 20, 36, day: 53), utc(6, 28, 45, day: 53))
+    expect table.point_after((utc(6, 24, 33, day: 53), 248_54, 83_68))
+      == (utc(6, 27, 28, day: 53), 423_21, 14_25)
+  })
+}
+
+test "the move from a position behind the mast gets no warning" {
+  with_stations(slow_by_a_mast, () => {
+    table = table_from(noon, (32_00, 0))
+    expect (table.flags(), table.rise, table.set) == (0, utc(12, 23, 46), utc(12, 28, 8))
+  })
+}
+
+test "a thin mast that's crossed between two seconds is flagged, and doesn't end the pass" {
+  with_stations(with_skyline("[[0, 6], [30, 6], [30.01, 60], [30.5, 60], [30.51, 6]]"), () => {
+    table = table_from(utc(11, 30, 0, day: 16), size: 1_200)
+    expect (table.flags(), table.rise, table.set)
+      == (8, utc(11, 40, 13, day: 16), utc(11, 48, 0, day: 16))
+    expect table.point_after((utc(11, 44, 37, day: 16), 29_26, 32_77))
+      == (utc(11, 44, 39, day: 16), 30_52, 32_51)
+  })
+}
+
+test "a small packet's path cuts a mast that a full one's clears" {
+  with_stations(with_mast(stations_file), () => {
+    small = table_from(utc(13, 10, 0, day: 10))
+    expect small.flags() == 8
+    expect small.points() == [
+      (utc(13, 13, 50, day: 10), -61_89, 6_04),
+      (utc(13, 17, 54, day: 10), 21_91, 62_49),
+      (utc(13, 18, 58, day: 10), 87_21, 38_06),
+      (utc(13, 21, 57, day: 10), 105_93, 6_03),
+    ]
+    expect table_from(utc(13, 10, 0, day: 10), size: 1_200).flags() == 0
+  })
+}
+
+test "a path that just touches a peak is flagged, whatever the offset" {
+  (peak, offset, flags) = each(("14.37", 0, 8), ("14.37", -5, 8), ("14.36", 0, 0))
+  stations =
+    stations_file.replace("[320, 8]", "[307.21, 6.78], [307.22, {peak}], [307.23, 6.78], [320, 8]")
+  with_stations(with_offset("{offset}", stations), () => {
+    table = table_from(noon)
+    expect (table.flags(), table.rise, table.set) == (flags, table_a.rise, table_a.set)
+    expect table.samples
+      == table_a.samples.map(sample => Sample { ..sample, azimuth: sample.azimuth + offset * 100 })
   })
 }

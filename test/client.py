@@ -11,14 +11,18 @@ sys.dont_write_bytecode = True
 from support.server import ADDRESS, running
 
 
-def run(station, time, *options):
+def run(station, time, *options, day="2027-01-07"):
     command = [sys.executable, EXAMPLE / "ask.py", "%s:%d" % ADDRESS, "demo-1", station]
-    command += ["--time", f"2027-01-07T{time}Z", "--size", "64", *options]
+    command += ["--time", f"{day}T{time}Z", "--size", "64", *options]
     return subprocess.run(command, capture_output=True, text=True)
 
 
 stations = json.loads((EXAMPLE / "stations.json").read_text())
 stations["alps"]["antenna"]["speed"] = {"azimuth": 3, "elevation": 3}
+stations["mast"] = stations["alps"] | {
+    "skyline": [[0, 6], [30, 6], [30.01, 60], [35, 60], [35.01, 6]],
+    "antenna": stations["alps"]["antenna"] | {"speed": {"azimuth": 1, "elevation": 1}},
+}
 
 with running(stations, json.loads((EXAMPLE / "orbits.json").read_text())):
     assert run("alps", "12:27:00", "--position", "180", "90").stdout.splitlines() == [
@@ -41,3 +45,11 @@ with running(stations, json.loads((EXAMPLE / "orbits.json").read_text())):
     refused = run("svalbard", "12:00:00", "--position", "0", "90")
     assert refused.returncode == 1 and "no top speeds" in refused.stderr
     assert run("alps", "12:00:00", "--position", "0", "1000").returncode == 2
+
+    assert run("mast", "06:00:00", "--size", "1200", day="2027-02-22").stdout.splitlines()[:5] == [
+        "rise 2027-02-22T06:20:36Z",
+        "set  2027-02-22T06:28:45Z",
+        "the antenna can't reach all of this pass",
+        "it would follow more of it if it were faster",
+        "the path between samples crosses the skyline",
+    ]
