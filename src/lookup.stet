@@ -1,6 +1,7 @@
 // Turns a request into its reply.
 import ./antenna { Antenna }
-import ./catalog { Catalog }
+import ./catalog { Catalog, Station }
+import ./crossing
 import ./planning { Plan, Table }
 import ./units { Position, Sample, origin_at }
 import ./wire { Request }
@@ -37,8 +38,24 @@ spec fn is_slow_enough(reply: [u8], rise: Int, antenna: Antenna, request: Reques
   }
 }
 
+// True if the antenna never faces a hill, from whatever can be read as one of the reply's samples
+// to the next.
+spec fn has_clear_path(reply: [u8], rise: Int, station: Station) -> Bool {
+  every at in 1..(reply.size - 28) / 8 {
+    every from: Sample {
+      every to: Sample {
+        if wire.spells_sample(reply[20 + 8 * at..28 + 8 * at], rise, from)
+            and wire.spells_sample(reply[28 + 8 * at..36 + 8 * at], rise, to) {
+          not crossing.is_crossing(station.skyline, station.antenna.mount, from, to)
+        }
+      }
+    }
+  }
+}
+
 // True if whatever can be read as a sample in the reply is safe for the station that was named, and
-// in time, and the named satellite's data is within its age limit at `now`.
+// in time, and so is the path between them unless there's flag 8, and the named satellite's data is
+// within its age limit at `now`.
 pub spec fn is_harmless(reply: [u8], catalog: Catalog, now: Moment, datagram: [u8]) -> Bool {
   reply.size <= 28 or any request: Request {
     wire.spells_request(datagram, request)
@@ -47,6 +64,7 @@ pub spec fn is_harmless(reply: [u8], catalog: Catalog, now: Moment, datagram: [u
       and orbit.is_within_age_limit(now.micros())
       and reply.be64(12) is some(rise)
       and is_slow_enough(reply, rise, station.antenna, request)
+      and (reply[9] % 16 >= 8 or has_clear_path(reply, rise, station))
       and every at in 0..(reply.size - 28) / 8 {
         every sample: Sample {
           if wire.spells_sample(reply[28 + 8 * at..36 + 8 * at], rise, sample) {

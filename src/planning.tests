@@ -2,7 +2,9 @@ import ./fixtures {
   AnyHills, AnyOrbit, AnySite, alps, geostationary, hills, limits, low_orbit, new_year,
 }
 import ./mount { Offset }
+import ./skyline { Point }
 import ./speed { Speed }
+import ./wire
 
 const hour = 3_600
 
@@ -295,5 +297,80 @@ test "the cable's outermost turns can be used, whatever the offset" (offset: Off
     first = table_at(geostationary, station, new_year + 71 * hour).samples[0]
     bearing = View(geostationary, alps).look(first.time).bearing
     expect (first.azimuth - offset).floor_mod(36_000) == bearing
+  }
+}
+
+// Returns the skyline's height at each bearing, as a numerator and a denominator.
+fn exact_heights(skyline: Skyline) -> List<(Int, Int)> {
+  var heights = List.filled(36_000, (0, 1))
+  for at, left in skyline.points {
+    right = skyline.points[(at + 1) % skyline.points.size]
+    width = (right.bearing - left.bearing - 1).floor_mod(36_000) + 1
+    for step in 0..width {
+      heights[(left.bearing + step) % 36_000] =
+        (left.elevation * width + (right.elevation - left.elevation) * step, width)
+    }
+  }
+
+  heights
+}
+
+// Stops the move at each hundredth of a degree that the axis turns through.
+fn walks_into_a_hill(heights: [(Int, Int)], offset: Int, from: Sample, to: Sample) -> Bool {
+  swing = to.azimuth - from.azimuth
+  for step in 1..swing.abs() {
+    (height, scale) = heights[(from.azimuth + swing.sign() * step - offset).floor_mod(36_000)]
+    elevation = from.elevation * swing.abs() + (to.elevation - from.elevation) * step
+    if elevation * scale <= height * swing.abs() { return true }
+  }
+
+  false
+}
+
+// A spike on one quarter of a low skyline. It's from 0.02° to 5° wide, and up to 67° high.
+data AnyMast { place: u8, half_width: u8, height: u8 }
+
+fn skyline_with(masts: [AnyMast; 4]) -> Skyline {
+  var points = List<Point>()
+  for quarter, mast in masts {
+    foot = quarter * 90_00 + Int(mast.place) * 33
+    half_width = Int(mast.half_width) + 1
+    points.push(Point { bearing: foot, elevation: 3_00 })
+    points.push(Point { bearing: foot + half_width, elevation: 67_00 - Int(mast.height) * 25 })
+    points.push(Point { bearing: foot + 2 * half_width, elevation: 3_00 })
+  }
+
+  Skyline.of(points) else panic("each mast is within its quarter")
+}
+
+test "flag 8 is sent exactly when the path between samples meets a hill" (
+  masts: [AnyMast; 4],
+  min_azimuth: i8,
+  rate: u8?,
+  offset: Offset,
+) {
+  low = Int(min_azimuth) * 4
+  var station = with_offset(
+    Station { site: alps, skyline: skyline_with(masts), antenna: limits((low, low + 540)) },
+    offset,
+  )
+  if rate is some(extra) {
+    station = at_speed(station, 10 + Int(extra), 10 + Int(extra))
+  }
+
+  heights = exact_heights(station.skyline)
+  for room in [4, 8, 146] {
+    var time = new_year
+    while plan(low_orbit, station, time, none, low_orbit.epoch, room) is :pass(table) {
+      var meets_a_hill = false
+      for at in 1..table.samples.size {
+        if walks_into_a_hill(heights, offset, table.samples[at - 1], table.samples[at]) {
+          meets_a_hill = true
+        }
+      }
+
+      expect ((wire.pass_reply(7, table)[9] & 8) != 0) == meets_a_hill
+      time = table.set + 1
+    }
   }
 }
