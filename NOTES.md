@@ -24,6 +24,7 @@ None.
     however my mount is turned from true north.
 12. An offset doesn't move my hills, or when the satellite clears them. An offset of 0 gets the same
     replies as none.
+13. Without flag 8, my antenna never faces a hill from a table's first sample to its last.
 
 ## Other rules
 - A direction that only touches the skyline is hidden, but an antenna's stop itself can be reached.

@@ -142,16 +142,23 @@ A pass goes on with:
 
 | Bytes | Field |
 |-|-|
-| 1 | Flags. 1: the pass was cut short, after 18 hours or because the orbit data expires. 2: the antenna doesn't follow every second of it. 4: it follows fewer seconds than if it had no top speeds, which always comes with 2 |
+| 1 | Flags. 1: the pass was cut short, after 18 hours or because the orbit data expires. 2: the antenna doesn't follow every second of it. 4: it follows fewer seconds than if it had no top speeds, which always comes with 2. 8: the path between samples crosses the skyline |
 | 2 | The number of samples, which is at least 1 |
 | 8 | Rise: the first second that's clear of the skyline, or the time asked if it's already up |
 | 8 | Set: the last such second |
 | 8 each | A sample: seconds after the rise (2), azimuth (4, signed) and elevation (2, signed) |
 
 An azimuth is what the axis reads, with the offset and the cable's turns in it, so don't reduce it to
-0°–360°. Move steadily from each sample to the next. That path can cut through a hill. A full packet
-keeps it close to the satellite, but not across seconds that the antenna doesn't follow (flag 2), as
-when it's outrun. For the following pass, ask from a second after the set.
+0°–360°. Move steadily from each sample to the next. For the following pass, ask from a second after
+the set.
+
+**Flag 8 is set exactly when one of those moves touches the skyline or goes under it,** at any instant.
+That can happen when a small packet cuts a corner, across seconds that the antenna doesn't follow, or
+at a mast so thin that it's crossed between two seconds, which doesn't end the pass.
+- It's judged on the samples as they're sent, the way that the axis really turns, with the offset taken
+  off. So a packet of another size may get another answer.
+- It's only a warning, and changes no sample, time or other flag.
+- The move from a request's position to the first sample isn't judged.
 
 ## What's proved, and what's tested
 

@@ -8,7 +8,7 @@ import sys
 from collections import namedtuple
 from datetime import datetime, timezone
 
-Pass = namedtuple("Pass", "rise set is_cut_short is_partial is_outrun samples")
+Pass = namedtuple("Pass", "rise set is_cut_short is_partial is_outrun crosses_skyline samples")
 NoPass = namedtuple("NoPass", "until")
 Sample = namedtuple("Sample", "time azimuth elevation")  # in Unix seconds and degrees
 
@@ -48,7 +48,7 @@ def read_reply(reply):
     ]
     if len(samples) != count:
         raise ValueError("the reply is incomplete")
-    return Pass(rise, set_time, bool(flags & 1), bool(flags & 2), bool(flags & 4), samples)
+    return Pass(rise, set_time, *(bool(flags & flag) for flag in (1, 2, 4, 8)), samples)
 
 
 def ask(address, satellite, station, time, size=1200, position=None):
@@ -108,6 +108,8 @@ def main():
         print("the antenna can't reach all of this pass")
     if answer.is_outrun:
         print("it would follow more of it if it were faster")
+    if answer.crosses_skyline:
+        print("the path between samples crosses the skyline")
     for sample in answer.samples:
         print(f"{utc(sample.time)}  az {sample.azimuth:7.2f}  el {sample.elevation:5.2f}")
 

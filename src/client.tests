@@ -43,13 +43,14 @@ pub fn read_pass(reply: [u8]) -> Table {
     })
   }
 
-  expect fields.is_at_end() and flags < 8
+  expect fields.is_at_end() and flags < 16
   Table {
     rise,
     set,
     is_cut_short: (flags & 1) != 0,
     is_partial: (flags & 2) != 0,
     is_outrun: (flags & 4) != 0,
+    crosses_skyline: (flags & 8) != 0,
     samples,
   }
 }

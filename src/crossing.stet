@@ -61,3 +61,55 @@ pub spec fn is_crossing(skyline: Skyline, mount: Mount, from: Sample, to: Sample
 
   any instant: Instant { faces_a_hill(skyline, mount, from, to, instant) }
 }
+
+pub spec fn has_crossing(skyline: Skyline, mount: Mount, samples: [Sample]) -> Bool {
+  any at in 1..samples.size { is_crossing(skyline, mount, samples[at - 1], samples[at]) }
+}
+
+pub spec fn is_clear(skyline: Skyline, mount: Mount, sample: Sample) -> Bool {
+  skyline.is_below(mount.bearing_at(sample.azimuth), sample.elevation)
+}
+
+// Takes a clockwise move, and looks at the turn of the cable on which the axis reads `north` when
+// it faces true north.
+fn hits_a_point(skyline: Skyline, north: Int, from: Sample, to: Sample) -> Bool {
+  swing = to.azimuth - from.azimuth
+  first = skyline.points.partition_point(point => north + point.bearing < from.azimuth)
+  for at in first..skyline.points.size {
+    point = skyline.points[at]
+    along = north + point.bearing - from.azimuth
+    if along > swing { return false }
+    if from.elevation * (swing - along) + to.elevation * along <= point.elevation * swing {
+      return true
+    }
+  }
+
+  false
+}
+
+// The move and the slopes are straight, and its ends are clear. So if it meets the skyline
+// anywhere, it does at one of the skyline's points.
+fn crosses(skyline: Skyline, mount: Mount, from: Sample, to: Sample) -> Bool {
+  if from.azimuth == to.azimuth { return false }
+
+  (left, right) = if from.azimuth < to.azimuth { (from, to) } else { (to, from) }
+  first_turn = (left.azimuth - mount.offset).floor_div(full_turn)
+  last_turn = (right.azimuth - mount.offset).floor_div(full_turn)
+  for turn in first_turn..last_turn + 1 {
+    if hits_a_point(skyline, mount.offset + turn * full_turn, left, right) { return true }
+  }
+
+  false
+}
+
+// True if the move from some sample to the next touches the skyline or goes under it.
+pub fn path_crosses(skyline: Skyline, mount: Mount, samples: [Sample]) -> Bool {
+  proved require every sample in samples { is_clear(skyline, mount, sample) }
+  claim result == has_crossing(skyline, mount, samples)
+
+  for at in 1..samples.size {
+    if crosses(skyline, mount, samples[at - 1], samples[at]) { return true }
+  }
+
+  false
+}

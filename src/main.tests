@@ -202,6 +202,7 @@ fn noon_table(azimuths: [Int; 4]) -> Table {
     is_cut_short: false,
     is_partial: false,
     is_outrun: false,
+    crosses_skyline: false,
     samples: [
       Sample { time: rise, azimuth: azimuths[0], elevation: 5_79 },
       Sample { time: rise + 145, azimuth: azimuths[1], elevation: 22_95 },
@@ -615,6 +616,7 @@ fn table_of(flags: Int, rise: Int, set: Int, samples: [(Int, Int, Int)]) -> Tabl
     is_cut_short: (flags & 1) != 0,
     is_partial: (flags & 2) != 0,
     is_outrun: (flags & 4) != 0,
+    crosses_skyline: (flags & 8) != 0,
     samples: samples.map(((time, azimuth, elevation)) => Sample { time, azimuth, elevation }),
   }
 }
@@ -623,6 +625,7 @@ fn Table.flags(self) -> Int {
   (if @is_cut_short { 1 } else { 0 })
     + (if @is_partial { 2 } else { 0 })
     + (if @is_outrun { 4 } else { 0 })
+    + (if @crosses_skyline { 8 } else { 0 })
 }
 
 test "a high pass outruns the azimuth" {

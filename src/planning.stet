@@ -3,6 +3,7 @@ part proofs/planning
 
 import ./antenna { Antenna }
 import ./catalog { Station }
+import ./crossing
 import ./mount { Mount, true_mount }
 import ./orbit { Orbit }
 import ./passes { Pass, is_clear_at, max_pass_seconds, points_at }
@@ -17,9 +18,10 @@ const search_seconds = 86_400
 pub data Table {
   rise: Time,
   set: Time,
-  is_cut_short: Bool,  // the satellite may still be up after `set`
-  is_partial: Bool,    // the antenna can't reach all of the pass
-  is_outrun: Bool,     // it would follow more seconds if it had no top speeds
+  is_cut_short: Bool,     // the satellite may still be up after `set`
+  is_partial: Bool,       // the antenna can't reach all of the pass
+  is_outrun: Bool,        // it would follow more seconds if it had no top speeds
+  crosses_skyline: Bool,  // it faces a hill on its way from some sample to the next
   samples: List<Sample>,
 }
 
@@ -119,8 +121,15 @@ pub spec fn follows_a_long_pass(view: View, skyline: Skyline, time: Int) -> Bool
 }
 
 // Returns none if the antenna can't get to any of the pass.
-fn table_for(pass: Pass, antenna: Antenna, origin: Sample?, max_samples: Int) -> Table? {
+fn table_for(
+  pass: Pass,
+  skyline: Skyline,
+  antenna: Antenna,
+  origin: Sample?,
+  max_samples: Int,
+) -> Table? {
   require max_samples >= 3
+  proved require every sample in pass.samples { skyline.is_below(sample.azimuth, sample.elevation) }
   claim if result is some(table) {
     table.rise == pass.rise
       and table.set == pass.set
@@ -135,6 +144,10 @@ fn table_for(pass: Pass, antenna: Antenna, origin: Sample?, max_samples: Int) ->
   claim if result is some(table) { table.is_for(pass, antenna, origin) }
   claim if result is some(table) and table.is_outrun {
     table.is_partial and antenna.speed is not none
+  }
+
+  claim if result is some(table) {
+    table.crosses_skyline == crossing.has_crossing(skyline, antenna.mount, table.samples)
   }
 
   claim if result is none { antenna.is_longest_drive([], pass, origin) }
@@ -155,6 +168,7 @@ fn table_for(pass: Pass, antenna: Antenna, origin: Sample?, max_samples: Int) ->
     is_cut_short: pass.is_cut_short,
     is_partial: followed.size < pass.samples.size,
     is_outrun: followed.size < seconds_at_any_speed,
+    crosses_skyline: crossing.path_crosses(skyline, antenna.mount, samples),
     samples,
   }
 }
@@ -188,6 +202,12 @@ pub fn plan(
   claim if result is :pass(table) {
     station.antenna.can_keep_up(parked, table.samples)
       and (not table.is_outrun or (table.is_partial and station.antenna.speed is not none))
+  }
+
+  // A station is warned exactly when the path between these samples meets a hill.
+  claim if result is :pass(table) {
+    table.crosses_skyline
+      == crossing.has_crossing(station.skyline, station.antenna.mount, table.samples)
   }
 
   // The table is for a pass that the station really sees, and no other way to follow it is better.
@@ -255,7 +275,7 @@ pub fn plan(
 
     pass = passes.next_pass(view, station.skyline, from, last_rise, last_set)
       else return :no_pass(last_rise)
-    if table_for(pass, station.antenna, origin, max_samples) is some(table) {
+    if table_for(pass, station.skyline, station.antenna, origin, max_samples) is some(table) {
       prove is_clear_at(view, station.skyline, pass.rise) by {
         prove points_at(view, true_mount, pass.samples[0])
       }

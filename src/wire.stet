@@ -15,6 +15,7 @@ const sample_size = 8
 const cut_short_flag: u8 = 1
 const partial_flag: u8 = 2
 const outrun_flag: u8 = 4
+const crossing_flag: u8 = 8
 
 // This fits in the smallest packet that IPv6 allows, so it's never sent in fragments.
 const max_reply_size = 1_200
@@ -189,10 +190,11 @@ fn sample_bytes(rise: Time, sample: Sample) -> List<u8> {
 pub spec fn spells_head(reply: [u8], id: Int, table: Table) -> Bool {
   spells_status(reply, id, 0)
     and reply.get(9) is some(flags)
-    and flags < 8
+    and flags < 16
     and (flags % 2 == 1) == table.is_cut_short
     and (flags % 4 >= 2) == table.is_partial
-    and (flags >= 4) == table.is_outrun
+    and (flags % 8 >= 4) == table.is_outrun
+    and (flags >= 8) == table.crosses_skyline
     and reply.be16(10) is some(count)
     and count == table.samples.size
     and reply.be64(12) is some(rise)
@@ -221,6 +223,7 @@ pub fn pass_reply(id: u32, table: Table) -> List<u8> {
     (if table.is_cut_short { cut_short_flag } else { 0 })
       | (if table.is_partial { partial_flag } else { 0 })
       | (if table.is_outrun { outrun_flag } else { 0 })
+      | (if table.crosses_skyline { crossing_flag } else { 0 })
   )
   bytes.put_be16(u16(table.samples.size))
   bytes.put_be64(u64(table.rise))

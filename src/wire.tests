@@ -55,6 +55,7 @@ test "a table reads back, with its flags and its most extreme samples" {
     is_cut_short: each(false, true),
     is_partial: each(false, true),
     is_outrun: each(false, true),
+    crosses_skyline: each(false, true),
     samples: [
       Sample { time: 100, azimuth: -108_000, elevation: -9_000 },
       Sample { time: 64_900, azimuth: 108_000, elevation: 9_000 },
