@@ -166,12 +166,14 @@ The proofs begin with the stations and orbits as they were loaded, a datagram's 
 clock. They end with the reply's bytes. They leave two gaps:
 - The satellite is wherever the server's own orbital arithmetic puts it, at whole seconds and rounded
   as it's sent. That arithmetic is only tested.
-- Only the samples are checked against the skyline. The path between them, or from the request's
-  position, can cut through a hill, even in a full packet.
+- The move from the request's position to the first sample can cut through a hill, with no flag.
 
 Proved of every table:
 - Every sample is within the rotation limits. With the offset taken off, it faces the satellite at its
   time, and is above the skyline.
+- Flag 8 is set exactly when, at some instant of a steady move from one sample to the next, the antenna
+  touches the skyline or is under it. An instant is any fraction of the move, and nothing is rounded.
+  So without flag 8, the antenna never faces a hill from the first sample to the last.
 - With top speeds, the move from each sample to the next is in time, however small the packet. So is
   the move from the request's position to the first sample.
 - The satellite is clear of the skyline at each second from the rise to the set. It's hidden a second

@@ -1,4 +1,6 @@
 // Whether an antenna faces a hill as it moves steadily from one sample to the next.
+part proofs/crossing
+
 import ./mount { Mount }
 import ./skyline { Point, Skyline }
 import ./units { Sample, full_turn }
@@ -70,9 +72,26 @@ pub spec fn is_clear(skyline: Skyline, mount: Mount, sample: Sample) -> Bool {
   skyline.is_below(mount.bearing_at(sample.azimuth), sample.elevation)
 }
 
+// True if a clockwise move passes this azimuth, and is then no higher than this elevation.
+spec fn passes_under(from: Sample, to: Sample, azimuth: Int, elevation: Int) -> Bool {
+  instant = Instant { done: azimuth - from.azimuth, whole: to.azimuth - from.azimuth }
+  from.azimuth < to.azimuth
+    and from.azimuth <= azimuth <= to.azimuth
+    and instant.between(from.elevation, to.elevation) <= elevation * instant.whole
+}
+
+spec fn passes_under_a_point(skyline: Skyline, north: Int, from: Sample, to: Sample) -> Bool {
+  any point in skyline.points {
+    passes_under(from, to, north + point.bearing, point.elevation)
+  }
+}
+
 // Takes a clockwise move, and looks at the turn of the cable on which the axis reads `north` when
 // it faces true north.
 fn hits_a_point(skyline: Skyline, north: Int, from: Sample, to: Sample) -> Bool {
+  require from.azimuth < to.azimuth
+  claim result == passes_under_a_point(skyline, north, from, to)
+
   swing = to.azimuth - from.azimuth
   first = skyline.points.partition_point(point => north + point.bearing < from.azimuth)
   for at in first..skyline.points.size {
@@ -90,15 +109,31 @@ fn hits_a_point(skyline: Skyline, north: Int, from: Sample, to: Sample) -> Bool 
 // The move and the slopes are straight, and its ends are clear. So if it meets the skyline
 // anywhere, it does at one of the skyline's points.
 fn crosses(skyline: Skyline, mount: Mount, from: Sample, to: Sample) -> Bool {
-  if from.azimuth == to.azimuth { return false }
+  proved require is_clear(skyline, mount, from) and is_clear(skyline, mount, to)
+  claim result == is_crossing(skyline, mount, from, to)
+  claim never panics
 
+  if from.azimuth == to.azimuth {
+    proof clearing_every_point_is_enough(skyline, mount, from, to)
+    return false
+  }
+
+  proof direction_does_not_matter(skyline, mount, from, to)
   (left, right) = if from.azimuth < to.azimuth { (from, to) } else { (to, from) }
   first_turn = (left.azimuth - mount.offset).floor_div(full_turn)
   last_turn = (right.azimuth - mount.offset).floor_div(full_turn)
   for turn in first_turn..last_turn + 1 {
-    if hits_a_point(skyline, mount.offset + turn * full_turn, left, right) { return true }
+    invariant every earlier in first_turn..turn {
+      not passes_under_a_point(skyline, mount.offset + earlier * full_turn, left, right)
+    }
+
+    if hits_a_point(skyline, mount.offset + turn * full_turn, left, right) {
+      proof passing_under_a_point_is_crossing(skyline, mount, left, right, turn)
+      return true
+    }
   }
 
+  proof clearing_every_point_is_enough(skyline, mount, left, right)
   false
 }
 

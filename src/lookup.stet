@@ -88,6 +88,12 @@ proof fn paced_table_is_slow_enough(
   claim is_slow_enough(reply, table.rise, antenna, request)
 }
 
+proof fn uncrossed_table_has_clear_path(reply: [u8], id: Int, table: Table, station: Station) {
+  require wire.spells_table(reply, id, table)
+  claim crossing.has_crossing(station.skyline, station.antenna.mount, table.samples)
+    or has_clear_path(reply, table.rise, station)
+}
+
 // Returns none if the datagram gets no reply.
 pub fn answer(catalog: Catalog, now: Moment, datagram: [u8]) -> List<u8>? {
   claim (result is not none) == wire.is_owed_a_reply(datagram)
@@ -155,6 +161,7 @@ pub fn answer(catalog: Catalog, now: Moment, datagram: [u8]) -> List<u8>? {
     :pass(table) => {
       reply = wire.pass_reply(id, table)
       proof paced_table_is_slow_enough(reply, id, table, station.antenna, asked)
+      proof uncrossed_table_has_clear_path(reply, id, table, station)
       reply
     }
     :no_pass(until) => wire.no_pass_reply(id, until)
