@@ -979,3 +979,44 @@ test "a path that just touches a peak is flagged, whatever the offset" {
       == table_a.samples.map(sample => Sample { ..sample, azimuth: sample.azimuth + offset * 100 })
   })
 }
+
+// These tests are about passes that only graze the skyline.
+
+const high_orbits: List<u8> =
+  orbits_file.replace("6796", "26560").replace(`"mean_anomaly": 10`, `"mean_anomaly": 250`)
+
+test "the scraps that rounding splits off a pass are passed over" {
+  with_server(high_orbits, () => {
+    expect table_from(utc(1, 0, 0, day: 9))
+      == table_of(0, utc(1, 35, 52, day: 9), utc(2, 7, 1, day: 9), [
+        (utc(1, 35, 52, day: 9), 75_95, 9_91),
+        (utc(1, 51, 50, day: 9), 69_70, 12_06),
+        (utc(2, 6, 58, day: 9), 63_57, 13_35),
+        (utc(2, 7, 1, day: 9), 63_55, 13_35),
+      ])
+  })
+}
+
+test "a pass that's under way is passed over if all that's left of it grazes" {
+  with_server(high_orbits, () => {
+    table = table_from(utc(2, 7, 1, day: 9))
+    expect (table.rise, table.set) == (utc(13, 49, 48, day: 9), utc(19, 5, 45, day: 9))
+  })
+}
+
+test "a pass that clears a level skyline by 0.02° is given, with its grazing seconds" {
+  with_stations(with_skyline("[[0, 36.14]]"), () => {
+    expect table_from(noon) == table_of(0, utc(12, 27, 39), utc(12, 27, 43), [
+      (utc(12, 27, 39), 8_17, 36_15),
+      (utc(12, 27, 40), 8_93, 36_16),
+      (utc(12, 27, 43), 11_22, 36_15),
+    ])
+  })
+}
+
+test "a pass that clears a level skyline by 0.01° is passed over" {
+  with_stations(with_skyline("[[0, 36.15]]"), () => {
+    table = table_from(noon)
+    expect (table.flags(), table.rise, table.set) == (0, utc(14, 3, 28), utc(14, 5, 55))
+  })
+}
