@@ -53,6 +53,10 @@ pub spec fn Pass.is_seen(self, view: View, skyline: Skyline, last_set: Int) -> B
     }
 }
 
+pub spec fn Pass.only_grazes(self, skyline: Skyline) -> Bool {
+  every sample in @samples { skyline.is_just_below(sample.azimuth, sample.elevation) }
+}
+
 // Looks at every second at which the satellite might be clear, so that it can't miss a glimpse
 // through a notch in the hills.
 fn first_clear_time(view: View, skyline: Skyline, from: Int, until: Time) -> Time? {

@@ -210,11 +210,13 @@ pub fn plan(
       == crossing.has_crossing(station.skyline, station.antenna.mount, table.samples)
   }
 
-  // The table is for a pass that the station really sees, and no other way to follow it is better.
+  // The table is for a pass that the station really sees, by more than rounding could account for,
+  // and no other way to follow it is better.
   spec seen = View(orbit, station.site)
   claim if result is :pass(table) {
     any pass: Pass {
       pass.is_seen(seen, station.skyline, min(orbit.expiry(), last_time))
+        and not pass.only_grazes(station.skyline)
         and table.is_for(pass, station.antenna, parked)
     }
   }

@@ -374,3 +374,56 @@ test "flag 8 is sent exactly when the path between samples meets a hill" (
     }
   }
 }
+
+fn is_hidden(heights: [(Int, Int)], bearing: Int, elevation: Int) -> Bool {
+  (height, scale) = heights[bearing.floor_mod(36_000)]
+  elevation * scale <= height
+}
+
+// Returns the rise and the set of each pass that does more than graze, by looking at every second.
+fn real_passes(view: View, skyline: Skyline, from: Time, until: Time) -> List<(Int, Int)> {
+  heights = exact_heights(skyline)
+  var found = List<(Int, Int)>(), rise: Int = from, is_real = false
+  for time in from..=until {
+    look = view.look(time)
+    if is_hidden(heights, look.bearing, look.elevation) {
+      if is_real { found.push((rise, time - 1)) }
+      rise = time + 1
+      is_real = false
+    } else if not [-1, 0, 1].any(
+      aside => is_hidden(heights, look.bearing + aside, look.elevation - 1)
+    ) {
+      is_real = true
+    }
+  }
+
+  if is_real { found.push((rise, until)) }
+  found
+}
+
+type Lift = Int where -3 <= it <= 3
+
+test "a slow satellite's passes along a ridge are given whole, except for those that only graze" (
+  minutes: u8,
+  lifts: (Lift, Lift),
+) {
+  orbit = Orbit { ..low_orbit, semi_major_axis_km: 26_560.0, max_age_hours: 5 }
+  view = View(orbit, alps)
+
+  // The ridge runs along two minutes of the satellite's path, give or take 0.03°.
+  ends = [(0, lifts.0), (2, lifts.1)].map(((later, lift)) => {
+    look = view.look(new_year + (Int(minutes) + later) * 60)
+    Point { bearing: look.bearing, elevation: look.elevation + lift }
+  })
+
+  ridge = Skyline.of(ends.sorted_by(point => point.bearing)) else panic("the satellite moves")
+  station = Station { site: alps, skyline: ridge, antenna: limits((-1_080, 1_080), (-90, 90)) }
+
+  var given = List<(Int, Int)>(), time = new_year
+  while plan_at(orbit, station, time) is :pass(table) {
+    given.push((table.rise, table.set))
+    time = table.set + 1
+  }
+
+  expect given == real_passes(view, ridge, new_year, orbit.expiry())
+}

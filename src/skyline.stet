@@ -79,6 +79,14 @@ pub fn Skyline.is_clear(self, bearing: Bearing, elevation: Elevation) -> Bool {
   (elevation - left.elevation) * (to - from) > (right.elevation - left.elevation) * (bearing - from)
 }
 
+// True if the direction would be hidden were it 0.01° lower, at its own bearing or 0.01° to one
+// side.
+pub spec fn Skyline.is_just_below(self, bearing: Int, elevation: Int) -> Bool {
+  any aside in -1..2 {
+    not @is_below((bearing + aside).floor_mod(full_turn), elevation - 1)
+  }
+}
+
 pub proof fn Skyline.hides_up_to_its_lowest(self) {
   claim every bearing: Bearing {
     every elevation: Elevation {
