@@ -12,7 +12,8 @@ None.
 4. Thinning never loses the first, highest or last sample, and the samples are in strict time order.
 5. I'm never given a direction that comes from orbit data past its age limit, even if that data
    was kept from the last good file.
-6. The pass that I'm given is the next one that my antenna can reach in time, however brief it is.
+6. The pass that I'm given is the next one that my antenna can reach in time, however brief it is,
+   unless all of it grazes.
 7. A reply fits one packet, and is never larger than its request, so nobody can use the server to
    multiply a flood.
 8. A good change to one file takes effect, whatever its size and date, and whatever is wrong with the
@@ -36,6 +37,8 @@ None.
 - If no starting turn fits the whole pass, the table covers the longest part that one fits, and is
   flagged as partial.
 - A pass with no second that the antenna can reach in time is passed over, without a word.
+- Whether all of a pass grazes is judged on every second from its rise to its set, and not just on those
+  that the antenna follows. So a table's own samples may all graze.
 - Seconds that are too high or too low for the antenna are left out, and the table carries on after
   them. The antenna turns the shorter way, or the way that the satellite went, whichever is better for
   the rest of the pass. It goes the long way round only as far as the satellite did. An exact half

@@ -102,6 +102,14 @@ For one that has it, the table is chosen like this:
 - Thinning keeps the first, highest and last of the seconds taken. Rise and set still follow the
   skyline alone, and a pass with no second that the antenna can get to is passed over.
 
+## Passes that only graze
+
+Rounding can split a few seconds off a pass that runs close to a slope. So there's one limit on how
+slight a pass can be. A second **grazes** if its direction, rounded as it's sent, would be hidden were
+it 0.01° lower, either at its own bearing or at 0.01° to one side. A pass is passed over, without a
+word, if every second grazes from the rise to the set that would be sent. For a pass that's under way,
+that's what is left of it. Any other pass is given however brief it is, with its grazing seconds.
+
 ## The protocol
 
 Numbers are big-endian. A time is whole Unix seconds, and an angle is hundredths of a degree.
@@ -131,7 +139,7 @@ A reply begins with `APR1`, the id, and a byte of status:
 | Status | Meaning | What follows |
 |-|-|-|
 | 0 | A pass | See below |
-| 1 | No pass that the antenna can reach in time, in the next 24 hours or before the orbit data expires | The last time that was searched (8) |
+| 1 | No pass that the antenna can reach in time, and that does more than [graze](#passes-that-only-graze), in the next 24 hours or before the orbit data expires | The last time that was searched (8) |
 | 2 | The request is malformed | |
 | 3 | The satellite is unknown | |
 | 4 | The station is unknown | |
@@ -179,6 +187,7 @@ Proved of every table:
 - The satellite is clear of the skyline at each second from the rise to the set. It's hidden a second
   later, unless the pass is flagged as cut short. That happens only after 18 hours, or where the orbit
   data or the year 9999 ends.
+- Some second from the rise to the set doesn't graze.
 - Thinning keeps the first, highest and last of the seconds that are followed, invents none, and
   leaves them in strict time order. Unless the table is partial (flag 2), those are the rise, the
   satellite's highest point and the set.
@@ -209,8 +218,8 @@ Proved of requests and replies:
 - Working out a reply always ends, and no number overflows and no index is out of range.
 
 Proved, if the search is right to skip time while the satellite is far below the skyline:
-- The pass is the next one that the antenna can reach in time, however brief. Status 1 means that
-  there's none up to the time given.
+- The pass is the next one that the antenna can reach in time, however brief, unless all of it
+  grazes. Status 1 means that there's none up to the time given.
 - The satellite is hidden in the second before the rise, unless it was already up at the time asked or
   has been up for over 18 hours.
 

@@ -99,25 +99,55 @@ pub spec fn Table.spans_its_pass(self, view: View) -> Bool {
   }
 }
 
-// True if there's no safe way to aim at the satellite in time, from `from` until just before `to`.
-pub spec fn is_out_of_reach(
+// True if the satellite was clear for over 18 hours, until just before `time`.
+pub spec fn follows_a_long_pass(view: View, skyline: Skyline, time: Int) -> Bool {
+  every earlier in time - 18 * 3_600 - 1..time { is_clear_at(view, skyline, earlier) }
+}
+
+// True if a search from `asked` would begin a pass at `time`, were the satellite clear then. That's
+// where it comes out, unless the pass was under way, or follows on from one that was cut short.
+pub spec fn can_rise_at(view: View, skyline: Skyline, asked: Int, time: Int) -> Bool {
+  first_rise = time - 18 * 3_600 - 1
+  time == asked
+    or (time > asked and not is_clear_at(view, skyline, time - 1))
+    or (follows_a_long_pass(view, skyline, time)
+      and (first_rise == asked
+        or (first_rise > asked and not is_clear_at(view, skyline, first_rise - 1))))
+}
+
+// True if `time` is in a pass that grazes at every second, from the rise to the set that would be
+// sent.
+pub spec fn is_in_a_grazing_pass(
+  view: View,
+  orbit: Orbit,
+  skyline: Skyline,
+  asked: Int,
+  time: Int,
+) -> Bool {
+  any pass: Pass {
+    pass.rise <= time <= pass.set
+      and can_rise_at(view, skyline, asked, pass.rise)
+      and pass.is_seen(view, skyline, min(orbit.expiry(), last_time))
+      and pass.only_grazes(skyline)
+  }
+}
+
+// True if there's no safe way to aim at the satellite in time, from `asked` until just before `to`,
+// except during a pass that only grazes.
+pub spec fn has_no_chance(
   view: View,
   orbit: Orbit,
   station: Station,
   origin: Sample?,
-  from: Int,
+  asked: Int,
   to: Int,
 ) -> Bool {
   every sample: Sample {
-    if from <= sample.time < to and points_at(view, station.antenna.mount, sample) {
+    if asked <= sample.time < to and points_at(view, station.antenna.mount, sample) {
       not (is_safe(sample, orbit, station) and station.antenna.can_get_to(origin, sample))
+        or is_in_a_grazing_pass(view, orbit, station.skyline, asked, sample.time)
     }
   }
-}
-
-// True if the satellite was clear for over 18 hours, until just before `time`.
-pub spec fn follows_a_long_pass(view: View, skyline: Skyline, time: Int) -> Bool {
-  every earlier in time - 18 * 3_600 - 1..time { is_clear_at(view, skyline, earlier) }
 }
 
 // Returns none if the antenna can't get to any of the pass.
@@ -173,8 +203,8 @@ fn table_for(
   }
 }
 
-// Plans the first pass from `time` on that the antenna can get to. `position` is where it is at
-// `time`, and `now` is the server's own time.
+// Plans the first pass from `time` on that the antenna can get to, and that does more than graze
+// the skyline. `position` is where the antenna is at `time`, and `now` is the server's own time.
 pub fn plan(
   orbit: Orbit,
   station: Station,
@@ -238,17 +268,14 @@ pub fn plan(
   spec horizon = min(time + 86_400, min(orbit.expiry(), last_time))
   claim if result is :no_pass(until) { until == horizon }
 
-  // No chance to aim at the satellite is passed over. A rise is where the satellite comes out,
-  // unless the pass was under way, or follows on from one that was cut short.
+  // No chance to aim at the satellite is passed over, unless all of its pass grazes. The pass
+  // that's given keeps its first seconds, even if they graze.
   claim if seen.can_skip_safely(station.skyline.lowest, time, horizon) {
     match result {
-      :pass(table) => is_out_of_reach(seen, orbit, station, parked, time, table.rise)
+      :pass(table) => has_no_chance(seen, orbit, station, parked, time, table.rise)
         and table.rise <= horizon
-        and (table.rise == time
-          or (table.rise > time + 18 * 3_600
-            and follows_a_long_pass(seen, station.skyline, table.rise))
-          or not is_clear_at(seen, station.skyline, table.rise - 1))
-      :no_pass(until) => is_out_of_reach(seen, orbit, station, parked, time, until + 1)
+        and can_rise_at(seen, station.skyline, time, table.rise)
+      :no_pass(until) => has_no_chance(seen, orbit, station, parked, time, until + 1)
       :stale_orbit | :no_speeds => true
     }
   }
@@ -267,27 +294,36 @@ pub fn plan(
   loop {
     invariant from >= time
     invariant if view.can_skip_safely(station.skyline.lowest, time, last_rise) {
-      is_out_of_reach(view, orbit, station, origin, time, from)
+      has_no_chance(view, orbit, station, origin, time, from)
     }
 
-    invariant from == time
-      or from > last_set
-      or (from > time + max_pass_seconds and follows_a_long_pass(view, station.skyline, from))
-      or not is_clear_at(view, station.skyline, from)
+    invariant if view.can_skip_safely(station.skyline.lowest, time, last_rise) {
+      from > last_rise
+        or can_rise_at(view, station.skyline, time, from)
+        or not is_clear_at(view, station.skyline, from)
+    }
 
     pass = passes.next_pass(view, station.skyline, from, last_rise, last_set)
       else return :no_pass(last_rise)
-    if table_for(pass, station.skyline, station.antenna, origin, max_samples) is some(table) {
-      prove is_clear_at(view, station.skyline, pass.rise) by {
-        prove points_at(view, true_mount, pass.samples[0])
-      }
-
-      proof best_table_is_faithful(view, station.antenna, origin, pass, table)
-      return :pass(table)
+    proof pass_is_clear_throughout(view, station.skyline, pass, last_set)
+    prove is_clear_at(view, station.skyline, pass.rise)
+    prove if view.can_skip_safely(station.skyline.lowest, time, last_rise) {
+      can_rise_at(view, station.skyline, time, pass.rise)
+        and has_no_chance(view, orbit, station, origin, time, pass.rise)
     }
 
-    proof pass_with_no_track_is_out_of_reach(view, orbit, station, origin, pass)
-    proof pass_is_clear_throughout(view, station.skyline, pass, last_set)
+    // Rounding can split such scraps off a real pass, which a station that asks once would then
+    // lose.
+    if pass.samples.all(sample => station.skyline.is_grazed(sample.azimuth, sample.elevation)) {
+      proof grazing_pass_is_no_chance(view, orbit, station.skyline, time, pass)
+    } else if table_for(pass, station.skyline, station.antenna, origin, max_samples)
+        is some(table) {
+      proof best_table_is_faithful(view, station.antenna, origin, pass, table)
+      return :pass(table)
+    } else {
+      proof pass_with_no_track_is_out_of_reach(view, station, origin, pass)
+    }
+
     from = pass.set + 1
   }
 }

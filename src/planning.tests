@@ -105,12 +105,13 @@ test "each sample aims at the satellite, and no earlier pass could be reached" (
     :stale_orbit | :no_speeds => panic("it's at its epoch, and gave no position")
   }
 
+  real = real_passes(view, station.skyline, new_year, orbit.expiry())
   for time in new_year..=quiet_until {
     look = view.look(time)
     is_in_range = 500 <= look.elevation <= 8_000
       and (look.bearing + offset - antenna.min_azimuth).floor_mod(36_000)
         <= antenna.max_azimuth - antenna.min_azimuth
-    expect not (is_in_range and station.skyline.is_clear(look.bearing, look.elevation))
+    expect not (is_in_range and real.any(((rise, set)) => rise <= time <= set))
   }
 }
 
@@ -228,6 +229,7 @@ test "no table is too fast for its antenna, and none that it could get to is pas
     :stale_orbit | :no_speeds => panic("it's at its epoch, and has speeds")
   }
 
+  real = real_passes(view, station.skyline, new_year, orbit.expiry())
   for time in new_year..=quiet_until {
     look = view.look(time)
     can_tilt = 5_00 <= look.elevation <= 80_00
@@ -237,7 +239,7 @@ test "no table is too fast for its antenna, and none that it could get to is pas
         and (azimuth - position.azimuth).abs() <= across * (time - new_year)
     })
 
-    expect not (can_tilt and can_turn and station.skyline.is_clear(look.bearing, look.elevation))
+    expect not (can_tilt and can_turn and real.any(((rise, set)) => rise <= time <= set))
   }
 }
 
@@ -426,4 +428,25 @@ test "a slow satellite's passes along a ridge are given whole, except for those 
   }
 
   expect given == real_passes(view, ridge, new_year, orbit.expiry())
+}
+
+test "a pass is given if the antenna can reach only its grazing seconds" {
+  first = table_at(low_orbit, open_station, new_year).samples[0]
+  skyline =
+    Skyline.of([Point { bearing: 0, elevation: first.elevation - 1 }]) else panic("it has a point")
+  antenna = Antenna { ..open_station.antenna, max_elevation: first.elevation }
+  table = table_at(low_orbit, Station { site: alps, skyline, antenna }, new_year)
+  expect table.rise == first.time
+    and table.samples.all(sample => sample.elevation == first.elevation)
+}
+
+test "a satellite that grazes all day has no pass" {
+  look = View(geostationary, alps).look(new_year)
+  (clearance, has_a_pass) = each((1, false), (2, true))
+  skyline = Skyline.of([Point { bearing: 0, elevation: look.elevation - clearance }])
+    else panic("it has a point")
+  match plan_at(geostationary, Station { ..open_station, skyline }, new_year) {
+    :pass(table) => expect has_a_pass and table.rise == new_year
+    other => expect not has_a_pass and other == :no_pass(new_year + 24 * hour)
+  }
 }

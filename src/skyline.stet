@@ -87,6 +87,15 @@ pub spec fn Skyline.is_just_below(self, bearing: Int, elevation: Int) -> Bool {
   }
 }
 
+pub fn Skyline.is_grazed(self, bearing: Bearing, elevation: Elevation) -> Bool {
+  proved require @is_below(bearing, elevation)
+  claim result == @is_just_below(bearing, elevation)
+  claim never panics
+
+  proof @hides_up_to_its_lowest()
+  [-1, 0, 1].any(aside => not @is_clear((bearing + aside).floor_mod(full_turn), elevation - 1))
+}
+
 pub proof fn Skyline.hides_up_to_its_lowest(self) {
   claim every bearing: Bearing {
     every elevation: Elevation {

@@ -22,6 +22,19 @@ test "one point makes a level skyline" (bearing: Bearing) {
   expect hills([(123, 5)]).lowest_clear(bearing) == 501
 }
 
+test "a direction grazes a wall that's 0.01° to either side, even across north" {
+  (wall, beside, further) =
+    each((0, 35_999, 35_998), (0, 1, 2), (35_999, 0, 1), (35_999, 35_998, 35_997))
+  points = [0, 1, 35_998, 35_999].map(bearing => Point {
+    bearing,
+    elevation: if bearing == wall { 60_00 } else { 0 },
+  })
+
+  skyline = Skyline.of(points) else panic("the points are in order")
+  expect skyline.is_grazed(beside, 60_01) and not skyline.is_grazed(beside, 60_02)
+  expect skyline.is_grazed(further, 1) and not skyline.is_grazed(further, 2)
+}
+
 data Survey is Json { skyline: Skyline }
 
 fn read(points: Str) -> Skyline? { json.try_decode<Survey>("\{\"skyline\":{points}}")?.skyline }

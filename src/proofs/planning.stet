@@ -97,14 +97,17 @@ proof fn best_table_is_faithful(
 
 proof fn pass_with_no_track_is_out_of_reach(
   view: View,
-  orbit: Orbit,
   station: Station,
   origin: Sample?,
   pass: Pass,
 ) {
   require every sample in pass.samples { points_at(view, true_mount, sample) }
   require station.antenna.is_longest_drive([], pass, origin)
-  claim is_out_of_reach(view, orbit, station, origin, pass.rise, pass.set + 1)
+  claim every sample: Sample {
+    if pass.rise <= sample.time <= pass.set and points_at(view, station.antenna.mount, sample) {
+      not (station.antenna.can_reach(sample) and station.antenna.can_get_to(origin, sample))
+    }
+  }
 
   prove every sample: Sample {
     if pass.is_aimed_at_by(station.antenna.mount, sample) {
@@ -112,6 +115,21 @@ proof fn pass_with_no_track_is_out_of_reach(
     }
   } by {
     prove if station.antenna.can_reach(sample) { station.antenna.is_track([sample], pass) }
+  }
+}
+
+proof fn grazing_pass_is_no_chance(
+  view: View,
+  orbit: Orbit,
+  skyline: Skyline,
+  asked: Int,
+  pass: Pass,
+) {
+  require pass.is_seen(view, skyline, min(orbit.expiry(), last_time)), pass.only_grazes(skyline)
+  claim if can_rise_at(view, skyline, asked, pass.rise) {
+    every time in pass.rise..pass.set + 1 {
+      is_in_a_grazing_pass(view, orbit, skyline, asked, time)
+    }
   }
 }
 
