@@ -57,13 +57,24 @@ An orbit, as in [example/orbits.json](example/orbits.json), has:
 | Field | What it is |
 |-|-|
 | `epoch` | When the elements were true, in RFC 3339 |
-| `max_age_hours` | How far from the epoch they may be used. The example's is a century so that it keeps working, but a real low orbit needs a day or less |
+| `max_age_hours` | How far from the epoch they may be used. The example's is a century so that it keeps working. For a real orbit, see [how far off it can be](#how-far-off-a-real-satellite-can-be) |
 | `semi_major_axis_km`, `eccentricity` | The ellipse, whose perigee has to be 100 km up |
 | `inclination`, `ascending_node`, `argument_of_perigee`, `mean_anomaly` | Against the equator and equinox of date |
 
 Angles are in degrees. Those of a skyline or an antenna have at most two decimal places, and so do
 speeds. Azimuth runs clockwise: from true north in a skyline, and from the axis's zero everywhere else.
 The model is two bodies and a turning Earth. It has no drag, equatorial bulge or refraction.
+
+## How far off a real satellite can be
+
+**On a real low orbit, the tables suit only a wide beam and fresh elements.** To measure that, demo-1
+was integrated with the Earth's bulge, and compared with the highest sample of each of 50 passes:
+
+| Age of the elements | Median miss |
+|-|-|
+| An hour | about 2° |
+| Six hours | about 12° |
+| A day | about 43° |
 
 ## A mount that doesn't face true north
 
