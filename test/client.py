@@ -1,6 +1,7 @@
 #!/usr/bin/env python3
-"""Runs the example client against the built server, with and without a position."""
+"""Runs the example client against the built server, with and without a position, and in other zones."""
 import json
+import os
 import subprocess
 import sys
 from pathlib import Path
@@ -11,10 +12,10 @@ sys.dont_write_bytecode = True
 from support.server import ADDRESS, running
 
 
-def run(station, time, *options, day="2027-01-07"):
+def run(station, time, *options, day="2027-01-07", suffix="Z", local_zone="UTC0"):
     command = [sys.executable, EXAMPLE / "ask.py", "%s:%d" % ADDRESS, "demo-1", station]
-    command += ["--time", f"{day}T{time}Z", "--size", "64", *options]
-    return subprocess.run(command, capture_output=True, text=True)
+    command += ["--time", f"{day}T{time}{suffix}", "--size", "64", *options]
+    return subprocess.run(command, capture_output=True, text=True, env=os.environ | {"TZ": local_zone})
 
 
 stations = json.loads((EXAMPLE / "stations.json").read_text())
@@ -53,3 +54,13 @@ with running(stations, json.loads((EXAMPLE / "orbits.json").read_text())):
         "it would follow more of it if it were faster",
         "the path between samples crosses the skyline",
     ]
+
+    for time, suffix in (("12:00:00", ""), ("12:00:00", "Z"), ("14:00:00", "+02:00")):
+        assert run("alps", time, suffix=suffix, local_zone="EST5").stdout.splitlines() == [
+            "rise 2027-01-07T12:23:43Z",
+            "set  2027-01-07T12:31:04Z",
+            "2027-01-07T12:23:43Z  az  -63.89  el  5.79",
+            "2027-01-07T12:26:08Z  az  -41.67  el 22.95",
+            "2027-01-07T12:27:40Z  az    8.93  el 36.16",
+            "2027-01-07T12:31:04Z  az   80.23  el  8.75",
+        ], (time, suffix)
