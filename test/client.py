@@ -64,3 +64,9 @@ with running(stations, json.loads((EXAMPLE / "orbits.json").read_text())):
             "2027-01-07T12:27:40Z  az    8.93  el 36.16",
             "2027-01-07T12:31:04Z  az   80.23  el  8.75",
         ], (time, suffix)
+
+    # A pass that's under way rises at the time asked, so this shows just what the client sent.
+    for local_zone in ("UTC0", "HST10", "NPT-5:45", "NZST-12NZDT,M9.5.0,M4.1.0"):
+        for time, suffix in (("12:27", ""), ("12:27:00.5", ""), ("12:27", "+00:00"), ("08:57", "-03:30")):
+            printed = run("alps", time, suffix=suffix, local_zone=local_zone).stdout
+            assert printed.startswith("rise 2027-01-07T12:27:00Z"), (local_zone, time, suffix)
