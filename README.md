@@ -24,6 +24,8 @@ Then ask from another terminal, with the example client:
 The negative azimuths are the starting turn: this pass crosses north, and the antenna stays further
 from its stops by starting at -64° than at 296°.
 
+The client prints UTC, and takes a `--time` with no zone as UTC too.
+
 If the station has [top speeds](#top-speeds), add `--position AZIMUTH ELEVATION` to say where its
 antenna is at that time, in degrees. The example's stations have none.
 

@@ -73,12 +73,19 @@ def utc(time):
     return datetime.fromtimestamp(time, timezone.utc).strftime("%Y-%m-%dT%H:%M:%SZ")
 
 
+def iso_time(text):
+    time = datetime.fromisoformat(text)
+    return time if time.tzinfo else time.replace(tzinfo=timezone.utc)
+
+
 def main():
     parser = argparse.ArgumentParser(description=__doc__)
     parser.add_argument("server", help="HOST:PORT")
     parser.add_argument("satellite")
     parser.add_argument("station")
-    parser.add_argument("--time", type=datetime.fromisoformat, default=datetime.now(timezone.utc))
+    parser.add_argument(
+        "--time", type=iso_time, default=datetime.now(timezone.utc), help="in UTC, unless it gives a zone"
+    )
     parser.add_argument("--size", type=int, default=1200, help="the largest reply, in bytes")
     parser.add_argument(
         "--position",
