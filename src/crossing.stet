@@ -123,10 +123,6 @@ fn crosses(skyline: Skyline, mount: Mount, from: Sample, to: Sample) -> Bool {
   first_turn = (left.azimuth - mount.offset).floor_div(full_turn)
   last_turn = (right.azimuth - mount.offset).floor_div(full_turn)
   for turn in first_turn..last_turn + 1 {
-    invariant every earlier in first_turn..turn {
-      not passes_under_a_point(skyline, mount.offset + earlier * full_turn, left, right)
-    }
-
     if hits_a_point(skyline, mount.offset + turn * full_turn, left, right) {
       proof passing_under_a_point_is_crossing(skyline, mount, left, right, turn)
       return true

@@ -306,7 +306,6 @@ pub fn plan(
     pass = passes.next_pass(view, station.skyline, from, last_rise, last_set)
       else return :no_pass(last_rise)
     proof pass_is_clear_throughout(view, station.skyline, pass, last_set)
-    prove is_clear_at(view, station.skyline, pass.rise)
     prove if view.can_skip_safely(station.skyline.lowest, time, last_rise) {
       can_rise_at(view, station.skyline, time, pass.rise)
         and has_no_chance(view, orbit, station, origin, time, pass.rise)

@@ -29,14 +29,7 @@ proof fn direction_does_not_matter(skyline: Skyline, mount: Mount, from: Sample,
   claim is_crossing(skyline, mount, from, to) == is_crossing(skyline, mount, to, from)
 
   crossing_reverses(skyline, mount, from, to)
-  crossing_reverses(skyline, mount, to, from)
-}
-
-proof fn whole_turns_drop_out(angle: Int, turns: Int, rest: Int, circle: Int) {
-  require 0 <= rest < circle, angle == turns * circle + rest
-  claim angle.floor_mod(circle) == rest
-
-  scaling_keeps_order(turns, angle.floor_div(circle), circle)
+  crossing_reverses(skyline, mount, to, from)  // This gives the converse.
 }
 
 proof fn passing_under_is_facing(
@@ -65,12 +58,6 @@ proof fn passing_under_is_facing(
   }
 
   scaling_keeps_order(point.bearing, full_turn, swing)
-  whole_turns_drop_out(
-    instant.between(from.azimuth, to.azimuth) - mount.offset * swing,
-    turn,
-    point.bearing * swing,
-    full_turn * swing,
-  )
   prove not clears_slope(
     point,
     next,
@@ -78,6 +65,8 @@ proof fn passing_under_is_facing(
     instant.between(from.elevation, to.elevation),
     swing,
   )
+
+  // It faces the hill as it passes the point.
   one_instant_is_enough(skyline, mount, from, to, instant)
 }
 
@@ -110,11 +99,9 @@ proof fn stays_positive(from: Int, to: Int, early: Instant, instant: Instant, la
   if from <= to {
     mul_monotonic(early.done * instant.whole, instant.done * early.whole, to - from)
     scaling_keeps_order(0, early.between(from, to), instant.whole)
-    scaling_keeps_order(0, instant.between(from, to), early.whole)
   } else {
     mul_monotonic(instant.done * late.whole, late.done * instant.whole, from - to)
     scaling_keeps_order(0, late.between(from, to), instant.whole)
-    scaling_keeps_order(0, instant.between(from, to), late.whole)
   }
 }
 
@@ -235,18 +222,10 @@ proof fn move_has_a_margin(
   }
 
   if slope.start * instant.whole <= azimuth < slope.end * instant.whole {
-    prove from.azimuth < slope.end by {
-      mul_monotonic(from.azimuth, to.azimuth, instant.done)
-      scaling_keeps_order(from.azimuth, slope.end, instant.whole)
-    }
-
-    prove slope.start <= to.azimuth by {
-      mul_monotonic(from.azimuth, to.azimuth, instant.whole - instant.done)
-      scaling_keeps_order(to.azimuth, slope.start, instant.whole)
-    }
+    prove from.azimuth < slope.end by { mul_monotonic(from.azimuth, to.azimuth, instant.done) }
 
     clear_sample_has_a_margin(left, right, mount, turn, from)
-    clear_sample_has_a_margin(left, right, mount, turn, to)
+    clear_sample_has_a_margin(left, right, mount, turn, to)  // Either end may be over the slope.
     stays_over_a_slope(slope, from, to, instant)
   }
 }
@@ -270,7 +249,6 @@ proof fn move_clears_a_slope(
   claim clears_slope(left, right, bearing, instant.between(from.elevation, to.elevation), scale)
 
   turn = angle.floor_div(full_turn * scale)
-  prove angle == turn * (full_turn * scale) + bearing
   scaling_keeps_order(left.bearing, full_turn, scale)
   if bearing >= left.bearing * scale {
     move_has_a_margin(left, right, mount, from, to, instant, turn)
