@@ -1,6 +1,5 @@
 // A station's side of the protocol, written from README.md.
 import cursor
-import ./planning { Table }
 import ./units { Sample }
 
 pub fn request(
@@ -28,7 +27,10 @@ pub fn request(
   bytes
 }
 
-pub fn read_pass(reply: [u8]) -> Table {
+// A pass as a station reads it, with its flags as the one number that's sent.
+pub data SentTable { flags: Int, rise: Int, set: Int, samples: List<Sample> }
+
+pub fn read_pass(reply: [u8]) -> SentTable {
   var fields = cursor.new(reply[8..]), samples = List<Sample>()
   expect fields.u8() == 0
   flags = fields.u8()
@@ -44,13 +46,5 @@ pub fn read_pass(reply: [u8]) -> Table {
   }
 
   expect fields.is_at_end() and flags < 16
-  Table {
-    rise,
-    set,
-    is_cut_short: (flags & 1) != 0,
-    is_partial: (flags & 2) != 0,
-    is_outrun: (flags & 4) != 0,
-    crosses_skyline: (flags & 8) != 0,
-    samples,
-  }
+  SentTable { flags, rise, set, samples }
 }

@@ -7,9 +7,8 @@ import server/scenarios {
   checkpoint, move_clock, reload_config, remove_file, send_sigterm, set_disk_fault, udp_connect_to,
   wait, write_bytes, write_file,
 }
-import ./client { read_pass, request }
+import ./client { SentTable, read_pass, request }
 import ./fixtures { new_year, orbits_file, stations_file }
-import ./planning { Table }
 import ./units { Sample }
 
 with scenarios
@@ -193,27 +192,31 @@ fn ask(satellite: Str, station: Str = "alps", from: Str = "station") -> List<u8>
   send(request(satellite, station, noon, size: 64), from)
 }
 
-// The pass of demo-1 over alps after noon, with these azimuths.
-fn noon_table(azimuths: [Int; 4]) -> Table {
-  rise = noon + 23 * 60 + 43
-  Table {
-    rise,
-    set: rise + 441,
-    is_cut_short: false,
-    is_partial: false,
-    is_outrun: false,
-    crosses_skyline: false,
-    samples: [
-      Sample { time: rise, azimuth: azimuths[0], elevation: 5_79 },
-      Sample { time: rise + 145, azimuth: azimuths[1], elevation: 22_95 },
-      Sample { time: rise + 237, azimuth: azimuths[2], elevation: 36_16 },
-      Sample { time: rise + 441, azimuth: azimuths[3], elevation: 8_75 },
-    ],
+fn aim(time: Int, azimuth: Int, elevation: Int) -> Sample { Sample { time, azimuth, elevation } }
+
+// Returns the same table, with this much added to each azimuth.
+fn SentTable.turned_by(self, angle: Int) -> SentTable {
+  SentTable {
+    ..self,
+    samples: @samples.map(sample => Sample { ..sample, azimuth: sample.azimuth + angle }),
   }
 }
 
-const old_stop_table: Table = noon_table([-63_89, -41_67, 8_93, 80_23])
-const moved_stop_table: Table = noon_table([296_11, 318_33, 368_93, 440_23])
+// The example's first pass after noon, in a packet of 64 bytes.
+const noon_table: SentTable = SentTable {
+  flags: 0,
+  rise: utc(12, 23, 43),
+  set: utc(12, 31, 4),
+  samples: [
+    aim(utc(12, 23, 43), -63_89, 5_79),
+    aim(utc(12, 26, 8), -41_67, 22_95),
+    aim(utc(12, 27, 40), 8_93, 36_16),
+    aim(utc(12, 31, 4), 80_23, 8_75),
+  ],
+}
+
+// The same pass on the cable's next turn, from 296.11°.
+const next_turn_table: SentTable = noon_table.turned_by(360_00)
 
 test "a stop is moved while the orbits file has a decayed satellite" {
   with_settled_server(() => {
@@ -224,7 +227,7 @@ test "a stop is moved while the orbits file has a decayed satellite" {
 
     write_file("stations.json", moved_stop)
     wait(15s)
-    expect read_pass(ask("demo-1")) == moved_stop_table
+    expect read_pass(ask("demo-1")) == next_turn_table
     expect ask("demo-2")[8] == 3
   })
 }
@@ -235,11 +238,11 @@ test "a stop is moved while the orbits file is missing, and the file is used onc
     remove_file("orbits.json")
     write_file("stations.json", moved_stop)
     wait(15s)
-    expect read_pass(ask("demo-1")) == moved_stop_table and since.was_logged("orbits.json")
+    expect read_pass(ask("demo-1")) == next_turn_table and since.was_logged("orbits.json")
 
     write_file("orbits.json", orbits_named(["demo-1", "demo-2"]))
     wait(15s)
-    expect read_pass(ask("demo-2")) == moved_stop_table
+    expect read_pass(ask("demo-2")) == next_turn_table
   })
 }
 
@@ -249,7 +252,7 @@ test "a stop is moved while the orbits file's disk has hung, and the server stil
     set_disk_fault(:stalled("orbits.json"))
     write_file("stations.json", moved_stop)
     wait(15s)
-    expect read_pass(ask("demo-1")) == moved_stop_table
+    expect read_pass(ask("demo-1")) == next_turn_table
 
     send_sigterm()
     expect since.exit_codes() == [0]
@@ -262,11 +265,11 @@ test "a file that couldn't be read for minutes is taken up within ten seconds of
     write_file("stations.json", moved_stop)
     file_details.chmod("stations.json", 0)
     wait(3m)
-    expect read_pass(ask("demo-1")) == old_stop_table and since.was_logged("stations.json")
+    expect read_pass(ask("demo-1")) == noon_table and since.was_logged("stations.json")
 
     file_details.chmod("stations.json", 0o644)
     wait(10s)
-    expect read_pass(ask("demo-1")) == moved_stop_table
+    expect read_pass(ask("demo-1")) == next_turn_table
   })
 }
 
@@ -278,7 +281,7 @@ test "a stale orbit is renewed while the stations file has a typo" {
 
     write_file("orbits.json", orbits_file)
     wait(15s)
-    expect read_pass(ask("demo-1")) == old_stop_table
+    expect read_pass(ask("demo-1")) == noon_table
   })
 }
 
@@ -290,7 +293,7 @@ test "both files are taken up while a job renews the orbits every three seconds"
       wait(3s)
     }
 
-    expect read_pass(ask("demo-2")) == moved_stop_table
+    expect read_pass(ask("demo-2")) == next_turn_table
   })
 }
 
@@ -306,7 +309,7 @@ test "a renewal is in use within ten seconds, however the job's pace fits the se
       _ = tasks.all(
         () => wait(pace),
         () => {
-          if due >= 0 { expect read_pass(ask("renewal-{due}")) == old_stop_table }
+          if due >= 0 { expect read_pass(ask("renewal-{due}")) == noon_table }
         },
       )
     }
@@ -320,14 +323,14 @@ test "one SIGHUP rereads both files, and judges each by itself" {
       ("orbits.json", orbits_named(["demo-1", "demo-2"])),
     ])
     wait(1s)
-    expect read_pass(ask("demo-2")) == old_stop_table
+    expect read_pass(ask("demo-2")) == noon_table
 
     reload_config([
       ("stations.json", moved_stop),
       ("orbits.json", orbits_named(["demo-1", "demo-2", "demo-3"])),
     ])
     wait(1s)
-    expect read_pass(ask("demo-3")) == moved_stop_table
+    expect read_pass(ask("demo-3")) == next_turn_table
   })
 }
 
@@ -356,8 +359,8 @@ test "stations that ask while both files change never see either go back" {
               }
 
               pass = read_pass(reply)
-              if pass == moved_stop_table { has_moved = true }
-              expect pass == if has_moved { moved_stop_table } else { old_stop_table }
+              if pass == next_turn_table { has_moved = true }
+              expect pass == if has_moved { next_turn_table } else { noon_table }
             }
           }
 
@@ -367,8 +370,8 @@ test "stations that ask while both files change never see either go back" {
     )
 
     wait(15s)
-    expect read_pass(ask("demo-1")) == moved_stop_table
-    expect read_pass(ask("demo-2")) == moved_stop_table
+    expect read_pass(ask("demo-1")) == next_turn_table
+    expect read_pass(ask("demo-2")) == next_turn_table
   })
 }
 
@@ -377,7 +380,7 @@ test "an orbit that's kept from the last good file still expires" {
     write_file("orbits.json", `{`)
     write_file("stations.json", moved_stop)
     wait(15s)
-    expect read_pass(ask("demo-1")) == moved_stop_table
+    expect read_pass(ask("demo-1")) == next_turn_table
 
     move_clock(Moment.from_seconds(noon) + 4h + 1s - Clock.now())
     expect ask("demo-1")[8] == 5
@@ -401,15 +404,15 @@ fn with_dated_files(scenario: fn()) {
 
 test "a change that keeps a file's size and date is taken up" {
   with_dated_files(() => {
-    expect read_pass(ask("demo-1")) == old_stop_table
+    expect read_pass(ask("demo-1")) == noon_table
 
     copy_with_date("stations.json", stations_file.replace("[-90, 450]", "[-10, 450]"))
     wait(15s)
-    expect read_pass(ask("demo-1")) == moved_stop_table
+    expect read_pass(ask("demo-1")) == next_turn_table
 
     copy_with_date("orbits.json", orbits_file.replace("demo-1", "demo-2"))
     wait(15s)
-    expect read_pass(ask("demo-2")) == moved_stop_table and ask("demo-1")[8] == 3
+    expect read_pass(ask("demo-2")) == next_turn_table and ask("demo-1")[8] == 3
   })
 }
 
@@ -418,7 +421,7 @@ test "a mistake that keeps a file's size and date is logged, and isn't used" {
     since = checkpoint()
     copy_with_date("stations.json", stations_file.replace("[-90, 450]", "[450, -10]"))
     wait(10s)
-    expect since.was_logged(`"stations.json":6`) and read_pass(ask("demo-1")) == old_stop_table
+    expect since.was_logged(`"stations.json":6`) and read_pass(ask("demo-1")) == noon_table
   })
 }
 
@@ -520,7 +523,7 @@ test "each file's last good version is in use within eleven seconds, whatever is
 
       if round.stations.is_good { station = stations.name }
       if round.orbits.is_good { satellite = orbits.name }
-      expect read_pass(ask(satellite, station)) == old_stop_table
+      expect read_pass(ask(satellite, station)) == noon_table
       if not round.stations.is_good { expect ask(satellite, stations.name)[8] == 4 }
       if not round.orbits.is_good { expect ask(orbits.name, station)[8] == 3 }
 
@@ -579,7 +582,7 @@ test "whatever came before, a good version is in use within ten seconds, and the
       copy_with_date(version.path, version.good)
       wait(10s)
       reply = if file is :orbits { ask(version.name) } else { ask("demo-1", version.name) }
-      expect read_pass(reply) == old_stop_table
+      expect read_pass(reply) == noon_table
 
       since = checkpoint()
       wait(70s)
@@ -604,39 +607,24 @@ fn with_stations(stations: [u8] = paced_stations, scenario: fn()) {
   with_server(orbits_file, stations, scenario)
 }
 
-fn table_from(time: Int, position: (Int, Int)? = none, size: Size = 64) -> Table {
+fn table_from(time: Int, position: (Int, Int)? = none, size: Size = 64) -> SentTable {
   read_pass(send(request("demo-1", "alps", time, size, position: position)))
-}
-
-// Takes the flags as they're sent, and each sample's time, azimuth and elevation.
-fn table_of(flags: Int, rise: Int, set: Int, samples: [(Int, Int, Int)]) -> Table {
-  Table {
-    rise,
-    set,
-    is_cut_short: (flags & 1) != 0,
-    is_partial: (flags & 2) != 0,
-    is_outrun: (flags & 4) != 0,
-    crosses_skyline: (flags & 8) != 0,
-    samples: samples.map(((time, azimuth, elevation)) => Sample { time, azimuth, elevation }),
-  }
-}
-
-fn Table.flags(self) -> Int {
-  (if @is_cut_short { 1 } else { 0 })
-    + (if @is_partial { 2 } else { 0 })
-    + (if @is_outrun { 4 } else { 0 })
-    + (if @crosses_skyline { 8 } else { 0 })
 }
 
 test "a high pass outruns the azimuth" {
   with_stations(() => {
     small = table_from(utc(9, 0, 0, day: 9))
-    expect small == table_of(6, utc(9, 10, 45, day: 9), utc(9, 17, 24, day: 9), [
-      (utc(9, 10, 45, day: 9), 240_84, 7_81),
-      (utc(9, 14, 22, day: 9), 216_52, 82_53),
-      (utc(9, 15, 12, day: 9), 66_78, 52_65),
-      (utc(9, 17, 24, day: 9), 63_90, 13_36),
-    ])
+    expect small == SentTable {
+      flags: 6,
+      rise: utc(9, 10, 45, day: 9),
+      set: utc(9, 17, 24, day: 9),
+      samples: [
+        aim(utc(9, 10, 45, day: 9), 240_84, 7_81),
+        aim(utc(9, 14, 22, day: 9), 216_52, 82_53),
+        aim(utc(9, 15, 12, day: 9), 66_78, 52_65),
+        aim(utc(9, 17, 24, day: 9), 63_90, 13_36),
+      ],
+    }
 
     full = table_from(utc(9, 0, 0, day: 9), size: 1_200)
     expect full.samples.filter(
@@ -648,42 +636,43 @@ test "a high pass outruns the azimuth" {
 test "without speeds, that pass is followed whole" {
   with_stations(stations_file, () => {
     table = table_from(utc(9, 0, 0, day: 9))
-    expect table.flags() == 0
+    expect table.flags == 0
     expect table.samples.max_by(sample => sample.elevation)
-      == Sample { time: utc(9, 14, 29, day: 9), azimuth: 148_99, elevation: 86_73 }
+      == aim(utc(9, 14, 29, day: 9), 148_99, 86_73)
   })
 }
 
 test "the same pass outruns a slow elevation" {
   with_stations(with_speed(`{"azimuth": 20, "elevation": 0.5}`), () => {
-    expect table_from(utc(9, 0, 0, day: 9))
-      == table_of(6, utc(9, 10, 45, day: 9), utc(9, 17, 24, day: 9), [
-        (utc(9, 10, 45, day: 9), 240_84, 7_81),
-        (utc(9, 13, 28, day: 9), 239_03, 42_42),
-        (utc(9, 14, 41, day: 9), 77_43, 77_64),
-        (utc(9, 17, 24, day: 9), 63_90, 13_36),
-      ])
+    expect table_from(utc(9, 0, 0, day: 9)) == SentTable {
+      flags: 6,
+      rise: utc(9, 10, 45, day: 9),
+      set: utc(9, 17, 24, day: 9),
+      samples: [
+        aim(utc(9, 10, 45, day: 9), 240_84, 7_81),
+        aim(utc(9, 13, 28, day: 9), 239_03, 42_42),
+        aim(utc(9, 14, 41, day: 9), 77_43, 77_64),
+        aim(utc(9, 17, 24, day: 9), 63_90, 13_36),
+      ],
+    }
   })
 }
 
-const table_a: Table = noon_table([-63_89, -41_67, 8_93, 80_23])
-const table_b: Table = noon_table([296_11, 318_33, 368_93, 440_23])
-
 test "the position matters only when time is short" {
   with_stations(() => {
-    expect table_from(noon) == table_a
-    expect table_from(noon, (296_11, 5_79)) == table_a
-    expect table_from(noon, (1080_00, -90_00)) == table_a
-    expect table_from(utc(12, 23, 33), (296_11, 5_79)) == table_b
+    expect table_from(noon) == noon_table
+    expect table_from(noon, (296_11, 5_79)) == noon_table
+    expect table_from(noon, (1080_00, -90_00)) == noon_table
+    expect table_from(utc(12, 23, 33), (296_11, 5_79)) == next_turn_table
   })
 }
 
 test "a move at exactly top speed is in time" {
   with_stations(() => {
-    expect table_from(utc(12, 23, 33), (-33_89, 35_79)) == table_a
+    expect table_from(utc(12, 23, 33), (-33_89, 35_79)) == noon_table
 
-    var late = Table { ..table_a, is_partial: true, is_outrun: true }
-    late.samples[0] = Sample { time: utc(12, 23, 44), azimuth: -63_81, elevation: 5_87 }
+    var late = SentTable { ..noon_table, flags: 6 }
+    late.samples[0] = aim(utc(12, 23, 44), -63_81, 5_87)
     expect table_from(utc(12, 23, 33), (-33_88, 35_79)) == late
     expect table_from(utc(12, 23, 33), (-33_89, 35_80)) == late
   })
@@ -704,51 +693,58 @@ test "behind a mast, the next table starts on the turn that the antenna is on" {
   with_stations(with_mast(paced_stations), () => {
     before = table_from(noon)
     expect before.set == utc(12, 28, 8)
-    expect before.samples.last() == Sample { time: before.set, azimuth: 389_48, elevation: 34_34 }
+    expect before.samples.last() == aim(before.set, 389_48, 34_34)
 
-    var after = table_of(0, utc(12, 28, 17), utc(12, 31, 35), [
-      (utc(12, 28, 17), 395_33, 33_08),
-      (utc(12, 28, 52), 413_23, 26_87),
-      (utc(12, 29, 33), 426_20, 19_77),
-      (utc(12, 31, 35), 442_90, 6_06),
-    ])
+    after = SentTable {
+      flags: 0,
+      rise: utc(12, 28, 17),
+      set: utc(12, 31, 35),
+      samples: [
+        aim(utc(12, 28, 17), 395_33, 33_08),
+        aim(utc(12, 28, 52), 413_23, 26_87),
+        aim(utc(12, 29, 33), 426_20, 19_77),
+        aim(utc(12, 31, 35), 442_90, 6_06),
+      ],
+    }
+
     expect table_from(utc(12, 28, 9), (389_48, 34_34)) == after
-
-    for edit sample in after.samples { sample.azimuth -= 360_00 }
-    expect table_from(utc(12, 28, 9)) == after
+    expect table_from(utc(12, 28, 9)) == after.turned_by(-360_00)
   })
 }
 
 test "an antenna joins a pass late, or else is given the following one" {
   with_stations(() => {
-    expect table_from(utc(12, 27, 0), (180_00, 90_00))
-      == table_of(6, utc(12, 27, 0), utc(12, 31, 4), [
-        (utc(12, 27, 54), 19_51, 35_71),
-        (utc(12, 28, 33), 44_46, 30_38),
-        (utc(12, 29, 12), 60_40, 23_25),
-        (utc(12, 31, 4), 80_23, 8_75),
-      ])
+    expect table_from(utc(12, 27, 0), (180_00, 90_00)) == SentTable {
+      flags: 6,
+      rise: utc(12, 27, 0),
+      set: utc(12, 31, 4),
+      samples: [
+        aim(utc(12, 27, 54), 19_51, 35_71),
+        aim(utc(12, 28, 33), 44_46, 30_38),
+        aim(utc(12, 29, 12), 60_40, 23_25),
+        aim(utc(12, 31, 4), 80_23, 8_75),
+      ],
+    }
 
     following = table_from(utc(12, 30, 50), (270_00, 90_00))
-    expect (following.flags(), following.rise, following.set) == (6, utc(14, 0, 33), utc(14, 8, 27))
+    expect (following.flags, following.rise, following.set) == (6, utc(14, 0, 33), utc(14, 8, 27))
   })
 }
 
 // Returns the flags, and the first and the last samples.
-fn Table.outline(self) -> (Int, (Int, Int, Int), (Int, Int, Int)) {
-  samples = @points()
-  (@flags(), samples[0], samples[samples.size - 1])
+fn SentTable.outline(self) -> (Int, Sample, Sample) {
+  (@flags, @samples[0], @samples[@samples.size - 1])
 }
 
 test "the position decides which side of a stop is followed" {
   with_stations(paced_stations.replace("[-90, 450]", "[0, 360]"), () => {
     rise = utc(12, 23, 43)
-    at_the_stop = (utc(12, 27, 28), 359_88, 35_73)
-    expect table_from(rise).outline() == (2, (rise, 296_11, 5_79), at_the_stop)
+    at_the_stop = aim(utc(12, 27, 28), 359_88, 35_73)
+    expect table_from(rise).outline() == (2, aim(rise, 296_11, 5_79), at_the_stop)
     expect table_from(rise, (320_00, 5_00)).outline()
-      == (6, (utc(12, 23, 51), 296_73, 6_44), at_the_stop)
+      == (6, aim(utc(12, 23, 51), 296_73, 6_44), at_the_stop)
     expect table_from(rise, (330_00, 5_00)).outline()
-      == (6, (utc(12, 27, 29), 62, 35_79), (utc(12, 31, 4), 80_23, 8_75))
+      == (6, aim(utc(12, 27, 29), 62, 35_79), aim(utc(12, 31, 4), 80_23, 8_75))
   })
 }
 
@@ -800,7 +796,7 @@ test "a bad speed leaves the last good stations in use" {
     since = checkpoint()
     write_file("stations.json", stations)
     wait(15s)
-    expect good.is_outrun and table_from(utc(9, 0, 0, day: 9)) == good
+    expect good.flags == 6 and table_from(utc(9, 0, 0, day: 9)) == good
     expect since.was_logged("stations.json")
   })
 }
@@ -811,71 +807,84 @@ fn with_offset(offset: Str, stations: [u8] = stations_file) -> List<u8> {
   stations.replace("[5, 90]", `[5, 90], "azimuth_offset": ` + offset)
 }
 
-const small_offset_table: Table = noon_table([-61_39, -39_17, 11_43, 82_73])
-const negative_offset_table: Table = noon_table([-68_14, -45_92, 4_68, 75_98])
-
 test "an offset is added to each azimuth" {
   (stations, expected) = each(
-    (with_offset("2.5"), small_offset_table),
-    (with_offset("-4.25"), negative_offset_table),
-    (with_offset("0"), table_a),
-    (copy stations_file, table_a),
+    (with_offset("2.5"), noon_table.turned_by(2_50)),
+    (with_offset("-4.25"), noon_table.turned_by(-4_25)),
+    (with_offset("0"), noon_table),
+    (copy stations_file, noon_table),
   )
   with_stations(stations, () => { expect table_from(noon) == expected })
 }
 
 test "a mount that faces south gets azimuths of over a turn" {
   with_stations(with_offset(each("180", "-180")), () => {
-    expect table_from(utc(9, 0, 0, day: 9))
-      == table_of(0, utc(9, 10, 45, day: 9), utc(9, 17, 24, day: 9), [
-        (utc(9, 10, 45, day: 9), 420_84, 7_81),
-        (utc(9, 14, 8, day: 9), 413_27, 69_86),
-        (utc(9, 14, 29, day: 9), 328_99, 86_73),
-        (utc(9, 17, 24, day: 9), 243_90, 13_36),
-      ])
+    expect table_from(utc(9, 0, 0, day: 9)) == SentTable {
+      flags: 0,
+      rise: utc(9, 10, 45, day: 9),
+      set: utc(9, 17, 24, day: 9),
+      samples: [
+        aim(utc(9, 10, 45, day: 9), 420_84, 7_81),
+        aim(utc(9, 14, 8, day: 9), 413_27, 69_86),
+        aim(utc(9, 14, 29, day: 9), 328_99, 86_73),
+        aim(utc(9, 17, 24, day: 9), 243_90, 13_36),
+      ],
+    }
   })
 }
 
 test "an offset leaves the mast where it is" {
   with_stations(with_offset("5", with_mast(stations_file)), () => {
-    expect table_from(noon) == table_of(0, utc(12, 23, 46), utc(12, 28, 8), [
-      (utc(12, 23, 46), 301_34, 6_03),
-      (utc(12, 26, 9), 323_64, 23_12),
-      (utc(12, 27, 40), 373_93, 36_16),
-      (utc(12, 28, 8), 394_48, 34_34),
-    ])
+    expect table_from(noon) == SentTable {
+      flags: 0,
+      rise: utc(12, 23, 46),
+      set: utc(12, 28, 8),
+      samples: [
+        aim(utc(12, 23, 46), 301_34, 6_03),
+        aim(utc(12, 26, 9), 323_64, 23_12),
+        aim(utc(12, 27, 40), 373_93, 36_16),
+        aim(utc(12, 28, 8), 394_48, 34_34),
+      ],
+    }
   })
 }
 
 test "an offset is added for an antenna with top speeds" {
   with_stations(with_offset("2.5", paced_stations), () => {
-    expect table_from(utc(9, 0, 0, day: 9))
-      == table_of(6, utc(9, 10, 45, day: 9), utc(9, 17, 24, day: 9), [
-        (utc(9, 10, 45, day: 9), 243_34, 7_81),
-        (utc(9, 14, 22, day: 9), 219_02, 82_53),
-        (utc(9, 15, 12, day: 9), 69_28, 52_65),
-        (utc(9, 17, 24, day: 9), 66_40, 13_36),
-      ])
-    expect table_from(noon, (0, 90_00)) == small_offset_table
+    expect table_from(utc(9, 0, 0, day: 9)) == SentTable {
+      flags: 6,
+      rise: utc(9, 10, 45, day: 9),
+      set: utc(9, 17, 24, day: 9),
+      samples: [
+        aim(utc(9, 10, 45, day: 9), 243_34, 7_81),
+        aim(utc(9, 14, 22, day: 9), 219_02, 82_53),
+        aim(utc(9, 15, 12, day: 9), 69_28, 52_65),
+        aim(utc(9, 17, 24, day: 9), 66_40, 13_36),
+      ],
+    }
+
+    expect table_from(noon, (0, 90_00)) == noon_table.turned_by(2_50)
   })
 }
 
 test "a position is what the axis reads" {
   with_stations(with_offset("2.5", paced_stations), () => {
-    expect table_from(utc(12, 23, 33), (-31_39, 35_79)) == small_offset_table
+    expect table_from(utc(12, 23, 33), (-31_39, 35_79)) == noon_table.turned_by(2_50)
     expect table_from(utc(12, 23, 33), (-31_38, 35_79)).samples[0].time == utc(12, 23, 44)
   })
 }
 
 test "an offset that would put the table past a stop moves it to another turn" {
   with_stations(with_offset("-30"), () => {
-    expect table_from(noon) == noon_table([266_11, 288_33, 338_93, 410_23])
+    expect table_from(noon) == next_turn_table.turned_by(-30_00)
   })
 }
 
 test "the stops are what the axis reads, to the hundredth of a degree" {
-  (offset, flags, last) =
-    each(("9.77", 0, (utc(12, 31, 4), 450_00, 8_75)), ("9.78", 2, (utc(12, 31, 3), 449_91, 8_84)))
+  (offset, flags, last) = each(
+    ("9.77", 0, aim(utc(12, 31, 4), 450_00, 8_75)),
+    ("9.78", 2, aim(utc(12, 31, 3), 449_91, 8_84)),
+  )
   with_stations(with_offset(offset, moved_stop), () => {
     outline = table_from(noon).outline()
     expect (outline.0, outline.2) == (flags, last)
@@ -906,23 +915,18 @@ test "a bad offset leaves the last good stations in use, and a new one is taken 
     since = checkpoint()
     write_file("stations.json", stations)
     wait(15s)
-    expect table_from(noon) == small_offset_table and since.was_logged("stations.json")
+    expect table_from(noon) == noon_table.turned_by(2_50) and since.was_logged("stations.json")
 
     write_file("stations.json", with_offset("-4.25"))
     wait(15s)
-    expect table_from(noon) == negative_offset_table
+    expect table_from(noon) == noon_table.turned_by(-4_25)
   })
 }
 
 // These tests are about the path between samples.
 
-fn Table.points(self) -> List<(Int, Int, Int)> {
-  @samples.map(sample => (sample.time, sample.azimuth, sample.elevation))
-}
-
-fn Table.point_after(self, point: (Int, Int, Int)) -> (Int, Int, Int)? {
-  points = @points()
-  points.get((try points.find(point)) + 1)
+fn SentTable.sample_after(self, sample: Sample) -> Sample? {
+  @samples.get((try @samples.find(sample)) + 1)
 }
 
 const slow_by_a_mast: List<u8> = with_mast(with_speed(`{"azimuth": 1, "elevation": 1}`))
@@ -930,41 +934,41 @@ const slow_by_a_mast: List<u8> = with_mast(with_speed(`{"azimuth": 1, "elevation
 test "a slow antenna is warned that it will swing through a mast" {
   with_stations(slow_by_a_mast, () => {
     table = table_from(utc(6, 0, 0, day: 53), size: 1_200)
-    expect (table.flags(), table.rise, table.set)
+    expect (table.flags, table.rise, table.set)
       == (14, utc(6, 20, 36, day: 53), utc(6, 28, 45, day: 53))
-    expect table.point_after((utc(6, 24, 33, day: 53), 248_54, 83_68))
-      == (utc(6, 27, 28, day: 53), 423_21, 14_25)
+    expect table.sample_after(aim(utc(6, 24, 33, day: 53), 248_54, 83_68))
+      == aim(utc(6, 27, 28, day: 53), 423_21, 14_25)
   })
 }
 
 test "the move from a position behind the mast gets no warning" {
   with_stations(slow_by_a_mast, () => {
     table = table_from(noon, (32_00, 0))
-    expect (table.flags(), table.rise, table.set) == (0, utc(12, 23, 46), utc(12, 28, 8))
+    expect (table.flags, table.rise, table.set) == (0, utc(12, 23, 46), utc(12, 28, 8))
   })
 }
 
 test "a thin mast that's crossed between two seconds is flagged, and doesn't end the pass" {
   with_stations(with_skyline("[[0, 6], [30, 6], [30.01, 60], [30.5, 60], [30.51, 6]]"), () => {
     table = table_from(utc(11, 30, 0, day: 16), size: 1_200)
-    expect (table.flags(), table.rise, table.set)
+    expect (table.flags, table.rise, table.set)
       == (8, utc(11, 40, 13, day: 16), utc(11, 48, 0, day: 16))
-    expect table.point_after((utc(11, 44, 37, day: 16), 29_26, 32_77))
-      == (utc(11, 44, 39, day: 16), 30_52, 32_51)
+    expect table.sample_after(aim(utc(11, 44, 37, day: 16), 29_26, 32_77))
+      == aim(utc(11, 44, 39, day: 16), 30_52, 32_51)
   })
 }
 
 test "a small packet's path cuts a mast that a full one's clears" {
   with_stations(with_mast(stations_file), () => {
     small = table_from(utc(13, 10, 0, day: 10))
-    expect small.flags() == 8
-    expect small.points() == [
-      (utc(13, 13, 50, day: 10), -61_89, 6_04),
-      (utc(13, 17, 54, day: 10), 21_91, 62_49),
-      (utc(13, 18, 58, day: 10), 87_21, 38_06),
-      (utc(13, 21, 57, day: 10), 105_93, 6_03),
+    expect small.flags == 8
+    expect small.samples == [
+      aim(utc(13, 13, 50, day: 10), -61_89, 6_04),
+      aim(utc(13, 17, 54, day: 10), 21_91, 62_49),
+      aim(utc(13, 18, 58, day: 10), 87_21, 38_06),
+      aim(utc(13, 21, 57, day: 10), 105_93, 6_03),
     ]
-    expect table_from(utc(13, 10, 0, day: 10), size: 1_200).flags() == 0
+    expect table_from(utc(13, 10, 0, day: 10), size: 1_200).flags == 0
   })
 }
 
@@ -973,10 +977,7 @@ test "a path that just touches a peak is flagged, whatever the offset" {
   stations =
     stations_file.replace("[320, 8]", "[307.21, 6.78], [307.22, {peak}], [307.23, 6.78], [320, 8]")
   with_stations(with_offset("{offset}", stations), () => {
-    table = table_from(noon)
-    expect (table.flags(), table.rise, table.set) == (flags, table_a.rise, table_a.set)
-    expect table.samples
-      == table_a.samples.map(sample => Sample { ..sample, azimuth: sample.azimuth + offset * 100 })
+    expect table_from(noon) == SentTable { ..noon_table.turned_by(offset * 100), flags }
   })
 }
 
@@ -987,13 +988,17 @@ const high_orbits: List<u8> =
 
 test "the scraps that rounding splits off a pass are passed over" {
   with_server(high_orbits, () => {
-    expect table_from(utc(1, 0, 0, day: 9))
-      == table_of(0, utc(1, 35, 52, day: 9), utc(2, 7, 1, day: 9), [
-        (utc(1, 35, 52, day: 9), 75_95, 9_91),
-        (utc(1, 51, 50, day: 9), 69_70, 12_06),
-        (utc(2, 6, 58, day: 9), 63_57, 13_35),
-        (utc(2, 7, 1, day: 9), 63_55, 13_35),
-      ])
+    expect table_from(utc(1, 0, 0, day: 9)) == SentTable {
+      flags: 0,
+      rise: utc(1, 35, 52, day: 9),
+      set: utc(2, 7, 1, day: 9),
+      samples: [
+        aim(utc(1, 35, 52, day: 9), 75_95, 9_91),
+        aim(utc(1, 51, 50, day: 9), 69_70, 12_06),
+        aim(utc(2, 6, 58, day: 9), 63_57, 13_35),
+        aim(utc(2, 7, 1, day: 9), 63_55, 13_35),
+      ],
+    }
   })
 }
 
@@ -1006,17 +1011,22 @@ test "a pass that's under way is passed over if all that's left of it grazes" {
 
 test "a pass that clears a level skyline by 0.02° is given, with its grazing seconds" {
   with_stations(with_skyline("[[0, 36.14]]"), () => {
-    expect table_from(noon) == table_of(0, utc(12, 27, 39), utc(12, 27, 43), [
-      (utc(12, 27, 39), 8_17, 36_15),
-      (utc(12, 27, 40), 8_93, 36_16),
-      (utc(12, 27, 43), 11_22, 36_15),
-    ])
+    expect table_from(noon) == SentTable {
+      flags: 0,
+      rise: utc(12, 27, 39),
+      set: utc(12, 27, 43),
+      samples: [
+        aim(utc(12, 27, 39), 8_17, 36_15),
+        aim(utc(12, 27, 40), 8_93, 36_16),
+        aim(utc(12, 27, 43), 11_22, 36_15),
+      ],
+    }
   })
 }
 
 test "a pass that clears a level skyline by 0.01° is passed over" {
   with_stations(with_skyline("[[0, 36.15]]"), () => {
     table = table_from(noon)
-    expect (table.flags(), table.rise, table.set) == (0, utc(14, 3, 28), utc(14, 5, 55))
+    expect (table.flags, table.rise, table.set) == (0, utc(14, 3, 28), utc(14, 5, 55))
   })
 }

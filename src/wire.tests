@@ -1,4 +1,4 @@
-import ./client { read_pass, request }
+import ./client { SentTable, read_pass, request }
 
 test "a request reads back" (time: Time) {
   bytes = request("Ørsted", "Tromsø", time, id: 0xdead_beef)
@@ -49,20 +49,22 @@ test "a time after the year 9999 is refused" {
 }
 
 test "a table reads back, with its flags and its most extreme samples" {
+  flags = each(0..16)
   table = Table {
     rise: 100,
     set: 64_900,
-    is_cut_short: each(false, true),
-    is_partial: each(false, true),
-    is_outrun: each(false, true),
-    crosses_skyline: each(false, true),
+    is_cut_short: (flags & 1) != 0,
+    is_partial: (flags & 2) != 0,
+    is_outrun: (flags & 4) != 0,
+    crosses_skyline: (flags & 8) != 0,
     samples: [
       Sample { time: 100, azimuth: -108_000, elevation: -9_000 },
       Sample { time: 64_900, azimuth: 108_000, elevation: 9_000 },
     ],
   }
 
-  expect read_pass(pass_reply(7, table)) == table
+  expect read_pass(pass_reply(7, table))
+    == SentTable { flags, rise: 100, set: 64_900, samples: table.samples }
 }
 
 expect no_pass_reply(7, 0x0102_0304) == "APR1\0\0\0\x07\x01\0\0\0\0\x01\x02\x03\x04"
