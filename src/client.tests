@@ -30,6 +30,23 @@ pub fn request(
 // A pass as a station reads it, with its flags as the one number that's sent.
 pub data SentTable { flags: Int, rise: Int, set: Int, samples: List<Sample> }
 
+// Returns the same table, with this much added to each azimuth.
+pub fn SentTable.turned_by(self, angle: Int) -> SentTable {
+  SentTable {
+    ..self,
+    samples: @samples.map(sample => Sample { ..sample, azimuth: sample.azimuth + angle }),
+  }
+}
+
+// Returns the flags, and the first and the last samples.
+pub fn SentTable.outline(self) -> (Int, Sample, Sample) {
+  (@flags, @samples[0], @samples[@samples.size - 1])
+}
+
+pub fn SentTable.sample_after(self, sample: Sample) -> Sample? {
+  @samples.get((try @samples.find(sample)) + 1)
+}
+
 pub fn read_pass(reply: [u8]) -> SentTable {
   var fields = cursor.new(reply[8..]), samples = List<Sample>()
   expect fields.u8() == 0

@@ -9,31 +9,16 @@ import server/scenarios {
 }
 import ./client { SentTable, read_pass, request }
 import ./fixtures { new_year, orbits_file, stations_file }
-import ./units { Sample }
+import ./scenes/files {
+  moved_stop_stations, orbits_named, paced_stations, stations_with_mast, stations_with_offset,
+  stations_with_skyline, stations_with_speed, stations_with_typo, three_day_orbits,
+}
+import ./scenes/server { ask, send, with_server }
+import ./scenes/tables {
+  aim, feb_22, jan_10, jan_16, jan_7, jan_9, next_turn_table, noon, noon_table, utc,
+}
 
 with scenarios
-
-const three_day_orbits: List<u8> = orbits_file.replace("876000", "72")
-
-fn with_server(orbits: [u8] = three_day_orbits, stations: [u8] = stations_file, scenario: fn()) {
-  scenarios.run(
-    main,
-    settings: [
-      "--listen", "127.0.0.1:8090", "--stations", "stations.json", "--orbits", "orbits.json",
-    ],
-    files: [("stations.json", stations), ("orbits.json", orbits)],
-    () => {
-      move_clock(Moment.from_seconds(new_year) - Clock.now())
-      scenario()
-    },
-  )
-}
-
-// Returns the reply, which is empty if there was none.
-fn send(bytes: [u8], from: Str = "station") -> List<u8> {
-  udp_connect_to(from, 8090)
-  write_bytes(from, bytes, 1s).bytes()
-}
 
 test "a station gets its next pass" {
   with_server(() => {
@@ -75,7 +60,7 @@ test "stations that ask at once each get their own answer" {
 }
 
 test "an orbit is refused once it has aged while the server ran" {
-  with_server(() => {
+  with_server(orbits: three_day_orbits, () => {
     move_clock(71h)
     expect send(request("demo-1", "alps", new_year))[8] == 0
     move_clock(2h)
@@ -84,7 +69,7 @@ test "an orbit is refused once it has aged while the server ran" {
 }
 
 test "renewed orbits are used without a restart, and a broken file changes nothing" {
-  with_server(() => {
+  with_server(orbits: three_day_orbits, () => {
     move_clock(100h)
     later = request("demo-1", "alps", new_year + 100 * 3_600)
     expect send(later)[8] == 5
@@ -126,7 +111,7 @@ test "the server doesn't start with a broken file" {
 }
 
 test "a refusal has the request's id and a status" {
-  with_server(() => {
+  with_server(orbits: three_day_orbits, () => {
     expect send(request("nothing", "nowhere", 0, id: 0x0102_0304)) == "APR1\x01\x02\x03\x04\x03"
     expect send(request("demo-1", "nowhere", new_year)) == "APR1\0\0\0\x07\x04"
     expect send(request("demo-1", "alps", new_year + 73 * 3_600)) == "APR1\0\0\0\x07\x05"
@@ -154,26 +139,6 @@ test "the server stops cleanly when it's told to" {
 
 // These tests are about keeping the two files apart when they're reloaded.
 
-const noon = new_year + 156 * 3_600  // 2027-01-07T12:00:00Z
-
-const moved_stop: List<u8> = stations_file.replace("[-90, 450]", "[0, 450]")
-
-fn with_typo(stations: [u8]) -> List<u8> {
-  stations.replace(`"altitude_m": 460`, `"altitude": 460`)
-}
-
-// An orbits file with a copy of the example's demo-1 under each name, and perhaps a decayed one.
-fn orbits_named(names: [Str], decayed: Str? = none) -> List<u8> {
-  demo = (orbits_file.utf8() else panic("it's JSON")).trim()
-  entry = demo[1..demo.size - 1]
-  var entries = names.map(name => entry.replace("demo-1", name))
-  if decayed is some(name) {
-    entries.push(entry.replace("demo-1", name).replace("6796", "6400"))
-  }
-
-  "\{{entries.join(",")}}".into_bytes()
-}
-
 fn rename_into_place(path: Path, contents: [u8]) {
   write_file("new.json", contents)
   io.rename("new.json", path)
@@ -181,42 +146,12 @@ fn rename_into_place(path: Path, contents: [u8]) {
 
 // The server has already been through its first look at the files, which reads them regardless.
 fn with_settled_server(orbits: [u8] = orbits_file, scenario: fn()) {
-  with_server(orbits, () => {
+  with_server(orbits: orbits, () => {
     move_clock(Moment.from_seconds(noon) - Clock.now())
     wait(15s)
     scenario()
   })
 }
-
-fn ask(satellite: Str, station: Str = "alps", from: Str = "station") -> List<u8> {
-  send(request(satellite, station, noon, size: 64), from)
-}
-
-fn aim(time: Int, azimuth: Int, elevation: Int) -> Sample { Sample { time, azimuth, elevation } }
-
-// Returns the same table, with this much added to each azimuth.
-fn SentTable.turned_by(self, angle: Int) -> SentTable {
-  SentTable {
-    ..self,
-    samples: @samples.map(sample => Sample { ..sample, azimuth: sample.azimuth + angle }),
-  }
-}
-
-// The example's first pass after noon, in a packet of 64 bytes.
-const noon_table: SentTable = SentTable {
-  flags: 0,
-  rise: utc(12, 23, 43),
-  set: utc(12, 31, 4),
-  samples: [
-    aim(utc(12, 23, 43), -63_89, 5_79),
-    aim(utc(12, 26, 8), -41_67, 22_95),
-    aim(utc(12, 27, 40), 8_93, 36_16),
-    aim(utc(12, 31, 4), 80_23, 8_75),
-  ],
-}
-
-// The same pass on the cable's next turn, from 296.11°.
-const next_turn_table: SentTable = noon_table.turned_by(360_00)
 
 test "a stop is moved while the orbits file has a decayed satellite" {
   with_settled_server(() => {
@@ -225,10 +160,10 @@ test "a stop is moved while the orbits file has a decayed satellite" {
     wait(15s)
     expect since.was_logged("orbits.json")
 
-    write_file("stations.json", moved_stop)
+    write_file("stations.json", moved_stop_stations)
     wait(15s)
-    expect read_pass(ask("demo-1")) == next_turn_table
-    expect ask("demo-2")[8] == 3
+    expect read_pass(ask()) == next_turn_table
+    expect ask(satellite: "demo-2")[8] == 3
   })
 }
 
@@ -236,13 +171,13 @@ test "a stop is moved while the orbits file is missing, and the file is used onc
   with_settled_server(() => {
     since = checkpoint()
     remove_file("orbits.json")
-    write_file("stations.json", moved_stop)
+    write_file("stations.json", moved_stop_stations)
     wait(15s)
-    expect read_pass(ask("demo-1")) == next_turn_table and since.was_logged("orbits.json")
+    expect read_pass(ask()) == next_turn_table and since.was_logged("orbits.json")
 
     write_file("orbits.json", orbits_named(["demo-1", "demo-2"]))
     wait(15s)
-    expect read_pass(ask("demo-2")) == next_turn_table
+    expect read_pass(ask(satellite: "demo-2")) == next_turn_table
   })
 }
 
@@ -250,9 +185,9 @@ test "a stop is moved while the orbits file's disk has hung, and the server stil
   with_settled_server(() => {
     since = checkpoint()
     set_disk_fault(:stalled("orbits.json"))
-    write_file("stations.json", moved_stop)
+    write_file("stations.json", moved_stop_stations)
     wait(15s)
-    expect read_pass(ask("demo-1")) == next_turn_table
+    expect read_pass(ask()) == next_turn_table
 
     send_sigterm()
     expect since.exit_codes() == [0]
@@ -262,26 +197,26 @@ test "a stop is moved while the orbits file's disk has hung, and the server stil
 test "a file that couldn't be read for minutes is taken up within ten seconds of being allowed" {
   with_settled_server(() => {
     since = checkpoint()
-    write_file("stations.json", moved_stop)
+    write_file("stations.json", moved_stop_stations)
     file_details.chmod("stations.json", 0)
     wait(3m)
-    expect read_pass(ask("demo-1")) == noon_table and since.was_logged("stations.json")
+    expect read_pass(ask()) == noon_table and since.was_logged("stations.json")
 
     file_details.chmod("stations.json", 0o644)
     wait(10s)
-    expect read_pass(ask("demo-1")) == next_turn_table
+    expect read_pass(ask()) == next_turn_table
   })
 }
 
 test "a stale orbit is renewed while the stations file has a typo" {
   with_settled_server(orbits_file.replace("876000", "1"), () => {
-    expect ask("demo-1")[8] == 5
-    write_file("stations.json", with_typo(stations_file))
+    expect ask()[8] == 5
+    write_file("stations.json", stations_with_typo())
     wait(15s)
 
     write_file("orbits.json", orbits_file)
     wait(15s)
-    expect read_pass(ask("demo-1")) == noon_table
+    expect read_pass(ask()) == noon_table
   })
 }
 
@@ -289,11 +224,11 @@ test "both files are taken up while a job renews the orbits every three seconds"
   with_settled_server(() => {
     for renewal in 1..=8 {
       rename_into_place("orbits.json", orbits_named(["demo-1", "demo-2", "renewal-{renewal}"]))
-      if renewal == 4 { write_file("stations.json", moved_stop) }
+      if renewal == 4 { write_file("stations.json", moved_stop_stations) }
       wait(3s)
     }
 
-    expect read_pass(ask("demo-2")) == next_turn_table
+    expect read_pass(ask(satellite: "demo-2")) == next_turn_table
   })
 }
 
@@ -309,7 +244,9 @@ test "a renewal is in use within ten seconds, however the job's pace fits the se
       _ = tasks.all(
         () => wait(pace),
         () => {
-          if due >= 0 { expect read_pass(ask("renewal-{due}")) == noon_table }
+          if due >= 0 {
+            expect read_pass(ask(satellite: "renewal-{due}")) == noon_table
+          }
         },
       )
     }
@@ -319,25 +256,25 @@ test "a renewal is in use within ten seconds, however the job's pace fits the se
 test "one SIGHUP rereads both files, and judges each by itself" {
   with_settled_server(() => {
     reload_config([
-      ("stations.json", with_typo(moved_stop)),
+      ("stations.json", stations_with_typo(moved_stop_stations)),
       ("orbits.json", orbits_named(["demo-1", "demo-2"])),
     ])
     wait(1s)
-    expect read_pass(ask("demo-2")) == noon_table
+    expect read_pass(ask(satellite: "demo-2")) == noon_table
 
     reload_config([
-      ("stations.json", moved_stop),
+      ("stations.json", moved_stop_stations),
       ("orbits.json", orbits_named(["demo-1", "demo-2", "demo-3"])),
     ])
     wait(1s)
-    expect read_pass(ask("demo-3")) == next_turn_table
+    expect read_pass(ask(satellite: "demo-3")) == next_turn_table
   })
 }
 
 test "stations that ask while both files change never see either go back" {
   sends_sighup = each(false, true)
   with_settled_server(() => {
-    write_file("stations.json", moved_stop)
+    write_file("stations.json", moved_stop_stations)
     write_file("orbits.json", orbits_named(["demo-1", "demo-2"]))
 
     // They ask each time that the server looks at the files, or as the signal arrives.
@@ -352,7 +289,7 @@ test "stations that ask while both files change never see either go back" {
           for round in 0..4 {
             if round > 0 { wait(800ms) }
             for satellite in ["demo-1", "demo-2"] {
-              reply = ask(satellite, from: "station-{at}")
+              reply = ask(satellite: satellite, from: "station-{at}")
               if satellite == "demo-2" {
                 if reply[8] == 3 and not knows_demo_2 { continue }
                 knows_demo_2 = true
@@ -370,20 +307,20 @@ test "stations that ask while both files change never see either go back" {
     )
 
     wait(15s)
-    expect read_pass(ask("demo-1")) == next_turn_table
-    expect read_pass(ask("demo-2")) == next_turn_table
+    expect read_pass(ask()) == next_turn_table
+    expect read_pass(ask(satellite: "demo-2")) == next_turn_table
   })
 }
 
 test "an orbit that's kept from the last good file still expires" {
   with_settled_server(orbits_file.replace("876000", "160"), () => {
     write_file("orbits.json", `{`)
-    write_file("stations.json", moved_stop)
+    write_file("stations.json", moved_stop_stations)
     wait(15s)
-    expect read_pass(ask("demo-1")) == next_turn_table
+    expect read_pass(ask()) == next_turn_table
 
     move_clock(Moment.from_seconds(noon) + 4h + 1s - Clock.now())
-    expect ask("demo-1")[8] == 5
+    expect ask()[8] == 5
   })
 }
 
@@ -404,15 +341,15 @@ fn with_dated_files(scenario: fn()) {
 
 test "a change that keeps a file's size and date is taken up" {
   with_dated_files(() => {
-    expect read_pass(ask("demo-1")) == noon_table
+    expect read_pass(ask()) == noon_table
 
     copy_with_date("stations.json", stations_file.replace("[-90, 450]", "[-10, 450]"))
     wait(15s)
-    expect read_pass(ask("demo-1")) == next_turn_table
+    expect read_pass(ask()) == next_turn_table
 
     copy_with_date("orbits.json", orbits_file.replace("demo-1", "demo-2"))
     wait(15s)
-    expect read_pass(ask("demo-2")) == next_turn_table and ask("demo-1")[8] == 3
+    expect read_pass(ask(satellite: "demo-2")) == next_turn_table and ask()[8] == 3
   })
 }
 
@@ -421,7 +358,7 @@ test "a mistake that keeps a file's size and date is logged, and isn't used" {
     since = checkpoint()
     copy_with_date("stations.json", stations_file.replace("[-90, 450]", "[450, -10]"))
     wait(10s)
-    expect since.was_logged(`"stations.json":6`) and read_pass(ask("demo-1")) == noon_table
+    expect since.was_logged(`"stations.json":6`) and read_pass(ask()) == noon_table
   })
 }
 
@@ -459,7 +396,7 @@ data Version { path: Path, name: Text, good: List<u8>, mistaken: List<u8> }
 fn stations_version(number: Int) -> Version {
   name = if number == 0 { "alps" } else { "alps-{number}" }
   good = stations_file.replace("alps", name)
-  Version { path: "stations.json", name, mistaken: with_typo(good), good }
+  Version { path: "stations.json", name, mistaken: stations_with_typo(good), good }
 }
 
 fn orbits_version(number: Int) -> Version {
@@ -523,9 +460,12 @@ test "each file's last good version is in use within eleven seconds, whatever is
 
       if round.stations.is_good { station = stations.name }
       if round.orbits.is_good { satellite = orbits.name }
-      expect read_pass(ask(satellite, station)) == noon_table
-      if not round.stations.is_good { expect ask(satellite, stations.name)[8] == 4 }
-      if not round.orbits.is_good { expect ask(orbits.name, station)[8] == 3 }
+      expect read_pass(ask(satellite: satellite, station: station)) == noon_table
+      if not round.stations.is_good {
+        expect ask(satellite: satellite, station: stations.name)[8] == 4
+      }
+
+      if not round.orbits.is_good { expect ask(satellite: orbits.name, station: station)[8] == 3 }
 
       if round.stations is :make_a_mistake { expect since.was_logged("stations.json") }
       if round.orbits is :make_a_mistake { expect since.was_logged("orbits.json") }
@@ -581,7 +521,12 @@ test "whatever came before, a good version is in use within ten seconds, and the
       version = file.version(number)
       copy_with_date(version.path, version.good)
       wait(10s)
-      reply = if file is :orbits { ask(version.name) } else { ask("demo-1", version.name) }
+      reply = if file is :orbits {
+        ask(satellite: version.name)
+      } else {
+        ask(station: version.name)
+      }
+
       expect read_pass(reply) == noon_table
 
       since = checkpoint()
@@ -591,42 +536,24 @@ test "whatever came before, a good version is in use within ten seconds, and the
   })
 }
 
-// These tests are about top speeds. Times of day are on 2027-01-07 unless they say.
-
-fn utc(hours: Int, minutes: Int, seconds: Int, day: Int = 7) -> Int {
-  new_year + (day - 1) * 86_400 + hours * 3_600 + minutes * 60 + seconds
-}
-
-fn with_speed(speed: Str) -> List<u8> {
-  stations_file.replace("[5, 90]", `[5, 90], "speed": ` + speed)
-}
-
-const paced_stations: List<u8> = with_speed(`{"azimuth": 3, "elevation": 3}`)
-
-fn with_stations(stations: [u8] = paced_stations, scenario: fn()) {
-  with_server(orbits_file, stations, scenario)
-}
-
-fn table_from(time: Int, position: (Int, Int)? = none, size: Size = 64) -> SentTable {
-  read_pass(send(request("demo-1", "alps", time, size, position: position)))
-}
+// These tests are about top speeds.
 
 test "a high pass outruns the azimuth" {
-  with_stations(() => {
-    small = table_from(utc(9, 0, 0, day: 9))
+  with_server(paced_stations, () => {
+    small = read_pass(ask(utc(jan_9, 9, 0, 0)))
     expect small == SentTable {
       flags: 6,
-      rise: utc(9, 10, 45, day: 9),
-      set: utc(9, 17, 24, day: 9),
+      rise: utc(jan_9, 9, 10, 45),
+      set: utc(jan_9, 9, 17, 24),
       samples: [
-        aim(utc(9, 10, 45, day: 9), 240_84, 7_81),
-        aim(utc(9, 14, 22, day: 9), 216_52, 82_53),
-        aim(utc(9, 15, 12, day: 9), 66_78, 52_65),
-        aim(utc(9, 17, 24, day: 9), 63_90, 13_36),
+        aim(utc(jan_9, 9, 10, 45), 240_84, 7_81),
+        aim(utc(jan_9, 9, 14, 22), 216_52, 82_53),
+        aim(utc(jan_9, 9, 15, 12), 66_78, 52_65),
+        aim(utc(jan_9, 9, 17, 24), 63_90, 13_36),
       ],
     }
 
-    full = table_from(utc(9, 0, 0, day: 9), size: 1_200)
+    full = read_pass(ask(utc(jan_9, 9, 0, 0), size: 1_200))
     expect full.samples.filter(
       sample => small.samples[1].time <= sample.time <= small.samples[2].time
     ) == small.samples[1..3]
@@ -634,139 +561,122 @@ test "a high pass outruns the azimuth" {
 }
 
 test "without speeds, that pass is followed whole" {
-  with_stations(stations_file, () => {
-    table = table_from(utc(9, 0, 0, day: 9))
+  with_server(() => {
+    table = read_pass(ask(utc(jan_9, 9, 0, 0)))
     expect table.flags == 0
     expect table.samples.max_by(sample => sample.elevation)
-      == aim(utc(9, 14, 29, day: 9), 148_99, 86_73)
+      == aim(utc(jan_9, 9, 14, 29), 148_99, 86_73)
   })
 }
 
 test "the same pass outruns a slow elevation" {
-  with_stations(with_speed(`{"azimuth": 20, "elevation": 0.5}`), () => {
-    expect table_from(utc(9, 0, 0, day: 9)) == SentTable {
+  with_server(stations_with_speed(`{"azimuth": 20, "elevation": 0.5}`), () => {
+    expect read_pass(ask(utc(jan_9, 9, 0, 0))) == SentTable {
       flags: 6,
-      rise: utc(9, 10, 45, day: 9),
-      set: utc(9, 17, 24, day: 9),
+      rise: utc(jan_9, 9, 10, 45),
+      set: utc(jan_9, 9, 17, 24),
       samples: [
-        aim(utc(9, 10, 45, day: 9), 240_84, 7_81),
-        aim(utc(9, 13, 28, day: 9), 239_03, 42_42),
-        aim(utc(9, 14, 41, day: 9), 77_43, 77_64),
-        aim(utc(9, 17, 24, day: 9), 63_90, 13_36),
+        aim(utc(jan_9, 9, 10, 45), 240_84, 7_81),
+        aim(utc(jan_9, 9, 13, 28), 239_03, 42_42),
+        aim(utc(jan_9, 9, 14, 41), 77_43, 77_64),
+        aim(utc(jan_9, 9, 17, 24), 63_90, 13_36),
       ],
     }
   })
 }
 
 test "the position matters only when time is short" {
-  with_stations(() => {
-    expect table_from(noon) == noon_table
-    expect table_from(noon, (296_11, 5_79)) == noon_table
-    expect table_from(noon, (1080_00, -90_00)) == noon_table
-    expect table_from(utc(12, 23, 33), (296_11, 5_79)) == next_turn_table
+  with_server(paced_stations, () => {
+    expect read_pass(ask()) == noon_table
+    expect read_pass(ask(noon, (296_11, 5_79))) == noon_table
+    expect read_pass(ask(noon, (1080_00, -90_00))) == noon_table
+    expect read_pass(ask(utc(jan_7, 12, 23, 33), (296_11, 5_79))) == next_turn_table
   })
 }
 
 test "a move at exactly top speed is in time" {
-  with_stations(() => {
-    expect table_from(utc(12, 23, 33), (-33_89, 35_79)) == noon_table
+  with_server(paced_stations, () => {
+    expect read_pass(ask(utc(jan_7, 12, 23, 33), (-33_89, 35_79))) == noon_table
 
     var late = SentTable { ..noon_table, flags: 6 }
-    late.samples[0] = aim(utc(12, 23, 44), -63_81, 5_87)
-    expect table_from(utc(12, 23, 33), (-33_88, 35_79)) == late
-    expect table_from(utc(12, 23, 33), (-33_89, 35_80)) == late
+    late.samples[0] = aim(utc(jan_7, 12, 23, 44), -63_81, 5_87)
+    expect read_pass(ask(utc(jan_7, 12, 23, 33), (-33_88, 35_79))) == late
+    expect read_pass(ask(utc(jan_7, 12, 23, 33), (-33_89, 35_80))) == late
   })
 }
 
-fn with_skyline(points: Str, stations: [u8] = stations_file) -> List<u8> {
-  stations.replace(
-    "[[0, 12], [45, 18.5], [90, 6], [150, 9], [200, 14], [270, 3.25], [320, 8]]",
-    points,
-  )
-}
-
-fn with_mast(stations: [u8]) -> List<u8> {
-  with_skyline("[[0, 6], [30, 6], [30.01, 60], [35, 60], [35.01, 6]]", stations)
-}
-
 test "behind a mast, the next table starts on the turn that the antenna is on" {
-  with_stations(with_mast(paced_stations), () => {
-    before = table_from(noon)
-    expect before.set == utc(12, 28, 8)
+  with_server(stations_with_mast(paced_stations), () => {
+    before = read_pass(ask())
+    expect before.set == utc(jan_7, 12, 28, 8)
     expect before.samples.last() == aim(before.set, 389_48, 34_34)
 
     after = SentTable {
       flags: 0,
-      rise: utc(12, 28, 17),
-      set: utc(12, 31, 35),
+      rise: utc(jan_7, 12, 28, 17),
+      set: utc(jan_7, 12, 31, 35),
       samples: [
-        aim(utc(12, 28, 17), 395_33, 33_08),
-        aim(utc(12, 28, 52), 413_23, 26_87),
-        aim(utc(12, 29, 33), 426_20, 19_77),
-        aim(utc(12, 31, 35), 442_90, 6_06),
+        aim(utc(jan_7, 12, 28, 17), 395_33, 33_08),
+        aim(utc(jan_7, 12, 28, 52), 413_23, 26_87),
+        aim(utc(jan_7, 12, 29, 33), 426_20, 19_77),
+        aim(utc(jan_7, 12, 31, 35), 442_90, 6_06),
       ],
     }
 
-    expect table_from(utc(12, 28, 9), (389_48, 34_34)) == after
-    expect table_from(utc(12, 28, 9)) == after.turned_by(-360_00)
+    expect read_pass(ask(utc(jan_7, 12, 28, 9), (389_48, 34_34))) == after
+    expect read_pass(ask(utc(jan_7, 12, 28, 9))) == after.turned_by(-360_00)
   })
 }
 
 test "an antenna joins a pass late, or else is given the following one" {
-  with_stations(() => {
-    expect table_from(utc(12, 27, 0), (180_00, 90_00)) == SentTable {
+  with_server(paced_stations, () => {
+    expect read_pass(ask(utc(jan_7, 12, 27, 0), (180_00, 90_00))) == SentTable {
       flags: 6,
-      rise: utc(12, 27, 0),
-      set: utc(12, 31, 4),
+      rise: utc(jan_7, 12, 27, 0),
+      set: utc(jan_7, 12, 31, 4),
       samples: [
-        aim(utc(12, 27, 54), 19_51, 35_71),
-        aim(utc(12, 28, 33), 44_46, 30_38),
-        aim(utc(12, 29, 12), 60_40, 23_25),
-        aim(utc(12, 31, 4), 80_23, 8_75),
+        aim(utc(jan_7, 12, 27, 54), 19_51, 35_71),
+        aim(utc(jan_7, 12, 28, 33), 44_46, 30_38),
+        aim(utc(jan_7, 12, 29, 12), 60_40, 23_25),
+        aim(utc(jan_7, 12, 31, 4), 80_23, 8_75),
       ],
     }
 
-    following = table_from(utc(12, 30, 50), (270_00, 90_00))
-    expect (following.flags, following.rise, following.set) == (6, utc(14, 0, 33), utc(14, 8, 27))
+    following = read_pass(ask(utc(jan_7, 12, 30, 50), (270_00, 90_00)))
+    expect (following.flags, following.rise, following.set)
+      == (6, utc(jan_7, 14, 0, 33), utc(jan_7, 14, 8, 27))
   })
 }
 
-// Returns the flags, and the first and the last samples.
-fn SentTable.outline(self) -> (Int, Sample, Sample) {
-  (@flags, @samples[0], @samples[@samples.size - 1])
-}
-
 test "the position decides which side of a stop is followed" {
-  with_stations(paced_stations.replace("[-90, 450]", "[0, 360]"), () => {
-    rise = utc(12, 23, 43)
-    at_the_stop = aim(utc(12, 27, 28), 359_88, 35_73)
-    expect table_from(rise).outline() == (2, aim(rise, 296_11, 5_79), at_the_stop)
-    expect table_from(rise, (320_00, 5_00)).outline()
-      == (6, aim(utc(12, 23, 51), 296_73, 6_44), at_the_stop)
-    expect table_from(rise, (330_00, 5_00)).outline()
-      == (6, aim(utc(12, 27, 29), 62, 35_79), aim(utc(12, 31, 4), 80_23, 8_75))
+  with_server(paced_stations.replace("[-90, 450]", "[0, 360]"), () => {
+    rise = utc(jan_7, 12, 23, 43)
+    at_the_stop = aim(utc(jan_7, 12, 27, 28), 359_88, 35_73)
+    expect read_pass(ask(rise)).outline() == (2, aim(rise, 296_11, 5_79), at_the_stop)
+    expect read_pass(ask(rise, (320_00, 5_00))).outline()
+      == (6, aim(utc(jan_7, 12, 23, 51), 296_73, 6_44), at_the_stop)
+    expect read_pass(ask(rise, (330_00, 5_00))).outline()
+      == (6, aim(utc(jan_7, 12, 27, 29), 62, 35_79), aim(utc(jan_7, 12, 31, 4), 80_23, 8_75))
   })
 }
 
 test "a position for a station without speeds is refused, unless something else is wrong" {
-  with_server(three_day_orbits, paced_stations, () => {
+  with_server(paced_stations, three_day_orbits, () => {
     stowed = (0, 90_00)
-    expect send(request("demo-1", "svalbard", new_year, 64, position: stowed))
-      == "APR1\0\0\0\x07\x06"
-    expect send(request("nothing", "svalbard", new_year, 64, position: stowed))[8] == 3
-    expect send(request("demo-1", "nowhere", new_year, 64, position: stowed))[8] == 4
-    expect send(request("demo-1", "svalbard", noon, 64, position: stowed))[8] == 5
+    expect ask(new_year, stowed, station: "svalbard") == "APR1\0\0\0\x07\x06"
+    expect ask(new_year, stowed, satellite: "nothing", station: "svalbard")[8] == 3
+    expect ask(new_year, stowed, station: "nowhere")[8] == 4
+    expect ask(noon, stowed, station: "svalbard")[8] == 5
     for station in ["alps", "svalbard"] {
       for position in [(1080_01, 0), (0, -90_01)] {
-        expect send(request("demo-1", station, noon, 64, position: position))
-          == "APR1\0\0\0\x07\x02"
+        expect ask(noon, position, station: station) == "APR1\0\0\0\x07\x02"
       }
     }
   })
 }
 
 fn each_bad_speed() -> List<u8> {
-  with_speed(
+  stations_with_speed(
     each(
       `{"azimuth": 0.09, "elevation": 3}`,
       `{"azimuth": 360.01, "elevation": 3}`,
@@ -791,108 +701,105 @@ test "the server doesn't start with a bad speed" {
 
 test "a bad speed leaves the last good stations in use" {
   stations = each_bad_speed()
-  with_stations(() => {
-    good = table_from(utc(9, 0, 0, day: 9))
+  with_server(paced_stations, () => {
+    good = read_pass(ask(utc(jan_9, 9, 0, 0)))
     since = checkpoint()
     write_file("stations.json", stations)
     wait(15s)
-    expect good.flags == 6 and table_from(utc(9, 0, 0, day: 9)) == good
+    expect good.flags == 6 and read_pass(ask(utc(jan_9, 9, 0, 0))) == good
     expect since.was_logged("stations.json")
   })
 }
 
 // These tests are about mounts that don't face true north.
 
-fn with_offset(offset: Str, stations: [u8] = stations_file) -> List<u8> {
-  stations.replace("[5, 90]", `[5, 90], "azimuth_offset": ` + offset)
-}
-
 test "an offset is added to each azimuth" {
   (stations, expected) = each(
-    (with_offset("2.5"), noon_table.turned_by(2_50)),
-    (with_offset("-4.25"), noon_table.turned_by(-4_25)),
-    (with_offset("0"), noon_table),
+    (stations_with_offset("2.5"), noon_table.turned_by(2_50)),
+    (stations_with_offset("-4.25"), noon_table.turned_by(-4_25)),
+    (stations_with_offset("0"), noon_table),
     (copy stations_file, noon_table),
   )
-  with_stations(stations, () => { expect table_from(noon) == expected })
+  with_server(stations, () => { expect read_pass(ask()) == expected })
 }
 
 test "a mount that faces south gets azimuths of over a turn" {
-  with_stations(with_offset(each("180", "-180")), () => {
-    expect table_from(utc(9, 0, 0, day: 9)) == SentTable {
+  with_server(stations_with_offset(each("180", "-180")), () => {
+    expect read_pass(ask(utc(jan_9, 9, 0, 0))) == SentTable {
       flags: 0,
-      rise: utc(9, 10, 45, day: 9),
-      set: utc(9, 17, 24, day: 9),
+      rise: utc(jan_9, 9, 10, 45),
+      set: utc(jan_9, 9, 17, 24),
       samples: [
-        aim(utc(9, 10, 45, day: 9), 420_84, 7_81),
-        aim(utc(9, 14, 8, day: 9), 413_27, 69_86),
-        aim(utc(9, 14, 29, day: 9), 328_99, 86_73),
-        aim(utc(9, 17, 24, day: 9), 243_90, 13_36),
+        aim(utc(jan_9, 9, 10, 45), 420_84, 7_81),
+        aim(utc(jan_9, 9, 14, 8), 413_27, 69_86),
+        aim(utc(jan_9, 9, 14, 29), 328_99, 86_73),
+        aim(utc(jan_9, 9, 17, 24), 243_90, 13_36),
       ],
     }
   })
 }
 
 test "an offset leaves the mast where it is" {
-  with_stations(with_offset("5", with_mast(stations_file)), () => {
-    expect table_from(noon) == SentTable {
+  with_server(stations_with_offset("5", stations_with_mast()), () => {
+    expect read_pass(ask()) == SentTable {
       flags: 0,
-      rise: utc(12, 23, 46),
-      set: utc(12, 28, 8),
+      rise: utc(jan_7, 12, 23, 46),
+      set: utc(jan_7, 12, 28, 8),
       samples: [
-        aim(utc(12, 23, 46), 301_34, 6_03),
-        aim(utc(12, 26, 9), 323_64, 23_12),
-        aim(utc(12, 27, 40), 373_93, 36_16),
-        aim(utc(12, 28, 8), 394_48, 34_34),
+        aim(utc(jan_7, 12, 23, 46), 301_34, 6_03),
+        aim(utc(jan_7, 12, 26, 9), 323_64, 23_12),
+        aim(utc(jan_7, 12, 27, 40), 373_93, 36_16),
+        aim(utc(jan_7, 12, 28, 8), 394_48, 34_34),
       ],
     }
   })
 }
 
 test "an offset is added for an antenna with top speeds" {
-  with_stations(with_offset("2.5", paced_stations), () => {
-    expect table_from(utc(9, 0, 0, day: 9)) == SentTable {
+  with_server(stations_with_offset("2.5", paced_stations), () => {
+    expect read_pass(ask(utc(jan_9, 9, 0, 0))) == SentTable {
       flags: 6,
-      rise: utc(9, 10, 45, day: 9),
-      set: utc(9, 17, 24, day: 9),
+      rise: utc(jan_9, 9, 10, 45),
+      set: utc(jan_9, 9, 17, 24),
       samples: [
-        aim(utc(9, 10, 45, day: 9), 243_34, 7_81),
-        aim(utc(9, 14, 22, day: 9), 219_02, 82_53),
-        aim(utc(9, 15, 12, day: 9), 69_28, 52_65),
-        aim(utc(9, 17, 24, day: 9), 66_40, 13_36),
+        aim(utc(jan_9, 9, 10, 45), 243_34, 7_81),
+        aim(utc(jan_9, 9, 14, 22), 219_02, 82_53),
+        aim(utc(jan_9, 9, 15, 12), 69_28, 52_65),
+        aim(utc(jan_9, 9, 17, 24), 66_40, 13_36),
       ],
     }
 
-    expect table_from(noon, (0, 90_00)) == noon_table.turned_by(2_50)
+    expect read_pass(ask(noon, (0, 90_00))) == noon_table.turned_by(2_50)
   })
 }
 
 test "a position is what the axis reads" {
-  with_stations(with_offset("2.5", paced_stations), () => {
-    expect table_from(utc(12, 23, 33), (-31_39, 35_79)) == noon_table.turned_by(2_50)
-    expect table_from(utc(12, 23, 33), (-31_38, 35_79)).samples[0].time == utc(12, 23, 44)
+  with_server(stations_with_offset("2.5", paced_stations), () => {
+    expect read_pass(ask(utc(jan_7, 12, 23, 33), (-31_39, 35_79))) == noon_table.turned_by(2_50)
+    expect read_pass(ask(utc(jan_7, 12, 23, 33), (-31_38, 35_79))).samples[0].time
+      == utc(jan_7, 12, 23, 44)
   })
 }
 
 test "an offset that would put the table past a stop moves it to another turn" {
-  with_stations(with_offset("-30"), () => {
-    expect table_from(noon) == next_turn_table.turned_by(-30_00)
+  with_server(stations_with_offset("-30"), () => {
+    expect read_pass(ask()) == next_turn_table.turned_by(-30_00)
   })
 }
 
 test "the stops are what the axis reads, to the hundredth of a degree" {
   (offset, flags, last) = each(
-    ("9.77", 0, aim(utc(12, 31, 4), 450_00, 8_75)),
-    ("9.78", 2, aim(utc(12, 31, 3), 449_91, 8_84)),
+    ("9.77", 0, aim(utc(jan_7, 12, 31, 4), 450_00, 8_75)),
+    ("9.78", 2, aim(utc(jan_7, 12, 31, 3), 449_91, 8_84)),
   )
-  with_stations(with_offset(offset, moved_stop), () => {
-    outline = table_from(noon).outline()
+  with_server(stations_with_offset(offset, moved_stop_stations), () => {
+    outline = read_pass(ask()).outline()
     expect (outline.0, outline.2) == (flags, last)
   })
 }
 
 fn each_bad_offset() -> List<u8> {
-  with_offset(each("180.01", "-180.01", "1.234", `"2.5"`, "null"))
+  stations_with_offset(each("180.01", "-180.01", "1.234", `"2.5"`, "null"))
 }
 
 test "the server doesn't start with a bad offset" {
@@ -911,64 +818,65 @@ test "the server doesn't start with a bad offset" {
 
 test "a bad offset leaves the last good stations in use, and a new one is taken up" {
   stations = each_bad_offset()
-  with_stations(with_offset("2.5"), () => {
+  with_server(stations_with_offset("2.5"), () => {
     since = checkpoint()
     write_file("stations.json", stations)
     wait(15s)
-    expect table_from(noon) == noon_table.turned_by(2_50) and since.was_logged("stations.json")
+    expect read_pass(ask()) == noon_table.turned_by(2_50) and since.was_logged("stations.json")
 
-    write_file("stations.json", with_offset("-4.25"))
+    write_file("stations.json", stations_with_offset("-4.25"))
     wait(15s)
-    expect table_from(noon) == noon_table.turned_by(-4_25)
+    expect read_pass(ask()) == noon_table.turned_by(-4_25)
   })
 }
 
 // These tests are about the path between samples.
 
-fn SentTable.sample_after(self, sample: Sample) -> Sample? {
-  @samples.get((try @samples.find(sample)) + 1)
-}
-
-const slow_by_a_mast: List<u8> = with_mast(with_speed(`{"azimuth": 1, "elevation": 1}`))
+const slow_mast_stations: List<u8> =
+  stations_with_mast(stations_with_speed(`{"azimuth": 1, "elevation": 1}`))
 
 test "a slow antenna is warned that it will swing through a mast" {
-  with_stations(slow_by_a_mast, () => {
-    table = table_from(utc(6, 0, 0, day: 53), size: 1_200)
+  with_server(slow_mast_stations, () => {
+    table = read_pass(ask(utc(feb_22, 6, 0, 0), size: 1_200))
     expect (table.flags, table.rise, table.set)
-      == (14, utc(6, 20, 36, day: 53), utc(6, 28, 45, day: 53))
-    expect table.sample_after(aim(utc(6, 24, 33, day: 53), 248_54, 83_68))
-      == aim(utc(6, 27, 28, day: 53), 423_21, 14_25)
+      == (14, utc(feb_22, 6, 20, 36), utc(feb_22, 6, 28, 45))
+    expect table.sample_after(aim(utc(feb_22, 6, 24, 33), 248_54, 83_68))
+      == aim(utc(feb_22, 6, 27, 28), 423_21, 14_25)
   })
 }
 
 test "the move from a position behind the mast gets no warning" {
-  with_stations(slow_by_a_mast, () => {
-    table = table_from(noon, (32_00, 0))
-    expect (table.flags, table.rise, table.set) == (0, utc(12, 23, 46), utc(12, 28, 8))
+  with_server(slow_mast_stations, () => {
+    table = read_pass(ask(noon, (32_00, 0)))
+    expect (table.flags, table.rise, table.set)
+      == (0, utc(jan_7, 12, 23, 46), utc(jan_7, 12, 28, 8))
   })
 }
 
 test "a thin mast that's crossed between two seconds is flagged, and doesn't end the pass" {
-  with_stations(with_skyline("[[0, 6], [30, 6], [30.01, 60], [30.5, 60], [30.51, 6]]"), () => {
-    table = table_from(utc(11, 30, 0, day: 16), size: 1_200)
-    expect (table.flags, table.rise, table.set)
-      == (8, utc(11, 40, 13, day: 16), utc(11, 48, 0, day: 16))
-    expect table.sample_after(aim(utc(11, 44, 37, day: 16), 29_26, 32_77))
-      == aim(utc(11, 44, 39, day: 16), 30_52, 32_51)
-  })
+  with_server(
+    stations_with_skyline("[[0, 6], [30, 6], [30.01, 60], [30.5, 60], [30.51, 6]]"),
+    () => {
+      table = read_pass(ask(utc(jan_16, 11, 30, 0), size: 1_200))
+      expect (table.flags, table.rise, table.set)
+        == (8, utc(jan_16, 11, 40, 13), utc(jan_16, 11, 48, 0))
+      expect table.sample_after(aim(utc(jan_16, 11, 44, 37), 29_26, 32_77))
+        == aim(utc(jan_16, 11, 44, 39), 30_52, 32_51)
+    },
+  )
 }
 
 test "a small packet's path cuts a mast that a full one's clears" {
-  with_stations(with_mast(stations_file), () => {
-    small = table_from(utc(13, 10, 0, day: 10))
+  with_server(stations_with_mast(), () => {
+    small = read_pass(ask(utc(jan_10, 13, 10, 0)))
     expect small.flags == 8
     expect small.samples == [
-      aim(utc(13, 13, 50, day: 10), -61_89, 6_04),
-      aim(utc(13, 17, 54, day: 10), 21_91, 62_49),
-      aim(utc(13, 18, 58, day: 10), 87_21, 38_06),
-      aim(utc(13, 21, 57, day: 10), 105_93, 6_03),
+      aim(utc(jan_10, 13, 13, 50), -61_89, 6_04),
+      aim(utc(jan_10, 13, 17, 54), 21_91, 62_49),
+      aim(utc(jan_10, 13, 18, 58), 87_21, 38_06),
+      aim(utc(jan_10, 13, 21, 57), 105_93, 6_03),
     ]
-    expect table_from(utc(13, 10, 0, day: 10), size: 1_200).flags == 0
+    expect read_pass(ask(utc(jan_10, 13, 10, 0), size: 1_200)).flags == 0
   })
 }
 
@@ -976,8 +884,8 @@ test "a path that just touches a peak is flagged, whatever the offset" {
   (peak, offset, flags) = each(("14.37", 0, 8), ("14.37", -5, 8), ("14.36", 0, 0))
   stations =
     stations_file.replace("[320, 8]", "[307.21, 6.78], [307.22, {peak}], [307.23, 6.78], [320, 8]")
-  with_stations(with_offset("{offset}", stations), () => {
-    expect table_from(noon) == SentTable { ..noon_table.turned_by(offset * 100), flags }
+  with_server(stations_with_offset("{offset}", stations), () => {
+    expect read_pass(ask()) == SentTable { ..noon_table.turned_by(offset * 100), flags }
   })
 }
 
@@ -987,46 +895,46 @@ const high_orbits: List<u8> =
   orbits_file.replace("6796", "26560").replace(`"mean_anomaly": 10`, `"mean_anomaly": 250`)
 
 test "the scraps that rounding splits off a pass are passed over" {
-  with_server(high_orbits, () => {
-    expect table_from(utc(1, 0, 0, day: 9)) == SentTable {
+  with_server(orbits: high_orbits, () => {
+    expect read_pass(ask(utc(jan_9, 1, 0, 0))) == SentTable {
       flags: 0,
-      rise: utc(1, 35, 52, day: 9),
-      set: utc(2, 7, 1, day: 9),
+      rise: utc(jan_9, 1, 35, 52),
+      set: utc(jan_9, 2, 7, 1),
       samples: [
-        aim(utc(1, 35, 52, day: 9), 75_95, 9_91),
-        aim(utc(1, 51, 50, day: 9), 69_70, 12_06),
-        aim(utc(2, 6, 58, day: 9), 63_57, 13_35),
-        aim(utc(2, 7, 1, day: 9), 63_55, 13_35),
+        aim(utc(jan_9, 1, 35, 52), 75_95, 9_91),
+        aim(utc(jan_9, 1, 51, 50), 69_70, 12_06),
+        aim(utc(jan_9, 2, 6, 58), 63_57, 13_35),
+        aim(utc(jan_9, 2, 7, 1), 63_55, 13_35),
       ],
     }
   })
 }
 
 test "a pass that's under way is passed over if all that's left of it grazes" {
-  with_server(high_orbits, () => {
-    table = table_from(utc(2, 7, 1, day: 9))
-    expect (table.rise, table.set) == (utc(13, 49, 48, day: 9), utc(19, 5, 45, day: 9))
+  with_server(orbits: high_orbits, () => {
+    table = read_pass(ask(utc(jan_9, 2, 7, 1)))
+    expect (table.rise, table.set) == (utc(jan_9, 13, 49, 48), utc(jan_9, 19, 5, 45))
   })
 }
 
 test "a pass that clears a level skyline by 0.02° is given, with its grazing seconds" {
-  with_stations(with_skyline("[[0, 36.14]]"), () => {
-    expect table_from(noon) == SentTable {
+  with_server(stations_with_skyline("[[0, 36.14]]"), () => {
+    expect read_pass(ask()) == SentTable {
       flags: 0,
-      rise: utc(12, 27, 39),
-      set: utc(12, 27, 43),
+      rise: utc(jan_7, 12, 27, 39),
+      set: utc(jan_7, 12, 27, 43),
       samples: [
-        aim(utc(12, 27, 39), 8_17, 36_15),
-        aim(utc(12, 27, 40), 8_93, 36_16),
-        aim(utc(12, 27, 43), 11_22, 36_15),
+        aim(utc(jan_7, 12, 27, 39), 8_17, 36_15),
+        aim(utc(jan_7, 12, 27, 40), 8_93, 36_16),
+        aim(utc(jan_7, 12, 27, 43), 11_22, 36_15),
       ],
     }
   })
 }
 
 test "a pass that clears a level skyline by 0.01° is passed over" {
-  with_stations(with_skyline("[[0, 36.15]]"), () => {
-    table = table_from(noon)
-    expect (table.flags, table.rise, table.set) == (0, utc(14, 3, 28), utc(14, 5, 55))
+  with_server(stations_with_skyline("[[0, 36.15]]"), () => {
+    table = read_pass(ask())
+    expect (table.flags, table.rise, table.set) == (0, utc(jan_7, 14, 3, 28), utc(jan_7, 14, 5, 55))
   })
 }
