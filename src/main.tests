@@ -10,8 +10,9 @@ import server/scenarios {
 import ./client { SentTable, read_pass, request }
 import ./fixtures { new_year, orbits_file, stations_file }
 import ./scenes/files {
-  moved_stop_stations, orbits_named, paced_stations, stations_with_mast, stations_with_offset,
-  stations_with_skyline, stations_with_speed, stations_with_typo, three_day_orbits,
+  each_bad_antenna, moved_stop_stations, orbits_named, paced_stations, stations_with_mast,
+  stations_with_offset, stations_with_skyline, stations_with_speed, stations_with_typo,
+  three_day_orbits,
 }
 import ./scenes/server { ask, send, with_server }
 import ./scenes/tables {
@@ -99,15 +100,28 @@ test "a new building on the skyline delays the next rise" {
   })
 }
 
-test "the server doesn't start with a broken file" {
-  (broken, files) = each(
-    ("o.json", [("s.json", stations_file), ("o.json", "[]".bytes)]),
-    ("s.json", [("s.json", "[]".bytes), ("o.json", orbits_file)]),
-  )
-  scenarios.run(main, autostart: false, files: files, () => {
+// Expects the server to stop at once with exit code 2, and returns what it complained of.
+fn complaint_about(stations: [u8] = stations_file, orbits: [u8] = orbits_file) -> Text {
+  var complaint = ""
+  scenarios.run(main, autostart: false, files: [("s.json", stations), ("o.json", orbits)], () => {
     result = scenarios.run_command("--listen 127.0.0.1:8090 --stations s.json --orbits o.json")
-    expect result.exit_code == 2 and result.stderr.contains(broken) and result.stdout == ""
+    expect result.exit_code == 2 and result.stdout == ""
+    complaint = result.stderr
   })
+
+  complaint
+}
+
+test "the server doesn't start with a broken file" {
+  (broken, stations, orbits) =
+    each(("o.json", stations_file, "[]".bytes), ("s.json", "[]".bytes, orbits_file))
+  expect complaint_about(stations, orbits).contains(broken)
+}
+
+test "the server doesn't start with a bad speed or offset" {
+  (stations, words) = each_bad_antenna()
+  complaint = complaint_about(stations)
+  expect complaint.contains(`"s.json":5`) and complaint.contains(words)
 }
 
 test "a refusal has the request's id and a status" {
@@ -205,6 +219,22 @@ test "a file that couldn't be read for minutes is taken up within ten seconds of
     file_details.chmod("stations.json", 0o644)
     wait(10s)
     expect read_pass(ask()) == next_turn_table
+  })
+}
+
+test "a bad speed or offset leaves the last good antenna in use, and a new one is taken up" {
+  (bad_stations, _) = each_bad_antenna()
+  with_server(stations_with_offset("2.5", paced_stations), () => {
+    outrun = read_pass(ask(utc(jan_9, 9, 0, 0)))
+    since = checkpoint()
+    write_file("stations.json", bad_stations)
+    wait(15s)
+    expect outrun.flags == 6 and read_pass(ask(utc(jan_9, 9, 0, 0))) == outrun
+    expect read_pass(ask()) == noon_table.turned_by(2_50) and since.was_logged("stations.json")
+
+    write_file("stations.json", stations_with_offset("-4.25"))
+    wait(15s)
+    expect read_pass(ask()) == noon_table.turned_by(-4_25)
   })
 }
 
@@ -675,42 +705,6 @@ test "a position for a station without speeds is refused, unless something else 
   })
 }
 
-fn each_bad_speed() -> List<u8> {
-  stations_with_speed(
-    each(
-      `{"azimuth": 0.09, "elevation": 3}`,
-      `{"azimuth": 360.01, "elevation": 3}`,
-      `{"azimuth": 3, "elevation": 1.234}`,
-      `{"azimuth": 3}`,
-    )
-  )
-}
-
-test "the server doesn't start with a bad speed" {
-  stations = each_bad_speed()
-  scenarios.run(
-    main,
-    autostart: false,
-    files: [("s.json", stations), ("o.json", orbits_file)],
-    () => {
-      result = scenarios.run_command("--listen 127.0.0.1:8090 --stations s.json --orbits o.json")
-      expect result.exit_code == 2 and result.stderr.contains(`"s.json":5`)
-    },
-  )
-}
-
-test "a bad speed leaves the last good stations in use" {
-  stations = each_bad_speed()
-  with_server(paced_stations, () => {
-    good = read_pass(ask(utc(jan_9, 9, 0, 0)))
-    since = checkpoint()
-    write_file("stations.json", stations)
-    wait(15s)
-    expect good.flags == 6 and read_pass(ask(utc(jan_9, 9, 0, 0))) == good
-    expect since.was_logged("stations.json")
-  })
-}
-
 // These tests are about mounts that don't face true north.
 
 test "an offset is added to each azimuth" {
@@ -795,38 +789,6 @@ test "the stops are what the axis reads, to the hundredth of a degree" {
   with_server(stations_with_offset(offset, moved_stop_stations), () => {
     outline = read_pass(ask()).outline()
     expect (outline.0, outline.2) == (flags, last)
-  })
-}
-
-fn each_bad_offset() -> List<u8> {
-  stations_with_offset(each("180.01", "-180.01", "1.234", `"2.5"`, "null"))
-}
-
-test "the server doesn't start with a bad offset" {
-  stations = each_bad_offset()
-  scenarios.run(
-    main,
-    autostart: false,
-    files: [("s.json", stations), ("o.json", orbits_file)],
-    () => {
-      result = scenarios.run_command("--listen 127.0.0.1:8090 --stations s.json --orbits o.json")
-      expect result.exit_code == 2 and result.stderr.contains(`"s.json":5`)
-      expect result.stderr.contains("azimuth_offset")
-    },
-  )
-}
-
-test "a bad offset leaves the last good stations in use, and a new one is taken up" {
-  stations = each_bad_offset()
-  with_server(stations_with_offset("2.5"), () => {
-    since = checkpoint()
-    write_file("stations.json", stations)
-    wait(15s)
-    expect read_pass(ask()) == noon_table.turned_by(2_50) and since.was_logged("stations.json")
-
-    write_file("stations.json", stations_with_offset("-4.25"))
-    wait(15s)
-    expect read_pass(ask()) == noon_table.turned_by(-4_25)
   })
 }
 

@@ -25,6 +25,21 @@ pub fn stations_with_mast(stations: [u8] = stations_file) -> List<u8> {
   stations_with_skyline("[[0, 6], [30, 6], [30.01, 60], [35, 60], [35.01, 6]]", stations)
 }
 
+// Returns a stations file, and words that the complaint about it has to have.
+pub fn each_bad_antenna() -> (List<u8>, Text) {
+  each(
+    (stations_with_speed(`{"azimuth": 0.09, "elevation": 3}`), "speed"),
+    (stations_with_speed(`{"azimuth": 360.01, "elevation": 3}`), "speed"),
+    (stations_with_speed(`{"azimuth": 3, "elevation": 1.234}`), "speed"),
+    (stations_with_speed(`{"azimuth": 3}`), "elevation is needed"),
+    (stations_with_offset("180.01"), "azimuth_offset"),
+    (stations_with_offset("-180.01"), "azimuth_offset"),
+    (stations_with_offset("1.234"), "azimuth_offset"),
+    (stations_with_offset(`"2.5"`), "azimuth_offset"),
+    (stations_with_offset("null"), "azimuth_offset"),
+  )
+}
+
 pub const moved_stop_stations: List<u8> = stations_file.replace("[-90, 450]", "[0, 450]")
 
 // Both axes turn at up to 3° a second.
