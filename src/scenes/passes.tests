@@ -1,0 +1,57 @@
+// Which pass a station is given.
+import server/scenarios
+import ../client { SentTable, read_pass }
+import ../fixtures { orbits_file }
+import ./files { stations_with_skyline }
+import ./server { ask, with_server }
+import ./tables { aim, jan_7, jan_9, utc }
+
+with scenarios
+
+const high_orbits: List<u8> =
+  orbits_file.replace("6796", "26560").replace(`"mean_anomaly": 10`, `"mean_anomaly": 250`)
+
+test "the scraps that rounding splits off a pass are passed over" {
+  with_server(orbits: high_orbits, () => {
+    expect read_pass(ask(utc(jan_9, 1, 0, 0))) == SentTable {
+      flags: 0,
+      rise: utc(jan_9, 1, 35, 52),
+      set: utc(jan_9, 2, 7, 1),
+      samples: [
+        aim(utc(jan_9, 1, 35, 52), 75_95, 9_91),
+        aim(utc(jan_9, 1, 51, 50), 69_70, 12_06),
+        aim(utc(jan_9, 2, 6, 58), 63_57, 13_35),
+        aim(utc(jan_9, 2, 7, 1), 63_55, 13_35),
+      ],
+    }
+  })
+}
+
+test "a pass that's under way is passed over if all that's left of it grazes" {
+  with_server(orbits: high_orbits, () => {
+    table = read_pass(ask(utc(jan_9, 2, 7, 1)))
+    expect (table.rise, table.set) == (utc(jan_9, 13, 49, 48), utc(jan_9, 19, 5, 45))
+  })
+}
+
+test "a pass that clears a level skyline by 0.02° is given, with its grazing seconds" {
+  with_server(stations_with_skyline("[[0, 36.14]]"), () => {
+    expect read_pass(ask()) == SentTable {
+      flags: 0,
+      rise: utc(jan_7, 12, 27, 39),
+      set: utc(jan_7, 12, 27, 43),
+      samples: [
+        aim(utc(jan_7, 12, 27, 39), 8_17, 36_15),
+        aim(utc(jan_7, 12, 27, 40), 8_93, 36_16),
+        aim(utc(jan_7, 12, 27, 43), 11_22, 36_15),
+      ],
+    }
+  })
+}
+
+test "a pass that clears a level skyline by 0.01° is passed over" {
+  with_server(stations_with_skyline("[[0, 36.15]]"), () => {
+    table = read_pass(ask())
+    expect (table.flags, table.rise, table.set) == (0, utc(jan_7, 14, 3, 28), utc(jan_7, 14, 5, 55))
+  })
+}
