@@ -3,8 +3,9 @@ import tasks
 import server/scenarios { checkpoint, move_clock, send_sigterm }
 import ./client { read_pass, request }
 import ./fixtures { new_year, orbits_file, stations_file }
-import ./scenes/files { each_bad_antenna, three_day_orbits }
-import ./scenes/server { send, with_server }
+import ./scenes/files { each_bad_antenna, stations_with_skyline, three_day_orbits }
+import ./scenes/server { ask, send, with_server }
+import ./scenes/tables { noon_table }
 
 with scenarios
 
@@ -56,6 +57,15 @@ test "an orbit is refused once it has aged while the server ran" {
   })
 }
 
+test "a skyline's numbers and an antenna's limits may be in quotes" {
+  skyline = `[["0", "12"], ["45", "18.5"], ["90", "6"], ["150", "9"], `
+    + `["200", "14"], ["270", "3.25"], ["320", "8"]]`
+  stations = stations_with_skyline(skyline)
+    .replace("[-90, 450]", `["-90", "450"]`)
+    .replace("[5, 90]", `["5", "90"]`)
+  with_server(stations, () => { expect read_pass(ask()) == noon_table })
+}
+
 // Expects the server to stop at once with exit code 2, and returns what it complained of.
 fn complaint_about(stations: [u8] = stations_file, orbits: [u8] = orbits_file) -> Text {
   var complaint = ""
@@ -86,6 +96,13 @@ test "a refusal has the request's id and a status" {
     expect send(request("demo-1", "nowhere", new_year)) == "APR1\0\0\0\x07\x04"
     expect send(request("demo-1", "alps", new_year + 73 * 3_600)) == "APR1\0\0\0\x07\x05"
     expect send(request("nothing", "nowhere", 0, size: 63)) == "APR1\0\0\0\x07\x02"
+  })
+}
+
+test "a name is known only if it's exact" {
+  with_server(() => {
+    for satellite in ["Demo-1", ""] { expect ask(satellite: satellite) == "APR1\0\0\0\x07\x03" }
+    for station in ["Alps", "alps ", ""] { expect ask(station: station) == "APR1\0\0\0\x07\x04" }
   })
 }
 

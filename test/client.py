@@ -12,8 +12,8 @@ sys.dont_write_bytecode = True
 from support.server import ADDRESS, running
 
 
-def run(station, time, *options, day="2027-01-07", suffix="Z", local_zone="UTC0"):
-    command = [sys.executable, EXAMPLE / "ask.py", "%s:%d" % ADDRESS, "demo-1", station]
+def run(station, time, *options, day="2027-01-07", suffix="Z", local_zone="UTC0", satellite="demo-1"):
+    command = [sys.executable, EXAMPLE / "ask.py", "%s:%d" % ADDRESS, satellite, station]
     command += ["--time", f"{day}T{time}{suffix}", "--size", "64", *options]
     return subprocess.run(command, capture_output=True, text=True, env=os.environ | {"TZ": local_zone})
 
@@ -24,8 +24,19 @@ stations["mast"] = stations["alps"] | {
     "skyline": [[0, 6], [30, 6], [30.01, 60], [35, 60], [35.01, 6]],
     "antenna": stations["alps"]["antenna"] | {"speed": {"azimuth": 1, "elevation": 1}},
 }
+stations["well"] = stations["alps"] | {"skyline": [[0, 89]]}
 
-with running(stations, json.loads((EXAMPLE / "orbits.json").read_text())):
+orbits = json.loads((EXAMPLE / "orbits.json").read_text())
+orbits["never-sets"] = orbits["demo-1"] | {
+    "semi_major_axis_km": 42164,
+    "eccentricity": 0,
+    "inclination": 5,
+    "ascending_node": 0,
+    "argument_of_perigee": 0,
+    "mean_anomaly": 100,
+}
+
+with running(stations, orbits) as server:
     assert run("alps", "12:27:00", "--position", "180", "90").stdout.splitlines() == [
         "rise 2027-01-07T12:27:00Z",
         "set  2027-01-07T12:31:04Z",
@@ -42,6 +53,17 @@ with running(stations, json.loads((EXAMPLE / "orbits.json").read_text())):
     assert "az  -63.89" in whole and "reach" not in whole and "faster" not in whole
     assert run("alps", "12:23:33", "--position", "-33.89", "35.79").stdout == whole
     assert "faster" in run("alps", "12:23:33", "--position", "-33.88", "35.79").stdout
+
+    hidden = run("well", "12:00:00")
+    assert hidden.returncode == 0 and hidden.stdout == "no pass up to 2027-01-08T12:00:00Z\n"
+
+    cut_short = run("alps", "12:00:00", satellite="never-sets")
+    assert cut_short.stdout.splitlines()[1] == "set  2027-01-08T06:00:00Z or later"
+
+    # A second server can't take the address, and the first still answers.
+    second = subprocess.run(server.args, capture_output=True, text=True, timeout=30)
+    assert second.returncode == 1 and second.stdout == "" and "already in use" in second.stderr
+    assert run("alps", "12:00:00").stdout == whole
 
     refused = run("svalbard", "12:00:00", "--position", "0", "90")
     assert refused.returncode == 1 and "no top speeds" in refused.stderr

@@ -3,15 +3,12 @@ import server/scenarios
 import ../client { SentTable, read_pass }
 import ../fixtures { stations_file }
 import ./files {
-  stations_with_mast, stations_with_offset, stations_with_skyline, stations_with_speed,
+  slow_mast_stations, stations_with_mast, stations_with_offset, stations_with_skyline,
 }
 import ./server { ask, with_server }
 import ./tables { aim, feb_22, jan_10, jan_16, jan_7, noon, noon_table, utc }
 
 with scenarios
-
-const slow_mast_stations: List<u8> =
-  stations_with_mast(stations_with_speed(`{"azimuth": 1, "elevation": 1}`))
 
 test "a slow antenna is warned that it will swing through a mast" {
   with_server(slow_mast_stations, () => {
@@ -20,6 +17,19 @@ test "a slow antenna is warned that it will swing through a mast" {
       == (14, utc(feb_22, 6, 20, 36), utc(feb_22, 6, 28, 45))
     expect table.sample_after(aim(utc(feb_22, 6, 24, 33), 248_54, 83_68))
       == aim(utc(feb_22, 6, 27, 28), 423_21, 14_25)
+  })
+}
+
+test "an antenna is warned that it will swing through a mast while the satellite is too high" {
+  with_server(stations_with_mast().replace("[5, 90]", "[5, 40]"), () => {
+    table = read_pass(ask(utc(jan_10, 13, 10, 0)))
+    expect table.flags == 10
+    expect table.samples == [
+      aim(utc(jan_10, 13, 13, 50), -61_89, 6_04),
+      aim(utc(jan_10, 13, 16, 54), -41_68, 39_65),
+      aim(utc(jan_10, 13, 18, 54), 85_74, 39_66),
+      aim(utc(jan_10, 13, 21, 57), 105_93, 6_03),
+    ]
   })
 }
 

@@ -45,6 +45,9 @@ pub const moved_stop_stations: List<u8> = stations_file.replace("[-90, 450]", "[
 // Both axes turn at up to 3° a second.
 pub const paced_stations: List<u8> = stations_with_speed(`{"azimuth": 3, "elevation": 3}`)
 
+pub const slow_mast_stations: List<u8> =
+  stations_with_mast(stations_with_speed(`{"azimuth": 1, "elevation": 1}`))
+
 pub const three_day_orbits: List<u8> = orbits_file.replace("876000", "72")
 
 // An orbits file with a copy of the example's demo-1 under each name, and perhaps a decayed one.

@@ -2,9 +2,11 @@
 import server/scenarios
 import ../client { SentTable, read_pass }
 import ../fixtures { stations_file }
-import ./files { moved_stop_stations, paced_stations, stations_with_mast, stations_with_offset }
+import ./files {
+  moved_stop_stations, paced_stations, slow_mast_stations, stations_with_mast, stations_with_offset,
+}
 import ./server { ask, with_server }
-import ./tables { aim, jan_7, jan_9, next_turn_table, noon, noon_table, utc }
+import ./tables { aim, feb_22, jan_7, jan_9, next_turn_table, noon, noon_table, utc }
 
 with scenarios
 
@@ -90,5 +92,23 @@ test "the stops are what the axis reads, to the hundredth of a degree" {
   with_server(stations_with_offset(offset, moved_stop_stations), () => {
     outline = read_pass(ask()).outline()
     expect (outline.0, outline.2) == (flags, last)
+  })
+}
+
+test "a slow antenna with an offset starts late on the cable's outermost turn" {
+  stations =
+    stations_with_offset("-137.21", slow_mast_stations).replace("[-90, 450]", "[720, 1080]")
+  with_server(stations, () => {
+    expect read_pass(ask(utc(feb_22, 6, 20, 0), (1000_00, 90_00))) == SentTable {
+      flags: 6,
+      rise: utc(feb_22, 6, 20, 36),
+      set: utc(feb_22, 6, 28, 45),
+      samples: [
+        aim(utc(feb_22, 6, 24, 45), 999_35, 84_38),
+        aim(utc(feb_22, 6, 25, 25), 1005_04, 51_15),
+        aim(utc(feb_22, 6, 26, 9), 1005_56, 30_86),
+        aim(utc(feb_22, 6, 28, 45), 1006_31, 6_01),
+      ],
+    }
   })
 }

@@ -8,6 +8,7 @@ fn midnight_on(date: Str) -> Int {
 }
 
 pub const jan_7: Int = midnight_on("2027-01-07")
+pub const jan_8: Int = midnight_on("2027-01-08")
 pub const jan_9: Int = midnight_on("2027-01-09")
 pub const jan_10: Int = midnight_on("2027-01-10")
 pub const jan_16: Int = midnight_on("2027-01-16")
