@@ -1,4 +1,4 @@
-// Why the search in pursuit.stet finds the best way.
+// Why the search in antenna/pursuit.stet finds the best pursuit.
 part of antenna
 
 spec fn azimuth_at(points: [Waypoint], at: Int, turns: Int) -> Int {

@@ -1,4 +1,4 @@
-// Why the search in antenna.stet finds the best track.
+// Why the search in antenna/tracking.stet finds the best track.
 part of antenna
 
 spec fn are_bearings(samples: [Sample]) -> Bool {

@@ -1,44 +1,5 @@
-// How an antenna with top speeds follows a pass that may outrun it.
+// The search for the best pursuit, for an antenna whose top speeds a pass may outrun.
 part of antenna
-
-// The antenna takes each second of a way that it can get to in time from the last one that it took.
-pub spec fn taken_along(speed: Speed, way: [Sample]) -> [Sample] {
-  claim result.size <= way.size and result.first() == way.first()
-
-  if way.size <= 1 { return way }
-  taken = taken_along(speed, way[..way.size - 1])
-  next = way[way.size - 1]
-  if speed.is_in_time(taken[taken.size - 1], next) { taken + [next] } else { taken }
-}
-
-// A way is a track whose start the antenna can get to in time.
-pub spec fn Antenna.is_way(self, way: [Sample], pass: Pass, speed: Speed, origin: Sample?) -> Bool {
-  @is_track(way, pass) and (way.is_empty() or speed.can_start(origin, way[0]))
-}
-
-// Pursuits are ranked as tracks are, and then the one that starts earlier is better.
-pub spec fn Antenna.pursuit_rank(self, taken: [Sample]) -> (Int, Int, Int, Int) {
-  if taken.is_empty() { return (0, 0, 0, 0) }
-  (taken.size, @slack(taken), -taken[0].azimuth, -taken[0].time)
-}
-
-// True if these are the seconds that are taken along some way, and no way has better ones.
-pub spec fn Antenna.is_best_pursuit(
-  self,
-  taken: [Sample],
-  pass: Pass,
-  speed: Speed,
-  origin: Sample?,
-) -> Bool {
-  (any way: List<Sample> {
-    @is_way(way, pass, speed, origin) and taken == taken_along(speed, way)
-  })
-    and every other: List<Sample> {
-      if @is_way(other, pass, speed, origin) {
-        @pursuit_rank(taken_along(speed, other)) <= @pursuit_rank(taken)
-      }
-    }
-}
 
 fn Waypoint.azimuth_on(self, turns: Int) -> Int { @bearing + turns * full_turn }
 

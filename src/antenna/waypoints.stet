@@ -1,0 +1,96 @@
+// What both searches share: a pass as the axis meets it, the turns of the cable, and scores.
+part of antenna
+
+type Turned = Int where -max_pass_seconds * half_turn <= it <= max_pass_seconds * half_turn
+
+// Where the satellite is at one second, and how far it has gone clockwise since it rose.
+data Waypoint {
+  time: Time,
+  bearing: Bearing,  // from the axis's zero, so that the stops are met where they really are
+  elevation: Elevation,
+  least_turned: Turned,
+  most_turned: Turned,
+}
+
+// Returns how far it is clockwise, the shorter way. An exact half turn counts as anticlockwise.
+fn shorter_swing(from: Bearing, to: Bearing) -> Int {
+  change = to - from
+  if change >= half_turn {
+    change - full_turn
+  } else if change < -half_turn {
+    change + full_turn
+  } else {
+    change
+  }
+}
+
+fn waypoints_of(samples: [Sample], mount: Mount) -> List<Waypoint> {
+  require samples.size <= max_pass_seconds + 1
+  proved require are_bearings(samples)
+  claim result.size == samples.size
+    and every at, point in result { point.is_for(samples, mount, at) }
+
+  var points = List<Waypoint>(), least_turned = 0, most_turned = 0
+  points.reserve(samples.size)
+  for at, sample in samples {
+    invariant (least_turned, most_turned) == turned_by(samples, at - 1)
+    invariant -max(at - 1, 0) * half_turn
+      <= least_turned
+      <= most_turned
+      <= max(at - 1, 0) * half_turn
+
+    Sample { time, azimuth: bearing, elevation } = sample
+    swing = if at == 0 { 0 } else { shorter_swing(samples[at - 1].azimuth, bearing) }
+    least_turned += swing
+    most_turned += if swing == -half_turn { half_turn } else { swing }
+    points.push(Waypoint {
+      time,
+      bearing: mount.on_axis(bearing),
+      elevation,
+      least_turned,
+      most_turned,
+    })
+  }
+
+  points
+}
+
+fn Antenna.within_elevation(self, pass: Pass) -> List<Waypoint> {
+  claim @is_within_elevation(result, pass)
+
+  waypoints_of(pass.samples, @mount)
+    .filter(point => @min_elevation <= point.elevation <= @max_elevation)
+}
+
+// The ways to swing from one waypoint to the next, as the turns that each adds to the cable.
+data Ways { shorter: Int, fewest: Int, most: Int }
+
+// There's a choice after an exact half turn, as when a satellite crosses overhead, or if it went
+// further round than that while it was too high or too low.
+fn ways_between(from: Waypoint, to: Waypoint) -> Ways {
+  claim result.fewest <= result.shorter <= result.most and -1 <= result.shorter <= 1
+  claim every added: Int {
+    (result.fewest <= added <= result.most)
+      == from.can_swing(to, to.bearing - from.bearing + added * full_turn)
+  }
+
+  change = to.bearing - from.bearing
+  Ways {
+    shorter: (shorter_swing(from.bearing, to.bearing) - change) / full_turn,
+    fewest: (min(-half_turn, to.least_turned - from.least_turned) - change).ceil_div(full_turn),
+    most: (max(half_turn, to.most_turned - from.most_turned) - change).floor_div(full_turn),
+  }
+}
+
+// Returns how far an azimuth is from the nearer stop, which is negative if it's past one.
+fn Antenna.room(self, azimuth: Int) -> Int { min(azimuth - @min_azimuth, @max_azimuth - azimuth) }
+
+// A longer track is better, and then one whose nearest approach to a stop is further.
+data Score { size: Size, slack: Int }
+
+Score is Ordered
+
+const empty_score: Score = Score { size: 0, slack: max_turns * full_turn }
+
+// The turns of the cable that any antenna has, from -max_turns to max_turns.
+const turn_count = 2 * max_turns + 1

@@ -1,0 +1,37 @@
+// An antenna as it's written in the stations file.
+part of antenna
+
+pub data WrittenAntenna {
+  azimuth: (WrittenAngle, WrittenAngle),
+  elevation: (WrittenAngle, WrittenAngle),
+  speed: Speed? = none,
+  azimuth_offset: Mount = true_mount,
+}
+
+pub WrittenAntenna is Json { null_is_none = false }
+
+pub Antenna is StandIn {
+  fn stand_in(self) -> WrittenAntenna {
+    WrittenAntenna {
+      azimuth: (WrittenAngle.units(@min_azimuth), WrittenAngle.units(@max_azimuth)),
+      elevation: (WrittenAngle.units(@min_elevation), WrittenAngle.units(@max_elevation)),
+      speed: @speed,
+      azimuth_offset: @mount,
+    }
+  }
+
+  rejection = "must have [min, max] for azimuth, within ±1080, and for elevation, within ±90"
+
+  fn from_stand_in(take written: WrittenAntenna) -> Antenna? {
+    WrittenAntenna { azimuth, elevation, speed, azimuth_offset } = written
+    if azimuth.0 > azimuth.1 or elevation.0 > elevation.1 { return none }
+    Antenna {
+      min_azimuth: try Azimuth.of(azimuth.0.units),
+      max_azimuth: try Azimuth.of(azimuth.1.units),
+      min_elevation: try Elevation.of(elevation.0.units),
+      max_elevation: try Elevation.of(elevation.1.units),
+      speed,
+      mount: azimuth_offset,
+    }
+  }
+}
