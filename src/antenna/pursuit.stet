@@ -1,26 +1,6 @@
 // The search for the best pursuit, for an antenna whose top speeds a pass may outrun.
 part of antenna
 
-fn Waypoint.azimuth_on(self, turns: Int) -> Int { @bearing + turns * full_turn }
-
-fn Waypoint.sample_on(self, turns: Int) -> Sample {
-  Sample { time: @time, azimuth: @azimuth_on(turns), elevation: @elevation }
-}
-
-// Returns the fewest and the most turns on which the antenna can face a waypoint.
-fn Antenna.turns_facing(self, point: Waypoint) -> (Int, Int) {
-  claim -max_turns <= result.0 <= max_turns + 1 and -max_turns - 1 <= result.1 <= max_turns
-  claim every turns: Int {
-    (result.0 <= turns <= result.1)
-      == (@min_azimuth <= point.bearing + turns * full_turn <= @max_azimuth)
-  }
-
-  (
-    (@min_azimuth - point.bearing).ceil_div(full_turn),
-    (@max_azimuth - point.bearing).floor_div(full_turn),
-  )
-}
-
 // Says of each turn, from -max_turns up, whether it's in the set.
 type TurnSet = [Bool; turn_count]
 
@@ -32,12 +12,12 @@ fn Antenna.turns_after(self, before: TurnSet, from: Waypoint, to: Waypoint) -> T
 
   claim never panics
 
-  ways = ways_between(from, to)
+  swings = swings_between(from, to)
   (fewest, most) = @turns_facing(to)
   var after = [false; turn_count]
   for turns in -max_turns..max_turns + 1 {
     if not before[turns + max_turns] { continue }
-    for next in max(turns + ways.fewest, fewest)..min(turns + ways.most, most) + 1 {
+    for next in max(turns + swings.fewest, fewest)..min(turns + swings.most, most) + 1 {
       after[next + max_turns] = true
     }
   }
@@ -47,8 +27,8 @@ fn Antenna.turns_after(self, before: TurnSet, from: Waypoint, to: Waypoint) -> T
 
 // True if every way goes from one waypoint to the next on the turn that it was on.
 fn Antenna.keeps_its_turn(self, from: Waypoint, to: Waypoint) -> Bool {
-  ways = ways_between(from, to)
-  ways.fewest == 0 and ways.most == 0 and @turns_facing(from) == @turns_facing(to)
+  swings = swings_between(from, to)
+  swings.fewest == 0 and swings.most == 0 and @turns_facing(from) == @turns_facing(to)
 }
 
 // Returns the first waypoint after `from` that would be in time on the nearest turn, or else the
@@ -76,11 +56,6 @@ const nowhere: Onward = Onward { at: 0, turns: 0, score: empty_score }
 
 // For one waypoint, how the best pursuit goes on after taking it on each turn.
 type Onwards = [Onward; turn_count]
-
-// Returns the score of a pursuit that takes a second at this azimuth, and then goes on.
-fn Antenna.score_from(self, azimuth: Int, onward: Onward) -> Score {
-  Score { size: onward.score.size + 1, slack: min(onward.score.slack, @room(azimuth)) }
-}
 
 // Returns the best place to rejoin the satellite after taking a waypoint. A way can fork while the
 // antenna is behind, and each fork is rejoined at its first waypoint that's in time.
@@ -151,7 +126,7 @@ fn Antenna.best_onward(
       if not speed.allows(taken, sample) { continue }
 
       behind[turns + max_turns] = false
-      score = @score_from(sample.azimuth, onwards[at][turns + max_turns])
+      score = @score_from(sample.azimuth, onwards[at][turns + max_turns].score)
       swing = (sample.azimuth - taken.azimuth).abs()
       if (score, -at, -swing) > (best.score, -best.at, -best_swing) {
         best = Onward { at, turns, score }
@@ -252,7 +227,7 @@ fn Antenna.best_start(
       sample = point.sample_on(turns)
       if origin is some(position) and not speed.allows(position, sample) { continue }
 
-      score = @score_from(sample.azimuth, onwards[at][turns + max_turns])
+      score = @score_from(sample.azimuth, onwards[at][turns + max_turns].score)
       if (score, -sample.azimuth) > (best.score, -best_azimuth) {
         best = Onward { at, turns, score }
         best_azimuth = sample.azimuth

@@ -8,20 +8,23 @@ fn score_on(prospects: Prospects, turns: Int) -> Score {
   prospects.get(turns + max_turns) else empty_score
 }
 
+// There's nothing to swing to after the last waypoint, so the antenna stays on its turn.
+const no_swing: Swings = Swings { shorter: 0, fewest: 0, most: 0 }
+
 // Returns the turn that the antenna is on once it has swung. It goes the shorter way, unless
 // another has a better prospect.
-fn turn_after(turns: Int, ways: Ways, prospects: Prospects) -> Int {
-  proved require ways.fewest <= ways.shorter <= ways.most
-  claim ways.fewest <= result - turns <= ways.most
-  claim result == turns + ways.shorter or -max_turns <= result <= max_turns
+fn turn_after(turns: Int, swings: Swings, prospects: Prospects) -> Int {
+  proved require swings.fewest <= swings.shorter <= swings.most
+  claim swings.fewest <= result - turns <= swings.most
+  claim result == turns + swings.shorter or -max_turns <= result <= max_turns
   claim every next in -max_turns..max_turns + 1 {
-    if ways.fewest <= next - turns <= ways.most {
+    if swings.fewest <= next - turns <= swings.most {
       score_on(prospects, next) <= score_on(prospects, result)
     }
   }
 
-  var best = turns + ways.shorter
-  for next in max(turns + ways.fewest, -max_turns)..min(turns + ways.most, max_turns) + 1 {
+  var best = turns + swings.shorter
+  for next in max(turns + swings.fewest, -max_turns)..min(turns + swings.most, max_turns) + 1 {
     if score_on(prospects, next) > score_on(prospects, best) { best = next }
   }
 
@@ -31,7 +34,7 @@ fn turn_after(turns: Int, ways: Ways, prospects: Prospects) -> Int {
 data Start { at: Size, turns: Int, azimuth: Int, score: Score }
 
 // Returns the best start, and for each waypoint and turn, the turn to be on at the next waypoint.
-// It works back from the last one, since the way to swing depends on what's still to come.
+// It works back from the last one, since the best swing depends on what's still to come.
 fn Antenna.choose_turns(self, points: [Waypoint]) -> (Start, List<[i8; turn_count]>) {
   claim @is_real_start(points, result.0) and @is_unbeaten_from(points, 0, result.0)
   claim @leads_on_from(points, 0, result.1)
@@ -51,10 +54,9 @@ fn Antenna.choose_turns(self, points: [Waypoint]) -> (Start, List<[i8; turn_coun
       later[turns + max_turns].pair() == @prospect(points, at, turns)
     }
 
-    bearing = points[at].bearing
-    ways = ways_between(points[at], points.get(at + 1) else points[at])
-    fewest_turns = (@min_azimuth - bearing).ceil_div(full_turn)
-    most_turns = (@max_azimuth - bearing).floor_div(full_turn)
+    point = points[at]
+    swings = if at + 1 < points.size { swings_between(point, points[at + 1]) } else { no_swing }
+    (fewest_turns, most_turns) = @turns_facing(point)
     var prospects = [empty_score; turn_count]
     for turns in fewest_turns..most_turns + 1 {
       invariant @is_real_start(points, best) and @is_unbeaten_from(points, at + 1, best)
@@ -69,13 +71,13 @@ fn Antenna.choose_turns(self, points: [Waypoint]) -> (Start, List<[i8; turn_coun
           and @leads_on(points, at, done, next_turns[at][done + max_turns])
       }
 
-      azimuth = bearing + turns * full_turn
-      next = turn_after(turns, ways, later)
+      azimuth = point.azimuth_on(turns)
+      next = turn_after(turns, swings, later)
       rest = score_on(later, next)
       prove score_on(later, next).pair() == @prospect(points, at + 1, next)
       proof best_after_is_the_best(self, points, at, turns, max_turns)
       prove rest.pair() == @best_after(points, at, turns, max_turns)
-      score = Score { size: rest.size + 1, slack: min(rest.slack, @room(azimuth)) }
+      score = @score_from(azimuth, rest)
       prove score.pair() == @prospect(points, at, turns)
       prospects[turns + max_turns] = score
       next_turns[at][turns + max_turns] = i8(next)
@@ -122,8 +124,7 @@ fn Antenna.best_track(self, points: [Waypoint]) -> List<Sample> {
       )
     }
 
-    Waypoint { time, bearing, elevation, .. } = points[at]
-    track.push(Sample { time, azimuth: bearing + turns * full_turn, elevation })
+    track.push(points[at].sample_on(turns))
     turns = next_turns[at][turns + max_turns]
   }
 

@@ -62,12 +62,36 @@ fn Antenna.within_elevation(self, pass: Pass) -> List<Waypoint> {
     .filter(point => @min_elevation <= point.elevation <= @max_elevation)
 }
 
-// The ways to swing from one waypoint to the next, as the turns that each adds to the cable.
-data Ways { shorter: Int, fewest: Int, most: Int }
+// The turns of the cable that any antenna has, from -max_turns to max_turns.
+const turn_count = 2 * max_turns + 1
+
+fn Waypoint.azimuth_on(self, turns: Int) -> Int { @bearing + turns * full_turn }
+
+fn Waypoint.sample_on(self, turns: Int) -> Sample {
+  Sample { time: @time, azimuth: @azimuth_on(turns), elevation: @elevation }
+}
+
+// Returns the fewest and the most turns on which the antenna can face a waypoint.
+fn Antenna.turns_facing(self, point: Waypoint) -> (Int, Int) {
+  claim -max_turns <= result.0 <= max_turns + 1 and -max_turns - 1 <= result.1 <= max_turns
+  claim every turns: Int {
+    (result.0 <= turns <= result.1)
+      == (@min_azimuth <= point.bearing + turns * full_turn <= @max_azimuth)
+  }
+
+  (
+    (@min_azimuth - point.bearing).ceil_div(full_turn),
+    (@max_azimuth - point.bearing).floor_div(full_turn),
+  )
+}
+
+// The swings that can take the antenna from one waypoint to the next, as the turns that each adds
+// to the cable.
+data Swings { shorter: Int, fewest: Int, most: Int }
 
 // There's a choice after an exact half turn, as when a satellite crosses overhead, or if it went
 // further round than that while it was too high or too low.
-fn ways_between(from: Waypoint, to: Waypoint) -> Ways {
+fn swings_between(from: Waypoint, to: Waypoint) -> Swings {
   claim result.fewest <= result.shorter <= result.most and -1 <= result.shorter <= 1
   claim every added: Int {
     (result.fewest <= added <= result.most)
@@ -75,7 +99,7 @@ fn ways_between(from: Waypoint, to: Waypoint) -> Ways {
   }
 
   change = to.bearing - from.bearing
-  Ways {
+  Swings {
     shorter: (shorter_swing(from.bearing, to.bearing) - change) / full_turn,
     fewest: (min(-half_turn, to.least_turned - from.least_turned) - change).ceil_div(full_turn),
     most: (max(half_turn, to.most_turned - from.most_turned) - change).floor_div(full_turn),
@@ -85,12 +109,14 @@ fn ways_between(from: Waypoint, to: Waypoint) -> Ways {
 // Returns how far an azimuth is from the nearer stop, which is negative if it's past one.
 fn Antenna.room(self, azimuth: Int) -> Int { min(azimuth - @min_azimuth, @max_azimuth - azimuth) }
 
-// A longer track is better, and then one whose nearest approach to a stop is further.
+// More seconds are better, and then more room at the nearest approach to a stop.
 data Score { size: Size, slack: Int }
 
 Score is Ordered
 
 const empty_score: Score = Score { size: 0, slack: max_turns * full_turn }
 
-// The turns of the cable that any antenna has, from -max_turns to max_turns.
-const turn_count = 2 * max_turns + 1
+// Returns the score of taking a second at this azimuth, and then the seconds that `rest` is for.
+fn Antenna.score_from(self, azimuth: Int, rest: Score) -> Score {
+  Score { size: rest.size + 1, slack: min(rest.slack, @room(azimuth)) }
+}
