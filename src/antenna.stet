@@ -1,4 +1,16 @@
 // An antenna, and the rules for how it follows a pass. The searches are in antenna/.
+//
+// A *swing* is one move of the azimuth axis. These are all lists of samples that face the satellite
+// and are within the antenna's limits:
+// - A *track* follows one stretch of a pass without unwinding, and leaves out only the seconds that
+//   are too high or too low. It takes no account of speed.
+// - A *way* is a track whose start the antenna can get to in time. README.md uses just this word,
+//   since without top speeds every track is a way.
+// - A *pursuit* is the seconds of a way that an antenna with top speeds manages to take.
+// - A *drive* is any list that the antenna can keep up with. A table is thinned from the best
+//   drive, which is the best pursuit if the antenna has top speeds, and otherwise the best track.
+// - A *run* is a track as the searches and their proofs see it: a sample for each of some
+//   consecutive waypoints. A *waypoint* is a second of the pass that the antenna can tilt to.
 part antenna/written, antenna/waypoints, antenna/tracking, antenna/pursuit
 part proofs/tracking, proofs/pursuit
 
@@ -66,8 +78,6 @@ pub spec fn is_fair_swing(from: Sample, to: Sample, pass: Pass) -> Bool {
     <= max(half_turn, after.1 - before.1)
 }
 
-// A track is any way to drive the antenna through a part of a pass. It stays on the satellite and
-// within the limits, never unwinds, and leaves out only the seconds that are too high or too low.
 pub spec fn Antenna.is_track(self, track: [Sample], pass: Pass) -> Bool {
   is_in_time_order(track)
     and every sample in track { @can_reach(sample) and pass.is_aimed_at_by(@mount, sample) }
@@ -124,7 +134,8 @@ pub spec fn Antenna.loses_nothing_to_the_cable(self, track: [Sample], pass: Pass
   }
 }
 
-// The antenna takes each second of a way that it can get to in time from the last one that it took.
+// Returns the pursuit of a way. The antenna takes each second that it can get to in time from the
+// last one that it took.
 pub spec fn taken_along(speed: Speed, way: [Sample]) -> [Sample] {
   claim result.size <= way.size and result.first() == way.first()
 
@@ -134,7 +145,6 @@ pub spec fn taken_along(speed: Speed, way: [Sample]) -> [Sample] {
   if speed.is_in_time(taken[taken.size - 1], next) { taken + [next] } else { taken }
 }
 
-// A way is a track whose start the antenna can get to in time.
 pub spec fn Antenna.is_way(self, way: [Sample], pass: Pass, speed: Speed, origin: Sample?) -> Bool {
   @is_track(way, pass) and (way.is_empty() or speed.can_start(origin, way[0]))
 }
@@ -163,8 +173,7 @@ pub spec fn Antenna.is_best_pursuit(
     }
 }
 
-// A drive stays on the satellite, and within the antenna's limits and speeds. It may leave out any
-// seconds, but if it has them all, it's a track.
+// A drive may leave out any seconds, but if it has them all, it's a track.
 pub spec fn Antenna.is_drive(self, drive: [Sample], pass: Pass, origin: Sample?) -> Bool {
   is_in_time_order(drive)
     and every sample in drive { @can_reach(sample) and pass.is_aimed_at_by(@mount, sample) }

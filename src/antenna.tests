@@ -6,7 +6,7 @@ import ./sky { View }
 // Returns the azimuths by which an antenna with this range follows these bearings, all in degrees.
 fn follow_bearings(range: (Int, Int), bearings: [Int]) -> List<Int> {
   samples = bearings.map(bearing => Sample { time: 0, azimuth: bearing * 100, elevation: 0 })
-  limits(range).best_track(waypoints_of(samples, true_mount)).map(sample => sample.azimuth / 100)
+  limits(range).best_run(waypoints_of(samples, true_mount)).map(sample => sample.azimuth / 100)
 }
 
 test "the starting turn leaves room for the whole pass" {
@@ -50,7 +50,7 @@ test "exactly half a turn is made whichever way leaves room for the rest" {
 fn follow_across(range: (Int, Int), bearings: [Int]) -> List<Int> {
   samples = bearings.map(bearing => Sample { time: 0, azimuth: bearing * 100, elevation: 0 })
   points = waypoints_of(samples, true_mount)
-  limits(range).best_track([points[0], points[points.size - 1]]).map(sample => sample.azimuth / 100)
+  limits(range).best_run([points[0], points[points.size - 1]]).map(sample => sample.azimuth / 100)
 }
 
 test "across seconds that are left out, it goes the shorter way or the satellite's way" {

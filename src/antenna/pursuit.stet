@@ -144,8 +144,8 @@ fn Antenna.best_onward(
   best
 }
 
-// A leg is a run of waypoints along which every way keeps its turn. Returns the last waypoint of
-// each one's leg.
+// A leg is a stretch of waypoints along which every way keeps its turn. Returns the last waypoint
+// of each one's leg.
 fn Antenna.leg_ends(self, points: [Waypoint]) -> List<Size> {
   claim @are_leg_ends(points, result)
   claim never panics
@@ -316,8 +316,8 @@ fn Antenna.best_pursuit(self, speed: Speed, origin: Sample?, points: [Waypoint])
   taken
 }
 
-// Returns a sample for each second that the antenna takes, which may be none. `origin` is where its
-// axes are, and when. Without one, it's taken to be waiting at the first sample.
+// Returns the best pursuit, which may be empty. `origin` is where the antenna's axes are, and when.
+// Without one, it's taken to be waiting at the first sample.
 pub fn Antenna.pursue(self, pass: Pass, speed: Speed, origin: Sample?) -> List<Sample> {
   proved require @speed == speed
   claim @is_best_pursuit(result, pass, speed, origin)

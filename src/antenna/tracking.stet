@@ -1,7 +1,7 @@
 // The search for the best track, which takes no account of top speeds.
 part of antenna
 
-// For one waypoint, the score of the best track that starts there on each turn.
+// For one waypoint, the score of the best run that starts there on each turn.
 type Prospects = [Score; turn_count]
 
 fn score_on(prospects: Prospects, turns: Int) -> Score {
@@ -93,7 +93,7 @@ fn Antenna.choose_turns(self, points: [Waypoint]) -> (Start, List<[i8; turn_coun
 }
 
 // Returns the longest run of the waypoints that the antenna can follow without meeting a stop.
-fn Antenna.best_track(self, points: [Waypoint]) -> List<Sample> {
+fn Antenna.best_run(self, points: [Waypoint]) -> List<Sample> {
   claim any from in 0..points.size + 1 { @is_run(result, points, from) }
   claim every other: List<Sample> {
     every from in 0..points.size + 1 {
@@ -102,53 +102,48 @@ fn Antenna.best_track(self, points: [Waypoint]) -> List<Sample> {
   }
 
   (start, next_turns) = @choose_turns(points)
-  var track = List<Sample>(), turns = start.turns
-  track.reserve(start.score.size)
+  var run = List<Sample>(), turns = start.turns
+  run.reserve(start.score.size)
   for at in start.at..start.at + start.score.size {
-    invariant track.size == at - start.at and @is_run(track, points, start.at)
-    invariant @prospect(points, at, turns).0 == start.score.size - track.size
+    invariant run.size == at - start.at and @is_run(run, points, start.at)
+    invariant @prospect(points, at, turns).0 == start.score.size - run.size
     invariant @prospect(points, at, turns).1 >= start.score.slack
 
     // The part that's done is as far from the stops as the start's score promised.
-    invariant every sample in track { @room(sample.azimuth) >= start.score.slack }
-    invariant if track.is_empty() {
-      turns == start.turns
-    } else {
-      track[0].azimuth == start.azimuth
-    }
+    invariant every sample in run { @room(sample.azimuth) >= start.score.slack }
+    invariant if run.is_empty() { turns == start.turns } else { run[0].azimuth == start.azimuth }
 
-    invariant if track.size > 0 and track.size < start.score.size {
+    invariant if run.size > 0 and run.size < start.score.size {
       points[at - 1].can_swing(
         points[at],
-        points[at].bearing + turns * full_turn - track[track.size - 1].azimuth,
+        points[at].bearing + turns * full_turn - run[run.size - 1].azimuth,
       )
     }
 
-    track.push(points[at].sample_on(turns))
+    run.push(points[at].sample_on(turns))
     turns = next_turns[at][turns + max_turns]
   }
 
-  proof slack_is_at_least(self, track, start.score.slack)
+  proof slack_is_at_least(self, run, start.score.slack)
   prove every other: List<Sample> {
     every from in 0..points.size + 1 {
-      if @is_run(other, points, from) { @rank(other) <= @rank(track) }
+      if @is_run(other, points, from) { @rank(other) <= @rank(run) }
     }
   } by {
     no_run_beats_the_start(self, other, points, from, start)
   }
 
-  track
+  run
 }
 
-// Returns a sample for each second at which the antenna is aimed at the satellite, which may be
-// none. It carries on after a time when the satellite is too high or too low, but not after a stop
-// in azimuth, since it would have to unwind.
+// Returns the best track, which may be empty. It carries on after a time when the satellite is too
+// high or too low, but not after a stop in azimuth, since it would have to unwind.
 pub fn Antenna.follow(self, pass: Pass) -> List<Sample> {
   claim @is_best_track(result, pass)
   claim @loses_nothing_to_the_cable(result, pass)
 
   points = @within_elevation(pass)
-  track = @best_track(points)
+  track = @best_run(points)
 
   prove every other: List<Sample> {
     if @is_track(other, pass) { @rank(other) <= @rank(track) }
