@@ -58,18 +58,22 @@ pub spec fn faces_a_hill(
   }
 }
 
-pub spec fn is_crossing(skyline: Skyline, mount: Mount, from: Sample, to: Sample) -> Bool {
+// True if the antenna faces a hill at some instant of the move.
+pub spec fn move_crosses_spec(skyline: Skyline, mount: Mount, from: Sample, to: Sample) -> Bool {
   opaque
 
   any instant: Instant { faces_a_hill(skyline, mount, from, to, instant) }
 }
 
-pub spec fn has_crossing(skyline: Skyline, mount: Mount, samples: [Sample]) -> Bool {
-  any at in 1..samples.size { is_crossing(skyline, mount, samples[at - 1], samples[at]) }
+// True if the move from some sample to the next touches the skyline or goes under it.
+pub spec fn table_crosses_spec(skyline: Skyline, mount: Mount, samples: [Sample]) -> Bool {
+  any at in 1..samples.size {
+    move_crosses_spec(skyline, mount, samples[at - 1], samples[at])
+  }
 }
 
-pub spec fn is_clear(skyline: Skyline, mount: Mount, sample: Sample) -> Bool {
-  skyline.is_below(mount.bearing_at(sample.azimuth), sample.elevation)
+pub spec fn faces_open_sky(skyline: Skyline, mount: Mount, sample: Sample) -> Bool {
+  skyline.is_clear_spec(mount.bearing_at(sample.azimuth), sample.elevation)
 }
 
 // True if a clockwise move passes this azimuth, and is then no higher than this elevation.
@@ -80,7 +84,7 @@ spec fn passes_under(from: Sample, to: Sample, azimuth: Int, elevation: Int) -> 
     and instant.between(from.elevation, to.elevation) <= elevation * instant.whole
 }
 
-spec fn passes_under_a_point(skyline: Skyline, north: Int, from: Sample, to: Sample) -> Bool {
+spec fn passes_under_a_point_spec(skyline: Skyline, north: Int, from: Sample, to: Sample) -> Bool {
   any point in skyline.points {
     passes_under(from, to, north + point.bearing, point.elevation)
   }
@@ -88,9 +92,9 @@ spec fn passes_under_a_point(skyline: Skyline, north: Int, from: Sample, to: Sam
 
 // Takes a clockwise move, and looks at the turn of the cable on which the axis reads `north` when
 // it faces true north.
-fn hits_a_point(skyline: Skyline, north: Int, from: Sample, to: Sample) -> Bool {
+fn passes_under_a_point(skyline: Skyline, north: Int, from: Sample, to: Sample) -> Bool {
   require from.azimuth < to.azimuth
-  claim result == passes_under_a_point(skyline, north, from, to)
+  claim result == passes_under_a_point_spec(skyline, north, from, to)
 
   swing = to.azimuth - from.azimuth
   first = skyline.points.partition_point(point => north + point.bearing < from.azimuth)
@@ -108,9 +112,9 @@ fn hits_a_point(skyline: Skyline, north: Int, from: Sample, to: Sample) -> Bool 
 
 // The move and the slopes are straight, and its ends are clear. So if it meets the skyline
 // anywhere, it does at one of the skyline's points.
-fn crosses(skyline: Skyline, mount: Mount, from: Sample, to: Sample) -> Bool {
-  proved require is_clear(skyline, mount, from) and is_clear(skyline, mount, to)
-  claim result == is_crossing(skyline, mount, from, to)
+fn move_crosses(skyline: Skyline, mount: Mount, from: Sample, to: Sample) -> Bool {
+  proved require faces_open_sky(skyline, mount, from) and faces_open_sky(skyline, mount, to)
+  claim result == move_crosses_spec(skyline, mount, from, to)
   claim never panics
 
   if from.azimuth == to.azimuth {
@@ -123,7 +127,7 @@ fn crosses(skyline: Skyline, mount: Mount, from: Sample, to: Sample) -> Bool {
   first_turn = (left.azimuth - mount.offset).floor_div(full_turn)
   last_turn = (right.azimuth - mount.offset).floor_div(full_turn)
   for turn in first_turn..last_turn + 1 {
-    if hits_a_point(skyline, mount.offset + turn * full_turn, left, right) {
+    if passes_under_a_point(skyline, mount.offset + turn * full_turn, left, right) {
       proof passing_under_a_point_is_crossing(skyline, mount, left, right, turn)
       return true
     }
@@ -133,13 +137,12 @@ fn crosses(skyline: Skyline, mount: Mount, from: Sample, to: Sample) -> Bool {
   false
 }
 
-// True if the move from some sample to the next touches the skyline or goes under it.
-pub fn path_crosses(skyline: Skyline, mount: Mount, samples: [Sample]) -> Bool {
-  proved require every sample in samples { is_clear(skyline, mount, sample) }
-  claim result == has_crossing(skyline, mount, samples)
+pub fn table_crosses(skyline: Skyline, mount: Mount, samples: [Sample]) -> Bool {
+  proved require every sample in samples { faces_open_sky(skyline, mount, sample) }
+  claim result == table_crosses_spec(skyline, mount, samples)
 
   for at in 1..samples.size {
-    if crosses(skyline, mount, samples[at - 1], samples[at]) { return true }
+    if move_crosses(skyline, mount, samples[at - 1], samples[at]) { return true }
   }
 
   false

@@ -46,7 +46,7 @@ spec fn has_clear_path(reply: [u8], rise: Int, station: Station) -> Bool {
       every to: Sample {
         if wire.spells_sample(reply[20 + 8 * at..28 + 8 * at], rise, from)
             and wire.spells_sample(reply[28 + 8 * at..36 + 8 * at], rise, to) {
-          not crossing.is_crossing(station.skyline, station.antenna.mount, from, to)
+          not crossing.move_crosses_spec(station.skyline, station.antenna.mount, from, to)
         }
       }
     }
@@ -90,7 +90,7 @@ proof fn paced_table_is_slow_enough(
 
 proof fn uncrossed_table_has_clear_path(reply: [u8], id: Int, table: Table, station: Station) {
   require wire.spells_table(reply, id, table)
-  claim crossing.has_crossing(station.skyline, station.antenna.mount, table.samples)
+  claim crossing.table_crosses_spec(station.skyline, station.antenna.mount, table.samples)
     or has_clear_path(reply, table.rise, station)
 }
 

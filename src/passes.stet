@@ -36,7 +36,7 @@ pub spec fn points_at(view: View, mount: Mount, sample: Sample) -> Bool {
 pub spec fn is_clear_at(view: View, skyline: Skyline, time: Int) -> Bool {
   0 <= time <= last_time
     and view.look(time) returns _
-    and skyline.is_below(view.look(time).bearing, view.look(time).elevation)
+    and skyline.is_clear_spec(view.look(time).bearing, view.look(time).elevation)
 }
 
 // True if the pass is what the station sees, and goes on until the satellite is hidden, unless it's
@@ -44,7 +44,8 @@ pub spec fn is_clear_at(view: View, skyline: Skyline, time: Int) -> Bool {
 pub spec fn Pass.is_seen(self, view: View, skyline: Skyline, last_set: Int) -> Bool {
   @set <= last_set
     and every sample in @samples {
-      points_at(view, true_mount, sample) and skyline.is_below(sample.azimuth, sample.elevation)
+      points_at(view, true_mount, sample)
+        and skyline.is_clear_spec(sample.azimuth, sample.elevation)
     }
     and if @is_cut_short {
       @set == min(@rise + 18 * 3_600, last_set)
@@ -54,7 +55,7 @@ pub spec fn Pass.is_seen(self, view: View, skyline: Skyline, last_set: Int) -> B
 }
 
 pub spec fn Pass.only_grazes(self, skyline: Skyline) -> Bool {
-  every sample in @samples { skyline.is_just_below(sample.azimuth, sample.elevation) }
+  every sample in @samples { skyline.is_grazed_spec(sample.azimuth, sample.elevation) }
 }
 
 // Looks at every second at which the satellite might be clear, so that it can't miss a glimpse
@@ -106,7 +107,8 @@ pub fn next_pass(
     invariant samples.size == time - rise
 
     invariant every sample in samples {
-      points_at(view, true_mount, sample) and skyline.is_below(sample.azimuth, sample.elevation)
+      points_at(view, true_mount, sample)
+        and skyline.is_clear_spec(sample.azimuth, sample.elevation)
     }
 
     look = view.look(time)

@@ -36,7 +36,7 @@ pub spec fn Table.is_in_order(self) -> Bool {
 
 // Everything that has to be true of a sample that's sent.
 pub spec fn is_safe(sample: Sample, orbit: Orbit, station: Station) -> Bool {
-  station.skyline.is_below(station.antenna.mount.bearing_at(sample.azimuth), sample.elevation)
+  station.skyline.is_clear_spec(station.antenna.mount.bearing_at(sample.azimuth), sample.elevation)
     and station.antenna.can_reach(sample)
     and orbit.is_within_age_limit(sample.time * 1_000_000)
 }
@@ -159,7 +159,10 @@ fn table_for(
   max_samples: Int,
 ) -> Table? {
   require max_samples >= 3
-  proved require every sample in pass.samples { skyline.is_below(sample.azimuth, sample.elevation) }
+  proved require every sample in pass.samples {
+    skyline.is_clear_spec(sample.azimuth, sample.elevation)
+  }
+
   claim if result is some(table) {
     table.rise == pass.rise
       and table.set == pass.set
@@ -177,7 +180,7 @@ fn table_for(
   }
 
   claim if result is some(table) {
-    table.crosses_skyline == crossing.has_crossing(skyline, antenna.mount, table.samples)
+    table.crosses_skyline == crossing.table_crosses_spec(skyline, antenna.mount, table.samples)
   }
 
   claim if result is none { antenna.is_longest_drive([], pass, origin) }
@@ -198,7 +201,7 @@ fn table_for(
     is_cut_short: pass.is_cut_short,
     is_partial: followed.size < pass.samples.size,
     is_outrun: followed.size < seconds_at_any_speed,
-    crosses_skyline: crossing.path_crosses(skyline, antenna.mount, samples),
+    crosses_skyline: crossing.table_crosses(skyline, antenna.mount, samples),
     samples,
   }
 }
@@ -237,7 +240,7 @@ pub fn plan(
   // A station is warned exactly when the path between these samples meets a hill.
   claim if result is :pass(table) {
     table.crosses_skyline
-      == crossing.has_crossing(station.skyline, station.antenna.mount, table.samples)
+      == crossing.table_crosses_spec(station.skyline, station.antenna.mount, table.samples)
   }
 
   // The table is for a pass that the station really sees, by more than rounding could account for,

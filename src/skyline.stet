@@ -52,16 +52,16 @@ pub spec fn is_over_slope(left: Point, right: Point, bearing: Int, elevation: In
   along >= width or elevation * width > left.elevation * (width - along) + right.elevation * along
 }
 
-pub spec fn Skyline.is_below(self, bearing: Int, elevation: Int) -> Bool {
+// True if the direction is above the hills. One that only touches the skyline isn't.
+pub spec fn Skyline.is_clear_spec(self, bearing: Int, elevation: Int) -> Bool {
   is_over_slope(@points[@points.size - 1], @points[0], bearing, elevation)
     and every i in 1..@points.size {
       is_over_slope(@points[i - 1], @points[i], bearing, elevation)
     }
 }
 
-// A direction that only touches the skyline isn't clear.
 pub fn Skyline.is_clear(self, bearing: Bearing, elevation: Elevation) -> Bool {
-  claim result == @is_below(bearing, elevation)
+  claim result == @is_clear_spec(bearing, elevation)
 
   // However the slopes are drawn, no surveyed point is aimed at, and open sky is never refused.
   claim if result {
@@ -79,17 +79,17 @@ pub fn Skyline.is_clear(self, bearing: Bearing, elevation: Elevation) -> Bool {
   (elevation - left.elevation) * (to - from) > (right.elevation - left.elevation) * (bearing - from)
 }
 
-// True if the direction would be hidden were it 0.01° lower, at its own bearing or 0.01° to one
-// side.
-pub spec fn Skyline.is_just_below(self, bearing: Int, elevation: Int) -> Bool {
+// True if the direction grazes the skyline: it would be hidden were it 0.01° lower, at its own
+// bearing or 0.01° to one side.
+pub spec fn Skyline.is_grazed_spec(self, bearing: Int, elevation: Int) -> Bool {
   any aside in -1..2 {
-    not @is_below((bearing + aside).floor_mod(full_turn), elevation - 1)
+    not @is_clear_spec((bearing + aside).floor_mod(full_turn), elevation - 1)
   }
 }
 
 pub fn Skyline.is_grazed(self, bearing: Bearing, elevation: Elevation) -> Bool {
-  proved require @is_below(bearing, elevation)
-  claim result == @is_just_below(bearing, elevation)
+  proved require @is_clear_spec(bearing, elevation)
+  claim result == @is_grazed_spec(bearing, elevation)
   claim never panics
 
   proof @hides_up_to_its_lowest()
@@ -99,7 +99,7 @@ pub fn Skyline.is_grazed(self, bearing: Bearing, elevation: Elevation) -> Bool {
 pub proof fn Skyline.hides_up_to_its_lowest(self) {
   claim every bearing: Bearing {
     every elevation: Elevation {
-      if @is_below(bearing, elevation) { elevation > @lowest }
+      if @is_clear_spec(bearing, elevation) { elevation > @lowest }
     }
   } by {
     prove @is_clear(bearing, elevation)

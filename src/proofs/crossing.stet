@@ -9,14 +9,18 @@ proof fn one_instant_is_enough(
   instant: Instant,
 ) {
   require faces_a_hill(skyline, mount, from, to, instant)
-  claim is_crossing(skyline, mount, from, to)
+  claim move_crosses_spec(skyline, mount, from, to)
 }
 
 proof fn crossing_reverses(skyline: Skyline, mount: Mount, from: Sample, to: Sample) {
-  claim if is_crossing(skyline, mount, from, to) { is_crossing(skyline, mount, to, from) }
+  claim if move_crosses_spec(skyline, mount, from, to) {
+    move_crosses_spec(skyline, mount, to, from)
+  }
 
   prove every instant: Instant {
-    if faces_a_hill(skyline, mount, from, to, instant) { is_crossing(skyline, mount, to, from) }
+    if faces_a_hill(skyline, mount, from, to, instant) {
+      move_crosses_spec(skyline, mount, to, from)
+    }
   } by {
     one_instant_is_enough(skyline, mount, to, from, Instant {
       done: instant.whole - instant.done,
@@ -26,7 +30,7 @@ proof fn crossing_reverses(skyline: Skyline, mount: Mount, from: Sample, to: Sam
 }
 
 proof fn direction_does_not_matter(skyline: Skyline, mount: Mount, from: Sample, to: Sample) {
-  claim is_crossing(skyline, mount, from, to) == is_crossing(skyline, mount, to, from)
+  claim move_crosses_spec(skyline, mount, from, to) == move_crosses_spec(skyline, mount, to, from)
 
   crossing_reverses(skyline, mount, from, to)
   crossing_reverses(skyline, mount, to, from)  // This gives the converse.
@@ -47,7 +51,7 @@ proof fn passing_under_is_facing(
     mount.offset + turn * full_turn + skyline.points[at].bearing,
     skyline.points[at].elevation,
   )
-  claim is_crossing(skyline, mount, from, to)
+  claim move_crosses_spec(skyline, mount, from, to)
 
   point = skyline.points[at]
   next = skyline.points[if at + 1 < skyline.points.size { at + 1 } else { 0 }]
@@ -77,8 +81,8 @@ proof fn passing_under_a_point_is_crossing(
   to: Sample,
   turn: Int,
 ) {
-  require passes_under_a_point(skyline, mount.offset + turn * full_turn, from, to)
-  claim is_crossing(skyline, mount, from, to)
+  require passes_under_a_point_spec(skyline, mount.offset + turn * full_turn, from, to)
+  claim move_crosses_spec(skyline, mount, from, to)
 
   north = mount.offset + turn * full_turn
   if skyline.points.find_where(
@@ -264,7 +268,9 @@ proof fn no_instant_faces_a_hill(
   to: Sample,
   instant: Instant,
 ) {
-  require from.azimuth <= to.azimuth, is_clear(skyline, mount, from), is_clear(skyline, mount, to)
+  require from.azimuth <= to.azimuth,
+    faces_open_sky(skyline, mount, from),
+    faces_open_sky(skyline, mount, to)
   require every point in skyline.points { clears_point(point, mount, from, to) }
   claim not faces_a_hill(skyline, mount, from, to, instant)
 
@@ -297,12 +303,14 @@ proof fn no_instant_faces_a_hill(
 }
 
 proof fn clearing_every_point_is_enough(skyline: Skyline, mount: Mount, from: Sample, to: Sample) {
-  require from.azimuth <= to.azimuth, is_clear(skyline, mount, from), is_clear(skyline, mount, to)
+  require from.azimuth <= to.azimuth,
+    faces_open_sky(skyline, mount, from),
+    faces_open_sky(skyline, mount, to)
   require every turn in -turns_each_way..turns_each_way {
-    not passes_under_a_point(skyline, mount.offset + turn * full_turn, from, to)
+    not passes_under_a_point_spec(skyline, mount.offset + turn * full_turn, from, to)
   }
 
-  claim not is_crossing(skyline, mount, from, to)
+  claim not move_crosses_spec(skyline, mount, from, to)
 
   prove every instant: Instant { not faces_a_hill(skyline, mount, from, to, instant) } by {
     no_instant_faces_a_hill(skyline, mount, from, to, instant)
