@@ -54,8 +54,19 @@ pub spec fn Pass.is_seen(self, view: View, skyline: Skyline, last_set: Int) -> B
     }
 }
 
-pub spec fn Pass.only_grazes(self, skyline: Skyline) -> Bool {
+pub spec fn Pass.only_grazes_spec(self, skyline: Skyline) -> Bool {
   every sample in @samples { skyline.is_grazed_spec(sample.azimuth, sample.elevation) }
+}
+
+// Rounding can split such a scrap off a real pass, which a station that asks once would then lose.
+pub fn Pass.only_grazes(self, skyline: Skyline) -> Bool {
+  proved require every sample in @samples {
+    skyline.is_clear_spec(sample.azimuth, sample.elevation)
+  }
+
+  claim result == @only_grazes_spec(skyline)
+
+  @samples.all(sample => skyline.is_grazed(sample.azimuth, sample.elevation))
 }
 
 // Looks at every second at which the satellite might be clear, so that it can't miss a glimpse

@@ -18,10 +18,10 @@ const search_seconds = 86_400
 pub data Table {
   rise: Time,
   set: Time,
-  is_cut_short: Bool,     // the satellite may still be up after `set`
-  is_partial: Bool,       // the antenna can't reach all of the pass
-  is_outrun: Bool,        // it would follow more seconds if it had no top speeds
-  crosses_skyline: Bool,  // it faces a hill on its way from some sample to the next
+  is_cut_short: Bool,     // flag 1: the satellite may still be up after `set`
+  is_partial: Bool,       // flag 2: the antenna can't reach all of the pass
+  is_outrun: Bool,        // flag 4: it would follow more seconds if it had no top speeds
+  crosses_skyline: Bool,  // flag 8: it faces a hill on its way from some sample to the next
   samples: List<Sample>,
 }
 
@@ -41,7 +41,8 @@ pub spec fn is_safe(sample: Sample, orbit: Orbit, station: Station) -> Bool {
     and orbit.is_within_age_limit(sample.time * 1_000_000)
 }
 
-// True if the table has the pass's times and flags, and is a thinning of the antenna's best drive.
+// True if the table has the pass's times, and is a thinning of the antenna's best drive, with flags
+// 1, 2 and 4 to match. Flag 8 depends on the skyline too, so it has claims of its own.
 pub spec fn Table.is_for(self, pass: Pass, antenna: Antenna, origin: Sample?) -> Bool {
   @rise == pass.rise
     and @set == pass.set
@@ -99,20 +100,28 @@ pub spec fn Table.spans_its_pass(self, view: View) -> Bool {
   }
 }
 
-// True if the satellite was clear for over 18 hours, until just before `time`.
-pub spec fn follows_a_long_pass(view: View, skyline: Skyline, time: Int) -> Bool {
-  every earlier in time - 18 * 3_600 - 1..time { is_clear_at(view, skyline, earlier) }
+// Returns the rise of a pass that was cut short after 18 hours, with its set just before `time`.
+spec fn rise_before_cut(time: Int) -> Int {
+  set = time - 1
+  set - 18 * 3_600
 }
 
-// True if a search from `asked` would begin a pass at `time`, were the satellite clear then. That's
-// where it comes out, unless the pass was under way, or follows on from one that was cut short.
+// True if the satellite was clear for all of such a pass.
+pub spec fn follows_a_long_pass(view: View, skyline: Skyline, time: Int) -> Bool {
+  every earlier in rise_before_cut(time)..time { is_clear_at(view, skyline, earlier) }
+}
+
+// True if `time` is when the search began, or a later second at which the satellite would come out.
+spec fn can_first_rise_at(view: View, skyline: Skyline, asked: Int, time: Int) -> Bool {
+  time == asked or (time > asked and not is_clear_at(view, skyline, time - 1))
+}
+
+// True if a search from `asked` would begin a pass at `time`, were the satellite clear then. The
+// pass may follow on from one that was cut short, though a day's search has room for only one cut.
 pub spec fn can_rise_at(view: View, skyline: Skyline, asked: Int, time: Int) -> Bool {
-  first_rise = time - 18 * 3_600 - 1
-  time == asked
-    or (time > asked and not is_clear_at(view, skyline, time - 1))
+  can_first_rise_at(view, skyline, asked, time)
     or (follows_a_long_pass(view, skyline, time)
-      and (first_rise == asked
-        or (first_rise > asked and not is_clear_at(view, skyline, first_rise - 1))))
+      and can_first_rise_at(view, skyline, asked, rise_before_cut(time)))
 }
 
 // True if `time` is in a pass that grazes at every second, from the rise to the set that would be
@@ -128,7 +137,7 @@ pub spec fn is_in_a_grazing_pass(
     pass.rise <= time <= pass.set
       and can_rise_at(view, skyline, asked, pass.rise)
       and pass.is_seen(view, skyline, min(orbit.expiry(), last_time))
-      and pass.only_grazes(skyline)
+      and pass.only_grazes_spec(skyline)
   }
 }
 
@@ -163,10 +172,9 @@ fn table_for(
     skyline.is_clear_spec(sample.azimuth, sample.elevation)
   }
 
+  claim if result is some(table) { table.is_for(pass, antenna, origin) }
   claim if result is some(table) {
-    table.rise == pass.rise
-      and table.set == pass.set
-      and table.is_in_order()
+    table.is_in_order()
       and table.samples.size <= max_samples
       and antenna.can_keep_up(origin, table.samples)
       and every sample in table.samples {
@@ -174,7 +182,6 @@ fn table_for(
       }
   }
 
-  claim if result is some(table) { table.is_for(pass, antenna, origin) }
   claim if result is some(table) and table.is_outrun {
     table.is_partial and antenna.speed is not none
   }
@@ -185,22 +192,22 @@ fn table_for(
 
   claim if result is none { antenna.is_longest_drive([], pass, origin) }
 
-  var followed = antenna.follow(pass)
-  spec track = followed
+  // An antenna with top speeds needs the best track too, since flag 4 compares its drive with that.
+  track = antenna.follow(pass)
   proof antenna.track_fits_its_pass(track, pass)
-  seconds_at_any_speed = followed.size
-  if antenna.speed is some(speed) { followed = antenna.pursue(pass, speed, origin) }
-  prove antenna.is_best_drive(followed, pass, origin)
-  if followed.is_empty() { return none }
+  seconds_at_any_speed = track.size
+  drive = if antenna.speed is some(speed) { antenna.pursue(pass, speed, origin) } else { track }
+  prove antenna.is_best_drive(drive, pass, origin)
+  if drive.is_empty() { return none }
 
-  samples = thinning.thin(followed, max_samples)
-  proof thinning_keeps_the_pace(antenna, origin, followed, samples)
+  samples = thinning.thin(drive, max_samples)
+  proof thinning_keeps_the_pace(antenna, origin, drive, samples)
   Table {
     rise: pass.rise,
     set: pass.set,
     is_cut_short: pass.is_cut_short,
-    is_partial: followed.size < pass.samples.size,
-    is_outrun: followed.size < seconds_at_any_speed,
+    is_partial: drive.size < pass.samples.size,
+    is_outrun: drive.size < seconds_at_any_speed,
     crosses_skyline: crossing.table_crosses(skyline, antenna.mount, samples),
     samples,
   }
@@ -249,7 +256,7 @@ pub fn plan(
   claim if result is :pass(table) {
     any pass: Pass {
       pass.is_seen(seen, station.skyline, min(orbit.expiry(), last_time))
-        and not pass.only_grazes(station.skyline)
+        and not pass.only_grazes_spec(station.skyline)
         and table.is_for(pass, station.antenna, parked)
     }
   }
@@ -314,18 +321,18 @@ pub fn plan(
         and has_no_chance(view, orbit, station, origin, time, pass.rise)
     }
 
-    // Rounding can split such scraps off a real pass, which a station that asks once would then
-    // lose.
-    if pass.samples.all(sample => station.skyline.is_grazed(sample.azimuth, sample.elevation)) {
+    from = pass.set + 1
+    if pass.only_grazes(station.skyline) {
       proof grazing_pass_is_no_chance(view, orbit, station.skyline, time, pass)
-    } else if table_for(pass, station.skyline, station.antenna, origin, max_samples)
-        is some(table) {
-      proof best_table_is_faithful(view, station.antenna, origin, pass, table)
-      return :pass(table)
-    } else {
-      proof pass_with_no_track_is_out_of_reach(view, station, origin, pass)
+      continue
     }
 
-    from = pass.set + 1
+    table = table_for(pass, station.skyline, station.antenna, origin, max_samples) else {
+      proof pass_with_no_drive_is_out_of_reach(view, station, origin, pass)
+      continue
+    }
+
+    proof best_table_is_faithful(view, station.antenna, origin, pass, table)
+    return :pass(table)
   }
 }

@@ -95,7 +95,7 @@ proof fn best_table_is_faithful(
   }
 }
 
-proof fn pass_with_no_track_is_out_of_reach(
+proof fn pass_with_no_drive_is_out_of_reach(
   view: View,
   station: Station,
   origin: Sample?,
@@ -125,7 +125,8 @@ proof fn grazing_pass_is_no_chance(
   asked: Int,
   pass: Pass,
 ) {
-  require pass.is_seen(view, skyline, min(orbit.expiry(), last_time)), pass.only_grazes(skyline)
+  require pass.is_seen(view, skyline, min(orbit.expiry(), last_time)),
+    pass.only_grazes_spec(skyline)
   claim if can_rise_at(view, skyline, asked, pass.rise) {
     every time in pass.rise..pass.set + 1 {
       is_in_a_grazing_pass(view, orbit, skyline, asked, time)
