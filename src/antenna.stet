@@ -16,7 +16,7 @@ part proofs/tracking, proofs/pursuit
 
 import json { Json }
 import ./mount { Mount, true_mount }
-import ./passes { Pass, max_pass_seconds }
+import ./passes { Pass, Sighting, max_pass_seconds }
 import ./speed { Speed }
 import ./units {
   Azimuth, Bearing, Elevation, Sample, Time, WrittenAngle, full_turn, half_turn, is_in_time_order,
@@ -54,14 +54,14 @@ pub spec fn Antenna.can_tilt_to(self, elevation: Int) -> Bool {
   @min_elevation <= elevation <= @max_elevation
 }
 
-// Returns the least and the most that the bearing can have gone clockwise, from the first sample to
-// this one. They differ if it has made an exact half turn, which could have gone either way.
-pub spec fn turned_by(samples: [Sample], at: Int) -> (Int, Int) {
+// Returns the least and the most that the bearing can have gone clockwise, from the first sighting
+// to this one. They differ if it has made an exact half turn, which could have gone either way.
+pub spec fn turned_by(sightings: [Sighting], at: Int) -> (Int, Int) {
   decreases max(at, 0)
 
-  if not 0 < at < samples.size { return (0, 0) }
-  (least, most) = turned_by(samples, at - 1)
-  change = samples[at].azimuth - samples[at - 1].azimuth
+  if not 0 < at < sightings.size { return (0, 0) }
+  (least, most) = turned_by(sightings, at - 1)
+  change = sightings[at].bearing - sightings[at - 1].bearing
   (
     least + (half_turn + change).floor_mod(full_turn) - half_turn,
     most - (half_turn - change).floor_mod(full_turn) + half_turn,
@@ -71,8 +71,8 @@ pub spec fn turned_by(samples: [Sample], at: Int) -> (Int, Int) {
 // True unless the antenna would be unwinding: going over half a turn, and further that way than the
 // satellite went.
 pub spec fn is_fair_swing(from: Sample, to: Sample, pass: Pass) -> Bool {
-  before = turned_by(pass.samples, from.time - pass.rise)
-  after = turned_by(pass.samples, to.time - pass.rise)
+  before = turned_by(pass.sightings, from.time - pass.rise)
+  after = turned_by(pass.sightings, to.time - pass.rise)
   min(-half_turn, after.0 - before.0)
     <= to.azimuth - from.azimuth
     <= max(half_turn, after.1 - before.1)
@@ -82,7 +82,7 @@ pub spec fn Antenna.is_track(self, track: [Sample], pass: Pass) -> Bool {
   is_in_time_order(track)
     and every sample in track { @can_reach(sample) and pass.is_aimed_at_by(@mount, sample) }
     and every at in 1..track.size {
-      is_fair_swing(track[at - 1], track[at], pass) and every skipped in pass.samples {
+      is_fair_swing(track[at - 1], track[at], pass) and every skipped in pass.sightings {
         if track[at - 1].time < skipped.time < track[at].time {
           not @can_tilt_to(skipped.elevation)
         }
@@ -113,10 +113,10 @@ pub spec fn Antenna.is_best_track(self, track: [Sample], pass: Pass) -> Bool {
 // True if these azimuths face the satellite at each second of the pass, whatever its elevation,
 // without meeting a stop or unwinding.
 pub spec fn Antenna.can_turn_along(self, azimuths: [Int], pass: Pass) -> Bool {
-  azimuths.size == pass.samples.size
+  azimuths.size == pass.sightings.size
     and every at, azimuth in azimuths {
       @min_azimuth <= azimuth <= @max_azimuth
-        and @mount.bearing_at(azimuth) == pass.samples[at].azimuth
+        and @mount.bearing_at(azimuth) == pass.sightings[at].bearing
     }
     and every at in 1..azimuths.size { (azimuths[at] - azimuths[at - 1]).abs() <= half_turn }
 }
@@ -125,9 +125,9 @@ pub spec fn Antenna.can_turn_along(self, azimuths: [Int], pass: Pass) -> Bool {
 pub spec fn Antenna.loses_nothing_to_the_cable(self, track: [Sample], pass: Pass) -> Bool {
   every azimuths: List<Int> {
     if @can_turn_along(azimuths, pass) {
-      every sample in pass.samples {
-        if @can_tilt_to(sample.elevation) {
-          any kept in track { kept.time == sample.time }
+      every sighting in pass.sightings {
+        if @can_tilt_to(sighting.elevation) {
+          any kept in track { kept.time == sighting.time }
         }
       }
     }
@@ -178,7 +178,7 @@ pub spec fn Antenna.is_drive(self, drive: [Sample], pass: Pass, origin: Sample?)
   is_in_time_order(drive)
     and every sample in drive { @can_reach(sample) and pass.is_aimed_at_by(@mount, sample) }
     and @can_keep_up(origin, drive)
-    and (drive.size < pass.samples.size or @is_track(drive, pass))
+    and (drive.size < pass.sightings.size or @is_track(drive, pass))
 }
 
 // True if no track that the antenna could keep up with has more seconds.

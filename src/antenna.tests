@@ -5,8 +5,8 @@ import ./sky { View }
 
 // Returns the azimuths by which an antenna with this range follows these bearings, all in degrees.
 fn follow_bearings(range: (Int, Int), bearings: [Int]) -> List<Int> {
-  samples = bearings.map(bearing => Sample { time: 0, azimuth: bearing * 100, elevation: 0 })
-  limits(range).best_run(waypoints_of(samples, true_mount)).map(sample => sample.azimuth / 100)
+  sightings = bearings.map(bearing => Sighting { time: 0, bearing: bearing * 100, elevation: 0 })
+  limits(range).best_run(waypoints_of(sightings, true_mount)).map(sample => sample.azimuth / 100)
 }
 
 test "the starting turn leaves room for the whole pass" {
@@ -48,8 +48,8 @@ test "exactly half a turn is made whichever way leaves room for the rest" {
 
 // The same, if the satellite is too high at all but the first and the last.
 fn follow_across(range: (Int, Int), bearings: [Int]) -> List<Int> {
-  samples = bearings.map(bearing => Sample { time: 0, azimuth: bearing * 100, elevation: 0 })
-  points = waypoints_of(samples, true_mount)
+  sightings = bearings.map(bearing => Sighting { time: 0, bearing: bearing * 100, elevation: 0 })
+  points = waypoints_of(sightings, true_mount)
   limits(range).best_run([points[0], points[points.size - 1]]).map(sample => sample.azimuth / 100)
 }
 
@@ -108,31 +108,33 @@ fn high_pass() -> Pass {
   var from = new_year
   loop {
     pass = passes.next_pass(view, hills([(0, 0)]), from, end, end) else panic("there's a high pass")
-    if pass.samples.any(sample => sample.elevation > 6_500) { return pass }
+    if pass.sightings.any(sighting => sighting.elevation > 6_500) { return pass }
     from = pass.set + 1
   }
 }
 
 test "only the seconds that are too high or too low are left out" {
   pass = high_pass()
-  expect limits((-360, 360)).follow(pass).size == pass.samples.size
+  expect limits((-360, 360)).follow(pass).size == pass.sightings.size
   expect limits((-360, 360), (10, 60)).follow(pass).map(sample => sample.time)
-    == pass.samples.filter(sample => 1_000 <= sample.elevation <= 6_000).map(sample => sample.time)
+    == pass.sightings
+      .filter(sighting => 1_000 <= sighting.elevation <= 6_000)
+      .map(sighting => sighting.time)
   expect limits((-360, 360), (-10, 0)).follow(pass).is_empty()
 }
 
 // The rest of these tests are about antennas with top speeds. Their angles are in whole degrees.
 
-// Makes a sample for each second, from its bearing and its elevation.
-fn path_of(angles: [(Int, Int)]) -> List<Sample> {
-  List.filled_by(angles.size, time => Sample {
+// Makes a sighting for each second, from its bearing and its elevation.
+fn path_of(angles: [(Int, Int)]) -> List<Sighting> {
+  List.filled_by(angles.size, time => Sighting {
     time,
-    azimuth: angles[time].0 * 100,
+    bearing: angles[time].0 * 100,
     elevation: angles[time].1 * 100,
   })
 }
 
-fn pursue_path(antenna: Antenna, speed: Speed, origin: Sample?, path: [Sample]) -> List<Sample> {
+fn pursue_path(antenna: Antenna, speed: Speed, origin: Sample?, path: [Sighting]) -> List<Sample> {
   points = waypoints_of(path, antenna.mount)
     .filter(point => antenna.min_elevation <= point.elevation <= antenna.max_elevation)
   antenna.best_pursuit(speed, origin, points)
@@ -194,7 +196,7 @@ test "forks that are as good are settled by the shorter swing, and then anticloc
 
   path = path_of([(30, 0), (130, 90), (230, 0)])
   speed = Speed { azimuth: 36_000, elevation: 36_000 }
-  origin = path[0]
+  origin = Sample { time: 0, azimuth: 30_00, elevation: 0 }
   expect pursue_path(limits((-180, 280), (0, 80)), speed, origin, path).last()?.azimuth == -130_00
 }
 
@@ -215,10 +217,10 @@ fn model_is_in_time(speed: Speed, from: Sample, to: Sample) -> Bool {
 }
 
 // The antenna may swing up to half a turn, or as far round as the satellite went.
-fn model_can_swing(path: [Sample], from: Sample, to: Sample) -> Bool {
+fn model_can_swing(path: [Sighting], from: Sample, to: Sample) -> Bool {
   var least = 0, most = 0
   for time in from.time..to.time {
-    step = (path[time + 1].azimuth - path[time].azimuth).floor_mod(36_000)
+    step = (path[time + 1].bearing - path[time].bearing).floor_mod(36_000)
     least += if step >= 18_000 { step - 36_000 } else { step }
     most += if step > 18_000 { step - 36_000 } else { step }
   }
@@ -227,14 +229,14 @@ fn model_can_swing(path: [Sample], from: Sample, to: Sample) -> Bool {
   swing.abs() <= 18_000 or 0 < swing <= most or least <= swing < 0
 }
 
-fn on_each_turn(antenna: Antenna, sample: Sample) -> List<Sample> {
+fn on_each_turn(antenna: Antenna, second: Sighting) -> List<Sample> {
   [-4, -3, -2, -1, 0, 1, 2, 3]
-    .map(turns => sample.azimuth + turns * 36_000 + antenna.mount.offset)
+    .map(turns => second.bearing + turns * 36_000 + antenna.mount.offset)
     .filter(azimuth => antenna.min_azimuth <= azimuth <= antenna.max_azimuth)
-    .map(azimuth => Sample { ..sample, azimuth })
+    .map(azimuth => Sample { time: second.time, azimuth, elevation: second.elevation })
 }
 
-fn model_ways(antenna: Antenna, path: [Sample]) -> List<List<Sample>> {
+fn model_ways(antenna: Antenna, path: [Sighting]) -> List<List<Sample>> {
   var ways = List<List<Sample>>(), open = List<List<Sample>>()
   for second in path {
     if not antenna.min_elevation <= second.elevation <= antenna.max_elevation { continue }

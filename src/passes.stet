@@ -1,29 +1,31 @@
 // Finds when a satellite is clear of a station's skyline.
-import ./mount { Mount, true_mount }
+import ./mount { Mount }
 import ./sky { View }
 import ./skyline { Skyline }
-import ./units { Sample, Time, full_turn, last_time }
+import ./units { Bearing, Elevation, Sample, Time, last_time }
 
 // Some satellites never set. The station asks again for the rest of a longer pass.
 pub const max_pass_seconds = 64_800
+
+// Where the satellite is at one second, from true north. A Sample is what an antenna's axes read
+// when it faces there.
+pub data Sighting { time: Time, bearing: Bearing, elevation: Elevation }
 
 // An unbroken run of whole seconds at which the satellite is clear of the skyline.
 pub type Pass {
   pub readonly rise: Time,
   pub readonly set: Time,
-  pub readonly samples: List<Sample>,  // one for each second, with its bearing as the azimuth
-  pub readonly is_cut_short: Bool,     // true if it wasn't seen to set
+  pub readonly sightings: List<Sighting>,  // one for each second
+  pub readonly is_cut_short: Bool,         // true if it wasn't seen to set
 }
-  claim @rise <= @set <= @rise + max_pass_seconds and @samples.size == @set - @rise + 1
-  claim every at, sample in @samples {
-    sample.time == @rise + at and 0 <= sample.azimuth < full_turn
-  }
+  claim @rise <= @set <= @rise + max_pass_seconds and @sightings.size == @set - @rise + 1
+  claim every at, sighting in @sightings { sighting.time == @rise + at }
 
 // True if the sample points where the satellite is at its time, on any turn of the cable.
 pub spec fn Pass.is_aimed_at_by(self, mount: Mount, sample: Sample) -> Bool {
   @rise <= sample.time <= @set
-    and sample.elevation == @samples[sample.time - @rise].elevation
-    and mount.bearing_at(sample.azimuth) == @samples[sample.time - @rise].azimuth
+    and sample.elevation == @sightings[sample.time - @rise].elevation
+    and mount.bearing_at(sample.azimuth) == @sightings[sample.time - @rise].bearing
 }
 
 // True if the sample points where the view has the satellite at its time, on any turn of the cable.
@@ -31,6 +33,13 @@ pub spec fn points_at(view: View, mount: Mount, sample: Sample) -> Bool {
   view.look(sample.time) returns _
     and mount.bearing_at(sample.azimuth) == view.look(sample.time).bearing
     and sample.elevation == view.look(sample.time).elevation
+}
+
+// True if the view has the satellite there at that time.
+pub spec fn Sighting.is_in(self, view: View) -> Bool {
+  view.look(@time) returns _
+    and @bearing == view.look(@time).bearing
+    and @elevation == view.look(@time).elevation
 }
 
 pub spec fn is_clear_at(view: View, skyline: Skyline, time: Int) -> Bool {
@@ -43,9 +52,8 @@ pub spec fn is_clear_at(view: View, skyline: Skyline, time: Int) -> Bool {
 // cut short after 18 hours or at `last_set`.
 pub spec fn Pass.is_seen(self, view: View, skyline: Skyline, last_set: Int) -> Bool {
   @set <= last_set
-    and every sample in @samples {
-      points_at(view, true_mount, sample)
-        and skyline.is_clear_spec(sample.azimuth, sample.elevation)
+    and every sighting in @sightings {
+      sighting.is_in(view) and skyline.is_clear_spec(sighting.bearing, sighting.elevation)
     }
     and if @is_cut_short {
       @set == min(@rise + 18 * 3_600, last_set)
@@ -55,18 +63,18 @@ pub spec fn Pass.is_seen(self, view: View, skyline: Skyline, last_set: Int) -> B
 }
 
 pub spec fn Pass.only_grazes_spec(self, skyline: Skyline) -> Bool {
-  every sample in @samples { skyline.is_grazed_spec(sample.azimuth, sample.elevation) }
+  every sighting in @sightings { skyline.is_grazed_spec(sighting.bearing, sighting.elevation) }
 }
 
 // Rounding can split such a scrap off a real pass, which a station that asks once would then lose.
 pub fn Pass.only_grazes(self, skyline: Skyline) -> Bool {
-  proved require every sample in @samples {
-    skyline.is_clear_spec(sample.azimuth, sample.elevation)
+  proved require every sighting in @sightings {
+    skyline.is_clear_spec(sighting.bearing, sighting.elevation)
   }
 
   claim result == @only_grazes_spec(skyline)
 
-  @samples.all(sample => skyline.is_grazed(sample.azimuth, sample.elevation))
+  @sightings.all(sighting => skyline.is_grazed(sighting.bearing, sighting.elevation))
 }
 
 // Looks at every second at which the satellite might be clear, so that it can't miss a glimpse
@@ -113,22 +121,21 @@ pub fn next_pass(
 
   rise = try first_clear_time(view, skyline, from, last_rise)
   end = min(rise + max_pass_seconds, last_set)
-  var samples = List<Sample>()
+  var sightings = List<Sighting>()
   for time in rise..end + 1 {
-    invariant samples.size == time - rise
+    invariant sightings.size == time - rise
 
-    invariant every sample in samples {
-      points_at(view, true_mount, sample)
-        and skyline.is_clear_spec(sample.azimuth, sample.elevation)
+    invariant every sighting in sightings {
+      sighting.is_in(view) and skyline.is_clear_spec(sighting.bearing, sighting.elevation)
     }
 
     look = view.look(time)
     if not skyline.is_clear(look.bearing, look.elevation) {
-      return Pass { rise, set: time - 1, samples, is_cut_short: false }
+      return Pass { rise, set: time - 1, sightings, is_cut_short: false }
     }
 
-    samples.push(Sample { time, azimuth: look.bearing, elevation: look.elevation })
+    sightings.push(Sighting { time, bearing: look.bearing, elevation: look.elevation })
   }
 
-  Pass { rise, set: end, samples, is_cut_short: true }
+  Pass { rise, set: end, sightings, is_cut_short: true }
 }

@@ -4,9 +4,9 @@ part proofs/planning
 import ./antenna { Antenna }
 import ./catalog { Station }
 import ./crossing
-import ./mount { Mount, true_mount }
+import ./mount { Mount }
 import ./orbit { Orbit }
-import ./passes { Pass, is_clear_at, max_pass_seconds, points_at }
+import ./passes { Pass, Sighting, is_clear_at, max_pass_seconds, points_at }
 import ./sky { View }
 import ./skyline { Skyline }
 import ./thinning
@@ -49,7 +49,7 @@ pub spec fn Table.is_for(self, pass: Pass, antenna: Antenna, origin: Sample?) ->
     and @is_cut_short == pass.is_cut_short
     and any drive: List<Sample> {
       antenna.is_best_drive(drive, pass, origin)
-        and @is_partial == (drive.size < pass.samples.size)
+        and @is_partial == (drive.size < pass.sightings.size)
         and thinning.keeps_first_highest_and_last(@samples, drive)
         and (every sample in @samples { drive.has(sample) })
         and any track: List<Sample> {
@@ -92,10 +92,8 @@ pub spec fn can_follow_whole(
 // True if the samples begin at the rise, end at the set, and include the satellite's highest point.
 pub spec fn Table.spans_its_pass(self, view: View) -> Bool {
   @samples.first()?.time == @rise and @samples.last()?.time == @set and any peak in @samples {
-    every other: Sample {
-      if @rise <= other.time <= @set and points_at(view, true_mount, other) {
-        other.elevation <= peak.elevation
-      }
+    every other: Sighting {
+      if @rise <= other.time <= @set and other.is_in(view) { other.elevation <= peak.elevation }
     }
   }
 }
@@ -168,8 +166,8 @@ fn table_for(
   max_samples: Int,
 ) -> Table? {
   require max_samples >= 3
-  proved require every sample in pass.samples {
-    skyline.is_clear_spec(sample.azimuth, sample.elevation)
+  proved require every sighting in pass.sightings {
+    skyline.is_clear_spec(sighting.bearing, sighting.elevation)
   }
 
   claim if result is some(table) { table.is_for(pass, antenna, origin) }
@@ -206,7 +204,7 @@ fn table_for(
     rise: pass.rise,
     set: pass.set,
     is_cut_short: pass.is_cut_short,
-    is_partial: drive.size < pass.samples.size,
+    is_partial: drive.size < pass.sightings.size,
     is_outrun: drive.size < seconds_at_any_speed,
     crosses_skyline: crossing.table_crosses(skyline, antenna.mount, samples),
     samples,

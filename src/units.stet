@@ -33,6 +33,7 @@ pub const max_turns = 3
 // the cable.
 pub type Azimuth = Int where -max_turns * full_turn <= it <= max_turns * full_turn
 
+// What an antenna's axes are to read at one second.
 pub data Sample { time: Time, azimuth: Azimuth, elevation: Elevation }
 
 // Where a station says that its antenna's axes are. They may be stowed outside its limits.

@@ -24,23 +24,22 @@ fn shorter_swing(from: Bearing, to: Bearing) -> Int {
   }
 }
 
-fn waypoints_of(samples: [Sample], mount: Mount) -> List<Waypoint> {
-  require samples.size <= max_pass_seconds + 1
-  proved require are_bearings(samples)
-  claim result.size == samples.size
-    and every at, point in result { point.is_for(samples, mount, at) }
+fn waypoints_of(sightings: [Sighting], mount: Mount) -> List<Waypoint> {
+  require sightings.size <= max_pass_seconds + 1
+  claim result.size == sightings.size
+    and every at, point in result { point.is_for(sightings, mount, at) }
 
   var points = List<Waypoint>(), least_turned = 0, most_turned = 0
-  points.reserve(samples.size)
-  for at, sample in samples {
-    invariant (least_turned, most_turned) == turned_by(samples, at - 1)
+  points.reserve(sightings.size)
+  for at, sighting in sightings {
+    invariant (least_turned, most_turned) == turned_by(sightings, at - 1)
     invariant -max(at - 1, 0) * half_turn
       <= least_turned
       <= most_turned
       <= max(at - 1, 0) * half_turn
 
-    Sample { time, azimuth: bearing, elevation } = sample
-    swing = if at == 0 { 0 } else { shorter_swing(samples[at - 1].azimuth, bearing) }
+    Sighting { time, bearing, elevation } = sighting
+    swing = if at == 0 { 0 } else { shorter_swing(sightings[at - 1].bearing, bearing) }
     least_turned += swing
     most_turned += if swing == -half_turn { half_turn } else { swing }
     points.push(Waypoint {
@@ -58,7 +57,7 @@ fn waypoints_of(samples: [Sample], mount: Mount) -> List<Waypoint> {
 fn Antenna.within_elevation(self, pass: Pass) -> List<Waypoint> {
   claim @is_within_elevation(result, pass)
 
-  waypoints_of(pass.samples, @mount)
+  waypoints_of(pass.sightings, @mount)
     .filter(point => @min_elevation <= point.elevation <= @max_elevation)
 }
 

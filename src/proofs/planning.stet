@@ -10,15 +10,15 @@ proof fn times_spread_out(samples: [Sample], from: Int, to: Int) {
 }
 
 proof fn full_track_has_every_second(antenna: Antenna, track: [Sample], pass: Pass) {
-  require antenna.is_track(track, pass), track.size >= pass.samples.size
-  claim track.size == pass.samples.size
+  require antenna.is_track(track, pass), track.size >= pass.sightings.size
+  claim track.size == pass.sightings.size
   claim every at, sample in track { sample.time == pass.rise + at }
 
   times_spread_out(track, 0, track.size - 1)
 }
 
 proof fn aiming_at_the_pass_is_pointing(view: View, mount: Mount, pass: Pass) {
-  require every sample in pass.samples { points_at(view, true_mount, sample) }
+  require every sighting in pass.sightings { sighting.is_in(view) }
   claim every sample: Sample {
     pass.is_aimed_at_by(mount, sample)
       == (pass.rise <= sample.time <= pass.set and points_at(view, mount, sample))
@@ -32,12 +32,12 @@ proof fn longest_drive_is_whole_if_any_is(
   pass: Pass,
   drive: List<Sample>,
 ) {
-  require every sample in pass.samples { points_at(view, true_mount, sample) }
+  require every sighting in pass.sightings { sighting.is_in(view) }
   require antenna.is_longest_drive(drive, pass, origin)
-  claim (drive.size >= pass.samples.size)
+  claim (drive.size >= pass.sightings.size)
     == can_follow_whole(view, antenna, origin, pass.rise, pass.set)
 
-  if drive.size >= pass.samples.size { full_track_has_every_second(antenna, drive, pass) }
+  if drive.size >= pass.sightings.size { full_track_has_every_second(antenna, drive, pass) }
 }
 
 proof fn thinned_full_track_spans_the_pass(
@@ -47,15 +47,15 @@ proof fn thinned_full_track_spans_the_pass(
   track: [Sample],
   table: Table,
 ) {
-  require every sample in pass.samples { points_at(view, true_mount, sample) }
-  require antenna.is_track(track, pass), track.size >= pass.samples.size
+  require every sighting in pass.sightings { sighting.is_in(view) }
+  require antenna.is_track(track, pass), track.size >= pass.sightings.size
   require table.rise == pass.rise, table.set == pass.set
   require thinning.keeps_first_highest_and_last(table.samples, track)
   claim table.spans_its_pass(view)
 
   full_track_has_every_second(antenna, track, pass)
-  prove every other: Sample {
-    if pass.rise <= other.time <= pass.set and points_at(view, true_mount, other) {
+  prove every other: Sighting {
+    if pass.rise <= other.time <= pass.set and other.is_in(view) {
       other.elevation == track[other.time - pass.rise].elevation
     }
   }
@@ -68,7 +68,7 @@ proof fn best_table_is_faithful(
   pass: Pass,
   table: Table,
 ) {
-  require every sample in pass.samples { points_at(view, true_mount, sample) }
+  require every sighting in pass.sightings { sighting.is_in(view) }
   require table.is_for(pass, antenna, origin)
   claim every sample in table.samples { points_at(view, antenna.mount, sample) }
   claim table.is_partial == not can_follow_whole(view, antenna, origin, table.rise, table.set)
@@ -77,7 +77,7 @@ proof fn best_table_is_faithful(
   aiming_at_the_pass_is_pointing(view, antenna.mount, pass)
   prove every drive: List<Sample> {
     if antenna.is_longest_drive(drive, pass, origin) {
-      (drive.size >= pass.samples.size)
+      (drive.size >= pass.sightings.size)
         == can_follow_whole(view, antenna, origin, pass.rise, pass.set)
     }
   } by {
@@ -86,7 +86,7 @@ proof fn best_table_is_faithful(
 
   prove every drive: List<Sample> {
     if antenna.is_longest_drive(drive, pass, origin)
-        and drive.size >= pass.samples.size
+        and drive.size >= pass.sightings.size
         and thinning.keeps_first_highest_and_last(table.samples, drive) {
       table.spans_its_pass(view)
     }
@@ -101,7 +101,7 @@ proof fn pass_with_no_drive_is_out_of_reach(
   origin: Sample?,
   pass: Pass,
 ) {
-  require every sample in pass.samples { points_at(view, true_mount, sample) }
+  require every sighting in pass.sightings { sighting.is_in(view) }
   require station.antenna.is_longest_drive([], pass, origin)
   claim every sample: Sample {
     if pass.rise <= sample.time <= pass.set and points_at(view, station.antenna.mount, sample) {
@@ -168,6 +168,6 @@ proof fn thinning_keeps_the_pace(
 proof fn pass_is_clear_throughout(view: View, skyline: Skyline, pass: Pass, last_set: Int) {
   require pass.is_seen(view, skyline, last_set)
   claim every time in pass.rise..pass.set + 1 { is_clear_at(view, skyline, time) } by {
-    prove points_at(view, true_mount, pass.samples[time - pass.rise])
+    prove pass.sightings[time - pass.rise].is_in(view)
   }
 }

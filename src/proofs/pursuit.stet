@@ -532,7 +532,7 @@ proof fn a_way_in_time_is_taken_whole(speed: Speed, way: [Sample]) {
 
 pub proof fn Antenna.track_fits_its_pass(self, track: [Sample], pass: Pass) {
   require @is_track(track, pass)
-  claim track.size <= pass.samples.size
+  claim track.size <= pass.sightings.size
 
   prove every at in 0..track.size { track[at].time >= pass.rise + at }
 }

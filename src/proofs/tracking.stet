@@ -1,15 +1,11 @@
 // Why the search in antenna/tracking.stet finds the best track.
 part of antenna
 
-spec fn are_bearings(samples: [Sample]) -> Bool {
-  every sample in samples { 0 <= sample.azimuth < full_turn }
-}
-
-spec fn Waypoint.is_for(self, samples: [Sample], mount: Mount, at: Int) -> Bool {
-  0 <= at < samples.size
+spec fn Waypoint.is_for(self, sightings: [Sighting], mount: Mount, at: Int) -> Bool {
+  0 <= at < sightings.size
     and (@time, mount.bearing_at(@bearing), @elevation)
-      == (samples[at].time, samples[at].azimuth, samples[at].elevation)
-    and (@least_turned, @most_turned) == turned_by(samples, at)
+      == (sightings[at].time, sightings[at].bearing, sightings[at].elevation)
+    and (@least_turned, @most_turned) == turned_by(sightings, at)
 }
 
 spec fn Waypoint.can_swing(self, to: Waypoint, swing: Int) -> Bool {
@@ -196,11 +192,11 @@ spec fn Antenna.is_within_elevation(self, points: [Waypoint], pass: Pass) -> Boo
     every i in 0..j { points[i].time < points[j].time }
   })
     and every point in points {
-      @can_tilt_to(point.elevation) and point.is_for(pass.samples, @mount, point.time - pass.rise)
+      @can_tilt_to(point.elevation) and point.is_for(pass.sightings, @mount, point.time - pass.rise)
     }
-    and every sample in pass.samples {
-      if @can_tilt_to(sample.elevation) {
-        any point in points { point.time == sample.time }
+    and every sighting in pass.sightings {
+      if @can_tilt_to(sighting.elevation) {
+        any point in points { point.time == sighting.time }
       }
     }
 }
@@ -232,9 +228,9 @@ proof fn turning_along_keeps_pace(
 ) {
   require antenna.can_turn_along(azimuths, pass), 0 <= from <= to < azimuths.size
   decreases to
-  claim turned_by(pass.samples, to).0 - turned_by(pass.samples, from).0
+  claim turned_by(pass.sightings, to).0 - turned_by(pass.sightings, from).0
     <= azimuths[to] - azimuths[from]
-    <= turned_by(pass.samples, to).1 - turned_by(pass.samples, from).1
+    <= turned_by(pass.sightings, to).1 - turned_by(pass.sightings, from).1
 
   if to > from {
     turning_along_keeps_pace(antenna, azimuths, pass, from, to - 1)
