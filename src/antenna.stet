@@ -19,7 +19,7 @@ import ./mount { Mount, true_mount }
 import ./passes { Pass, Sighting, max_pass_seconds }
 import ./speed { Speed }
 import ./units {
-  Azimuth, Bearing, Elevation, Sample, Time, WrittenAngle, full_turn, half_turn, is_in_time_order,
+  Azimuth, Bearing, Elevation, Sample, Time, WrittenNumber, full_turn, half_turn, is_in_time_order,
   max_turns,
 }
 

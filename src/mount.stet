@@ -1,6 +1,6 @@
 // How an antenna's mount is turned from true north.
 import json { RawJson }
-import ./units { Bearing, WrittenAngle, full_turn, half_turn, read_hundredths }
+import ./units { Bearing, WrittenNumber, full_turn, half_turn, read_hundredths }
 
 // In hundredths of a degree.
 pub type Offset = Int where -half_turn <= it <= half_turn
@@ -11,7 +11,7 @@ pub data Mount { offset: Offset }
 pub const true_mount: Mount = Mount { offset: 0 }
 
 pub Mount is StandIn {
-  fn stand_in(self) -> RawJson { json.encode_raw(WrittenAngle.units(@offset)) }
+  fn stand_in(self) -> RawJson { json.encode_raw(WrittenNumber.units(@offset)) }
 
   rejection = "must be a number from -180 to 180, with at most two decimals"
 

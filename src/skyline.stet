@@ -1,5 +1,5 @@
 // The outline of the hills around a station.
-import ./units { Bearing, Elevation, WrittenAngle, full_turn }
+import ./units { Bearing, Elevation, WrittenNumber, full_turn }
 
 pub data Point { bearing: Bearing, elevation: Elevation }
 
@@ -25,14 +25,15 @@ pub fn Skyline.of(take points: List<Point>) -> Skyline? {
   Skyline { points, lowest }
 }
 
+// The angles aren't read by `read_hundredths`, because they may be in quotes.
 pub Skyline is StandIn {
-  fn stand_in(self) -> List<(WrittenAngle, WrittenAngle)> {
-    @points.map(point => (WrittenAngle.units(point.bearing), WrittenAngle.units(point.elevation)))
+  fn stand_in(self) -> List<(WrittenNumber, WrittenNumber)> {
+    @points.map(point => (WrittenNumber.units(point.bearing), WrittenNumber.units(point.elevation)))
   }
 
   rejection = "must have pairs of an azimuth, rising from 0 to 359.99, and an elevation, -90 to 90"
 
-  fn from_stand_in(take pairs: List<(WrittenAngle, WrittenAngle)>) -> Skyline? {
+  fn from_stand_in(take pairs: List<(WrittenNumber, WrittenNumber)>) -> Skyline? {
     var points = List<Point>()
     for (azimuth, elevation) in pairs {
       points.push(Point {

@@ -1,6 +1,6 @@
 // How fast an antenna can turn, and so which moves it can make in time.
 import json { RawJson }
-import ./units { Sample, WrittenAngle, full_turn, read_hundredths }
+import ./units { Sample, WrittenNumber, full_turn, read_hundredths }
 
 // In hundredths of a degree a second.
 pub type Rate = Int where 10 <= it <= full_turn
@@ -15,8 +15,8 @@ fn read_rate(written: RawJson) -> Rate? { Rate.of(try read_hundredths(written)) 
 pub Speed is StandIn {
   fn stand_in(self) -> WrittenSpeed {
     WrittenSpeed {
-      azimuth: json.encode_raw(WrittenAngle.units(@azimuth)),
-      elevation: json.encode_raw(WrittenAngle.units(@elevation)),
+      azimuth: json.encode_raw(WrittenNumber.units(@azimuth)),
+      elevation: json.encode_raw(WrittenNumber.units(@elevation)),
     }
   }
 

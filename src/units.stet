@@ -17,13 +17,15 @@ pub type Bearing = Int where 0 <= it < full_turn
 // Up from the level horizon.
 pub type Elevation = Int where -quarter_turn <= it <= quarter_turn
 
-// An angle as the operator writes it, in degrees. Its `units` are hundredths.
-pub type WrittenAngle = Decimal(2)
+// An angle or a speed as the operator writes it, in degrees or degrees a second. Its `units` are
+// hundredths. A field of this type may also be in quotes, as "3" is. Skylines and rotation limits
+// are read that way, and have to stay so, since a stations file may quote them.
+pub type WrittenNumber = Decimal(2)
 
-// Reads a number as hundredths. A Decimal by itself would also be read from a string, such as "3".
+// Reads a speed or an offset as hundredths. It refuses a number that's in quotes.
 pub fn read_hundredths(written: RawJson) -> Int? {
   if written.text().starts_with(`"`) { return none }
-  (try json.try_decode<WrittenAngle>(written.text())).units
+  (try json.try_decode<WrittenNumber>(written.text())).units
 }
 
 // How far a cable can be wound, each way from the axis's zero.

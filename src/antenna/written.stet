@@ -1,9 +1,10 @@
 // An antenna as it's written in the stations file.
 part of antenna
 
+// The limits aren't read by `read_hundredths`, because they may be in quotes.
 pub data WrittenAntenna {
-  azimuth: (WrittenAngle, WrittenAngle),
-  elevation: (WrittenAngle, WrittenAngle),
+  azimuth: (WrittenNumber, WrittenNumber),
+  elevation: (WrittenNumber, WrittenNumber),
   speed: Speed? = none,
   azimuth_offset: Mount = true_mount,
 }
@@ -13,8 +14,8 @@ pub WrittenAntenna is Json { null_is_none = false }
 pub Antenna is StandIn {
   fn stand_in(self) -> WrittenAntenna {
     WrittenAntenna {
-      azimuth: (WrittenAngle.units(@min_azimuth), WrittenAngle.units(@max_azimuth)),
-      elevation: (WrittenAngle.units(@min_elevation), WrittenAngle.units(@max_elevation)),
+      azimuth: (WrittenNumber.units(@min_azimuth), WrittenNumber.units(@max_azimuth)),
+      elevation: (WrittenNumber.units(@min_elevation), WrittenNumber.units(@max_elevation)),
       speed: @speed,
       azimuth_offset: @mount,
     }
