@@ -15,6 +15,42 @@ const open_station: Station = Station {
   antenna: limits((-360, 360)),
 }
 
+const equator: Station = Station {
+  ..open_station,
+  site: sky.Site { latitude: 0.0, longitude: 0.0, altitude_m: 0.0 },
+}
+
+fn at_offset(station: Station, offset: Offset) -> Station {
+  Station { ..station, antenna: Antenna { ..station.antenna, mount: Mount { offset } } }
+}
+
+fn at_speed(station: Station, azimuth: Int, elevation: Int) -> Station {
+  Station { ..station, antenna: Antenna { ..station.antenna, speed: Speed { azimuth, elevation } } }
+}
+
+// Gives both axes a speed from 0.1° to 2.65° a second, or leaves the antenna without speeds.
+fn at_drawn_speed(station: Station, rate: u8?) -> Station {
+  extra = rate else return station
+  at_speed(station, 10 + Int(extra), 10 + Int(extra))
+}
+
+// An orbit and a place to watch it from, for the drawn tests.
+data AnySetting { orbit: AnyOrbit, site: AnySite, hills: AnyHills }
+
+// The orbit's data lasts four hours. The antenna tilts from 5° to 80°, and its azimuth stops are in
+// whole degrees.
+fn AnySetting.build(self, stops: (Int, Int)) -> (Orbit, Station) {
+  (
+    Orbit { ..@orbit.orbit(), max_age_hours: 4 },
+    Station { site: @site.site(), skyline: @hills.skyline(), antenna: limits(stops, (5, 80)) },
+  )
+}
+
+// Brings the perigee down to about 2,000 km or less, where a satellite can outrun an antenna.
+fn AnySetting.with_low_perigee(self) -> AnySetting {
+  AnySetting { ..self, orbit: AnyOrbit { ..@orbit, perigee_km: @orbit.perigee_km % 2_000 } }
+}
+
 fn plan_at(orbit: Orbit, station: Station, time: Time) -> Plan {
   plan(orbit, station, time, none, orbit.epoch, 146)
 }
@@ -74,23 +110,17 @@ test "the first and last times that can be asked about" {
   expect table_at(orbit, see_through, time).rise == time
 }
 
-fn with_offset(station: Station, offset: Offset) -> Station {
-  Station { ..station, antenna: Antenna { ..station.antenna, mount: Mount { offset } } }
-}
-
 test "each sample aims at the satellite, and no earlier pass could be reached" (
-  any_orbit: AnyOrbit,
-  site: AnySite,
-  any_hills: AnyHills,
+  setting: AnySetting,
   min_azimuth: i8,
   width: u8,
   any_offset: Offset,
 ) {
   offset = each(0, any_offset)
-  orbit = Orbit { ..any_orbit.orbit(), max_age_hours: 4 }
-  antenna = limits((Int(min_azimuth) * 3, Int(min_azimuth) * 3 + 540 - Int(width) * 2), (5, 80))
-  station =
-    with_offset(Station { site: site.site(), skyline: any_hills.skyline(), antenna }, offset)
+  low = Int(min_azimuth) * 3
+  (orbit, plain) = setting.build((low, low + 540 - Int(width) * 2))
+  station = at_offset(plain, offset)
+  antenna = station.antenna
   view = View(orbit, station.site)
   var quiet_until = new_year
   match plan_at(orbit, station, new_year) {
@@ -114,11 +144,6 @@ test "each sample aims at the satellite, and no earlier pass could be reached" (
         <= antenna.max_azimuth - antenna.min_azimuth
     expect not (is_in_range and real.any(((rise, set)) => rise <= time <= set))
   }
-}
-
-const equator: Station = Station {
-  ..open_station,
-  site: sky.Site { latitude: 0.0, longitude: 0.0, altitude_m: 0.0 },
 }
 
 test "a pass straight overhead is followed whole, whichever way the antenna has to turn" {
@@ -161,10 +186,6 @@ test "a pass that goes over half a turn while it's too high is followed again as
   expect table.samples.last() == whole.samples.last() and table.is_partial
 }
 
-fn at_speed(station: Station, azimuth: Int, elevation: Int) -> Station {
-  Station { ..station, antenna: Antenna { ..station.antenna, speed: Speed { azimuth, elevation } } }
-}
-
 test "an antenna that's fast enough gets the table that it would without speeds" {
   (orbit, place) =
     each((low_orbit, open_station), (Orbit { ..low_orbit, inclination: 0.0 }, equator))
@@ -196,22 +217,14 @@ test "an antenna that has hours of unwinding to do is given the first pass after
 }
 
 test "no table is too fast for its antenna, and none that it could get to is passed over" (
-  any_orbit: AnyOrbit,
-  site: AnySite,
-  any_hills: AnyHills,
+  setting: AnySetting,
   rates: (u8, u8),
   position: Position,
   room: u8,
 ) {
-  orbit = Orbit {
-    ..AnyOrbit { ..any_orbit, perigee_km: any_orbit.perigee_km % 2_000 }.orbit(),
-    max_age_hours: 4,
-  }
-
   (across, up) = (10 + Int(rates.0), 10 + Int(rates.1))
-  antenna = limits((-90, 450), (5, 80))
-  station =
-    at_speed(Station { site: site.site(), skyline: any_hills.skyline(), antenna }, across, up)
+  (orbit, plain) = setting.with_low_perigee().build((-90, 450))
+  station = at_speed(plain, across, up)
   view = View(orbit, station.site)
   var quiet_until = new_year
   match plan(orbit, station, new_year, position, orbit.epoch, 3 + Int(room) % 144) {
@@ -245,26 +258,15 @@ test "no table is too fast for its antenna, and none that it could get to is pas
 }
 
 test "moving the offset, the stops and the position together moves only the table's azimuths" (
-  any_orbit: AnyOrbit,
-  site: AnySite,
-  any_hills: AnyHills,
+  setting: AnySetting,
   stops: (i8, u8),
   rate: u8?,
   parked_at: i16,
   offset: Offset,
 ) {
-  orbit = Orbit {
-    ..AnyOrbit { ..any_orbit, perigee_km: any_orbit.perigee_km % 2_000 }.orbit(),
-    max_age_hours: 4,
-  }
-
   low = Int(stops.0) * 3
-  antenna = limits((low, low + 520 - Int(stops.1) * 2), (5, 80))
-  var station = Station { site: site.site(), skyline: any_hills.skyline(), antenna }
-  if rate is some(extra) {
-    station = at_speed(station, 10 + Int(extra), 10 + Int(extra))
-  }
-
+  (orbit, plain) = setting.with_low_perigee().build((low, low + 520 - Int(stops.1) * 2))
+  station = at_drawn_speed(plain, rate)
   position = rate.map(_ => Position { azimuth: Int(parked_at), elevation: 45_00 })
 
   var expected = plan(orbit, station, new_year, position, orbit.epoch, 20)
@@ -272,11 +274,11 @@ test "moving the offset, the stops and the position together moves only the tabl
     for edit sample in table.samples { sample.azimuth += offset }
   }
 
-  var turned = with_offset(station, offset)
+  var turned = at_offset(station, offset)
   turned.antenna = Antenna {
     ..turned.antenna,
-    min_azimuth: antenna.min_azimuth + offset,
-    max_azimuth: antenna.max_azimuth + offset,
+    min_azimuth: station.antenna.min_azimuth + offset,
+    max_azimuth: station.antenna.max_azimuth + offset,
   }
 
   reading = position.map(parked => Position { ..parked, azimuth: parked.azimuth + offset })
@@ -285,18 +287,18 @@ test "moving the offset, the stops and the position together moves only the tabl
 
 test "an offset can bring a satellite within the stops, or put it beyond them" {
   facing_north = Station { ..open_station, antenna: limits((-45, 45)) }
-  expect plan_at(geostationary, with_offset(facing_north, each(-180_00, 180_00)), new_year)
+  expect plan_at(geostationary, at_offset(facing_north, each(-180_00, 180_00)), new_year)
     is :pass(_)
 
   facing_south = Station { ..open_station, antenna: limits((135, 225)) }
   expect plan_at(geostationary, facing_south, new_year) is :pass(_)
-  expect plan_at(geostationary, with_offset(facing_south, 90_00), new_year)
+  expect plan_at(geostationary, at_offset(facing_south, 90_00), new_year)
     == :no_pass(new_year + 24 * hour)
 }
 
 test "the cable's outermost turns can be used, whatever the offset" (offset: Offset) {
   for low in [-1_080, 720] {
-    station = with_offset(Station { ..open_station, antenna: limits((low, low + 360)) }, offset)
+    station = at_offset(Station { ..open_station, antenna: limits((low, low + 360)) }, offset)
     first = table_at(geostationary, station, new_year + 71 * hour).samples[0]
     bearing = View(geostationary, alps).look(first.time).bearing
     expect (first.azimuth - offset).floor_mod(36_000) == bearing
@@ -326,14 +328,8 @@ test "flag 8 is sent exactly when the path between samples meets a hill" (
   offset: Offset,
 ) {
   low = Int(min_azimuth) * 4
-  var station = with_offset(
-    Station { site: alps, skyline: skyline_with(masts), antenna: limits((low, low + 540)) },
-    offset,
-  )
-  if rate is some(extra) {
-    station = at_speed(station, 10 + Int(extra), 10 + Int(extra))
-  }
-
+  plain = Station { site: alps, skyline: skyline_with(masts), antenna: limits((low, low + 540)) }
+  station = at_drawn_speed(at_offset(plain, offset), rate)
   heights = exact_heights(station.skyline)
   for room in [4, 8, 146] {
     var time = new_year
