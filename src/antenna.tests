@@ -1,5 +1,5 @@
 import random
-import ./fixtures { alps, hills, limits, low_orbit, new_year }
+import ./fixtures { alps, hills, limits, low_orbit, new_year, path_of }
 import ./passes
 import ./sky { View }
 
@@ -125,15 +125,6 @@ test "only the seconds that are too high or too low are left out" {
 
 // The rest of these tests are about antennas with top speeds. Their angles are in whole degrees.
 
-// Makes a sighting for each second, from its bearing and its elevation.
-fn path_of(angles: [(Int, Int)]) -> List<Sighting> {
-  List.filled_by(angles.size, time => Sighting {
-    time,
-    bearing: angles[time].0 * 100,
-    elevation: angles[time].1 * 100,
-  })
-}
-
 fn pursue_path(antenna: Antenna, speed: Speed, origin: Sample?, path: [Sighting]) -> List<Sample> {
   points = waypoints_of(path, antenna.mount)
     .filter(point => antenna.min_elevation <= point.elevation <= antenna.max_elevation)
@@ -207,7 +198,8 @@ test "the start is one that the antenna can get to, on whatever turn that is" {
   expect pursue_bearings((0, 450), 10, [50, 50, 50], parked_at: 71).is_empty()
 }
 
-// A slow model, written from the ticket's words. It lists every way, and drives along each.
+// A slow model of the rules that README.md gives for choosing a table. It lists every way, and
+// drives along each.
 
 fn model_is_in_time(speed: Speed, from: Sample, to: Sample) -> Bool {
   seconds = to.time - from.time

@@ -1,6 +1,7 @@
-// Orbits and stations for the tests to share.
+// Orbits, stations and paths for the tests to share.
 import ./antenna { Antenna }
 import ./orbit { Orbit }
+import ./passes { Sighting }
 import ./sky { Site }
 import ./skyline { Point, Skyline }
 
@@ -102,4 +103,13 @@ pub fn limits(azimuths: (Int, Int), elevations: (Int, Int) = (0, 90)) -> Antenna
     min_elevation: elevations.0 * 100,
     max_elevation: elevations.1 * 100,
   }
+}
+
+// Makes a sighting for each second, from its bearing and its elevation in whole degrees.
+pub fn path_of(angles: [(Int, Int)]) -> List<Sighting> {
+  List.filled_by(angles.size, time => Sighting {
+    time,
+    bearing: angles[time].0 * 100,
+    elevation: angles[time].1 * 100,
+  })
 }

@@ -1,18 +1,11 @@
-import ./fixtures { alps, hills, limits, low_orbit, molniya, new_year }
+import ./fixtures { alps, hills, limits, low_orbit, molniya, new_year, path_of }
 import ./passes
 import ./sky { View }
 
-// Makes a sample for each second, from azimuths and elevations in whole degrees.
-fn table_of(angles: [(Int, Int)]) -> List<Sample> {
-  List.filled_by(angles.size, time => Sample {
-    time,
-    azimuth: angles[time].0 * 100,
-    elevation: angles[time].1 * 100,
-  })
-}
-
 fn kept_times(angles: [(Int, Int)], max_count: Int) -> List<Int> {
-  thin(table_of(angles), max_count).map(sample => sample.time)
+  samples = path_of(angles)
+    .map(seen => Sample { time: seen.time, azimuth: seen.bearing, elevation: seen.elevation })
+  thin(samples, max_count).map(sample => sample.time)
 }
 
 test "the first, highest and last stay, even where they're the same sample" {
