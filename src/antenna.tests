@@ -39,6 +39,11 @@ test "of two parts that are equally long, the one that's further from the stops 
   expect follow_bearings((90, 270), [260, 0, 100]) == [100]
 }
 
+test "of two parts that tie on room and on azimuth too, the earlier is followed" {
+  points = waypoints_of(path_of([(100, 0), (0, 0), (100, 0)]), true_mount)
+  expect limits((90, 270)).best_run(points).map(sample => sample.time) == [0]
+}
+
 test "exactly half a turn is made whichever way leaves room for the rest" {
   expect follow_bearings((0, 360), [90, 270, 90, 270]) == [90, 270, 90, 270]
   expect follow_bearings((-180, 180), [90, 270, 90, 270]) == [90, -90, 90, -90]
