@@ -26,25 +26,17 @@ None.
     hills are or when the satellite clears them.
 
 ## Other rules
-- A direction that only touches the skyline is hidden, but an antenna's stop itself can be reached.
-- A satellite that goes behind a hill and comes out again makes two passes. So does one that stays up
-  for over 18 hours, and the second's rise is then a second after the first was cut.
-- Rise and set follow the skyline alone. So the table may begin after the rise or end before the set,
-  and "highest" means the highest that the antenna can follow.
 - Grazing is judged on the pass's seconds, and not just on those that the antenna follows. So a table's
   own samples may all graze.
 - Across seconds that are too high or too low, the antenna turns the shorter way, or the way that the
   satellite went, whichever is better for the rest of the pass. An exact half turn, as when a satellite
   crosses straight overhead, can go either way too.
-- Without top speeds, as with them, the last tie between ways goes to the one that starts earliest.
 - If two ways from the same start are as good for the rest of the pass, the antenna takes the one that
   it rejoins sooner, then the one with the shorter swing, and then the anticlockwise one.
 - The seconds that an antenna is too slow for have to be between the azimuth stops too, or the way ends
   there.
 - A position is for the time asked, even if the pass that's given is a later one. It only rules out the
   starts that are too far away, so the nearest isn't preferred.
-- Thinning adds the sample that a steady move would miss by most, on either axis, until the packet is
-  full or nothing is missed by over 0.01°. So a table may not fill its packet.
 - The age limit applies before the epoch as well as after it. Data exactly at its limit is still used.
 - Names are matched exactly, and have 1 to 255 bytes. An unknown satellite is reported before an
   unknown station.

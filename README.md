@@ -1,15 +1,23 @@
 # Antenna Pointing Lookup
 
-A UDP server for ground stations. A station sends a satellite, its own name and a time. It gets back
-the next pass's rise and set times, and a table of where to point that clears its hills, stays
-within its antenna's limits and top speeds, and fits in one packet.
+This is a UDP server that tells a ground station where to aim its antenna next. A station sends a
+satellite's name, its own name and a time. It gets back the times at which the satellite next comes out
+from the station's hills and goes behind them again, and a table of where to point in between. Every
+direction in the table clears the hills and is within the antenna's limits, and the whole reply fits in
+one packet.
+
+The model of an orbit is a simple one. Before you aim at a real satellite, read
+[how far off it can be](#how-far-off-a-real-satellite-can-be).
 
 ## Running it
+
+Build the server, and start it with a file of stations and a file of orbits:
 
     stet build
     tmp/main --listen 127.0.0.1:7400 --stations example/stations.json --orbits example/orbits.json
 
-Then ask from another terminal, with the example client:
+Then use the example client, in another terminal, to ask when the station alps next sees the satellite
+demo-1:
 
     $ python3 example/ask.py 127.0.0.1:7400 demo-1 alps --time 2027-01-07T12:00:00Z --size 76
     rise 2027-01-07T12:23:43Z
@@ -21,38 +29,40 @@ Then ask from another terminal, with the example client:
     2027-01-07T12:29:05Z  az   58.10  el 24.49
     2027-01-07T12:31:04Z  az   80.23  el  8.75
 
-The negative azimuths are the starting turn: this pass crosses north, and the antenna stays further
-from its stops by starting at -64° than at 296°.
+Each line after the rise and the set is a **sample**: a time, and the azimuth and elevation that the
+antenna's axes should read then, in degrees. The antenna moves steadily from each sample to the next.
+An azimuth can be negative, or over 360°, because it also says how far the antenna's cable is wound.
 
-The client prints UTC, and takes a `--time` with no zone as UTC too.
-
-If the station has [top speeds](#top-speeds), add `--position AZIMUTH ELEVATION` to say where its
-antenna is at that time, in degrees. The example's stations have none.
+`--size` is the largest reply that you want, in bytes, and a larger one has room for more samples. The
+client prints UTC, and takes a `--time` with no zone as UTC too.
 
 Requests aren't authenticated or rationed, and a few dozen of the costliest a second keep every
 station waiting. So listen only on a network that you trust.
 
+## How far off a real satellite can be
+
+The model has two bodies and a turning Earth. It has no drag, equatorial bulge or refraction. **On a
+real low orbit, the tables suit only a wide beam and fresh elements.** To measure that, demo-1 was
+integrated with the Earth's bulge, and compared with the highest sample of each of 50 passes:
+
+| Age of the elements | Median miss |
+|-|-|
+| An hour | about 2° |
+| Six hours | about 12° |
+| A day | about 43° |
+
 ## The two files
 
-Each is a JSON object whose keys are names. The server takes up each file by itself, whole or not at
-all, within a few seconds of a change, whatever state the other is in. SIGHUP rereads both at once.
-- A file that has a mistake, or can't be read, is logged by name. Its last good version stays in use
-  until it's put right, though an orbit still expires. At startup, such a file stops the server, with
-  exit code 2.
-- A file may be replaced by a rename every few seconds. One that's rewritten in place has to stay the
-  same for a second or two.
-- A change that keeps the file's size and date, as `cp -p` may, is taken up too. To see it, the server
-  reads both files through once a second. It logs nothing about a good file that hasn't changed.
-- Each reply comes from one version of each file. If both change together, a reply may briefly come
-  from the new version of one and the old version of the other.
+Each file is a JSON object whose keys are names. Angles are in degrees, and azimuth runs clockwise. The
+angles of a skyline or an antenna have at most two decimal places.
 
 A station, as in [example/stations.json](example/stations.json), has:
 
 | Field | What it is |
 |-|-|
 | `site` | `latitude`, `longitude` (east is positive) and `altitude_m`, on the WGS 84 ellipsoid |
-| `skyline` | `[azimuth, elevation]` points, with azimuths rising from 0 to 359.99. Straight lines join them, and the last joins the first |
-| `antenna` | `[min, max]` for `azimuth`, within ±1080, and for `elevation`, within ±90. It may also have a `speed`, such as `{"azimuth": 3, "elevation": 1.5}`, in degrees a second. Both are needed, each a number from 0.1 to 360. It may have an [`azimuth_offset`](#a-mount-that-doesnt-face-true-north) too, a number from -180 to 180 |
+| `skyline` | The outline of its hills, as `[azimuth, elevation]` points, with azimuths from true north that rise from 0 to 359.99. Straight lines join them, and the last joins the first |
+| `antenna` | The limits of what its axes can read: `[min, max]` for `azimuth`, within ±1080, and for `elevation`, within ±90. It may also have a [`speed`](#an-antenna-with-top-speeds) and an [`azimuth_offset`](#a-mount-that-doesnt-face-true-north) |
 
 An orbit, as in [example/orbits.json](example/orbits.json), has:
 
@@ -63,65 +73,101 @@ An orbit, as in [example/orbits.json](example/orbits.json), has:
 | `semi_major_axis_km`, `eccentricity` | The ellipse, whose perigee has to be 100 km up |
 | `inclination`, `ascending_node`, `argument_of_perigee`, `mean_anomaly` | Against the equator and equinox of date |
 
-Angles are in degrees. Those of a skyline or an antenna have at most two decimal places, and so do
-speeds. Azimuth runs clockwise: from true north in a skyline, and from the axis's zero everywhere else.
-The model is two bodies and a turning Earth. It has no drag, equatorial bulge or refraction.
+The server takes up each file by itself, whole or not at all, within a few seconds of a change, whatever
+state the other is in. SIGHUP makes it reread both at once.
+- A file that has a mistake, or can't be read, is logged by name. Its last good version stays in use
+  until it's put right, though an orbit still expires. At startup, such a file stops the server, with
+  exit code 2.
+- A file may be replaced by a rename every few seconds. One that's rewritten in place has to stay the
+  same for a second or two.
+- A change that keeps the file's size and date, as `cp -p` may, is taken up too. To see it, the server
+  reads both files through once a second. It logs nothing about a good file that hasn't changed.
+- Each reply comes from one version of each file. If both change together, a reply may briefly come
+  from the new version of one and the old version of the other.
 
-## How far off a real satellite can be
+## How a pass is chosen
 
-**On a real low orbit, the tables suit only a wide beam and fresh elements.** To measure that, demo-1
-was integrated with the Earth's bulge, and compared with the highest sample of each of 50 passes:
+The server works out the satellite's direction at each whole second, and rounds it to 0.01°, as it will
+be sent. The satellite is clear if that direction is above the skyline. One that only touches the
+skyline is hidden.
 
-| Age of the elements | Median miss |
-|-|-|
-| An hour | about 2° |
-| Six hours | about 12° |
-| A day | about 43° |
+A **pass** is an unbroken run of clear seconds. Its **rise** is the first of them, or the time asked if
+the satellite is already up, and its **set** is the last. So a satellite that goes behind a hill and
+comes out again makes two passes. A pass is **cut short** after 18 hours, or where the orbit's data
+expires. If the satellite is still up after 18 hours, another pass rises a second later.
 
-## A mount that doesn't face true north
+The station is given the first pass that rises within 24 hours of the time asked, however brief it is.
+Two kinds are passed over, without a word:
+- A pass is passed over if the antenna can reach no second of it.
+- A pass is passed over if every second of it grazes the skyline, since rounding can split a few such
+  seconds off a pass that runs close to a slope. A second **grazes** if its direction would be hidden
+  were it 0.01° lower, either at its own bearing or at 0.01° to one side. For a pass that's under way,
+  only what is left of it counts. Any other pass keeps its grazing seconds.
 
-An antenna's `azimuth_offset` is **what its azimuth axis reads when it faces true north.** Without
-one, it's 0. If yours then reads 2.5°, write:
+## How its table is chosen
 
-    "antenna": { "azimuth": [-90, 450], "elevation": [5, 90], "azimuth_offset": 2.5 }
+An antenna may reach its limits, but not go past them. Its azimuth limits are its **stops**. If they're
+far enough apart, it can face some directions on more than one **turn** of its cable, such as at -64° or
+at 296°. To **unwind** is to swing by more than half a turn, and further that way than the satellite
+went. An antenna never has to do that during a table.
 
-A satellite that's due east is now sent as 92.5°, and the table above begins at -61.39° instead of
--63.89°. If the axis reads 355.75° at true north, write -4.25, and that table begins at -68.14°. The
-sum is exact, and isn't reduced to 0°–360°.
+A **way** to follow a pass begins at any second, on any turn, and stays with the satellite without
+unwinding or going past a stop. It leaves out the seconds that are too high or too low for the antenna,
+and carries on after them. The table is made in two steps:
+1. The server picks the way that has the most seconds. Ties go to the one that stays furthest from the
+   stops, then to the lowest starting azimuth, and then to the earliest start. The pass in the example
+   crosses north, and the antenna stays further from its stops by starting at -64° than at 296°.
+2. The server **thins** those seconds to fit the packet. It keeps the first, the highest and the last.
+   Then it adds the one that a steady move would miss by most, on either axis, until the packet is full
+   or nothing is missed by over 0.01°. So a table may not fill its packet.
 
-- The skyline stays as it was surveyed, from true north. An offset doesn't move the hills, or when the
-  satellite clears them.
-- The antenna's `azimuth` limits, a request's position and a reply's samples are all what the axis
-  reads. So the turn is chosen with the offset already added, and it may not be the same one. With
-  -30, that table can't begin at -93.89°, which is past the stop, so it begins at 266.11°.
-- There's no offset for elevation, and the example's stations have none for azimuth.
+The table is **partial** if the antenna doesn't follow every second of the pass, as when no turn has
+room for all of it. The rise and the set depend on the skyline alone, so a partial table may begin after
+the rise or end before the set. Its highest sample is the highest of the seconds that are followed.
 
-## Top speeds
+## An antenna with top speeds
+
+An antenna is taken to be fast enough for any move, unless it has a `speed`. That gives the top speed of
+both axes, in degrees a second. Each is a number from 0.1 to 360, with at most two decimal places. The
+example's stations have none.
+
+    "antenna": { "azimuth": [-90, 450], "elevation": [5, 90], "speed": { "azimuth": 3, "elevation": 1.5 } }
 
 A move is **in time** if neither axis changes by more than its speed times the seconds taken. That's
 judged on angles as they're sent, with the cable's turns in them. The axes move together, and
-acceleration is ignored. For an antenna without a `speed`, every move is in time.
+acceleration is ignored.
 
-For one that has it, the table is chosen like this:
-- A way follows one stretch of the pass, from any second and on any turn, without unwinding or going
-  past a stop.
-- If the request has a position, the move from there to the way's start has to be in time. It may be
-  of any length, so the antenna can unwind before the table. The server remembers no position, and
-  without one the antenna is taken to be waiting at the table's first sample.
-- Along a way, the antenna takes each second that it can get to in time from the last one that it
-  took. So where the satellite outruns it, it rejoins as soon as it can.
-- The way that takes the most seconds wins. Ties go to the one whose seconds stay furthest from the
-  azimuth stops, then to the lowest starting azimuth, and then to the earliest start.
-- Thinning keeps the first, highest and last of the seconds taken. Rise and set still follow the
-  skyline alone, and a pass with no second that the antenna can get to is passed over.
+Such a station may also send a **position**, which is where its axes are at the time asked. With the
+example client, add `--position AZIMUTH ELEVATION`, in degrees. The server remembers no position, and
+without one the antenna is taken to be waiting at the table's first sample.
 
-## Passes that only graze
+The pass and its table are chosen as above, with these changes:
+- If the request has a position, the move from there to a way's start has to be in time. It may be of
+  any length, so the antenna can unwind before the table. A pass with no second that the antenna can get
+  to in time is passed over.
+- Along a way, the antenna takes each second that it can get to in time from the last one that it took.
+  So where the satellite outruns it, it rejoins as soon as it can. It never holds back to gain more
+  later, though it may start later.
+- Only the seconds that are taken count, both in picking a way and in thinning.
 
-Rounding can split a few seconds off a pass that runs close to a slope. So there's one limit on how
-slight a pass can be. A second **grazes** if its direction, rounded as it's sent, would be hidden were
-it 0.01° lower, either at its own bearing or at 0.01° to one side. A pass is passed over, without a
-word, if every second grazes from the rise to the set that would be sent. For a pass that's under way,
-that's what is left of it. Any other pass is given however brief it is, with its grazing seconds.
+## A mount that doesn't face true north
+
+An antenna's `azimuth_offset` is **what its azimuth axis reads when it faces true north.** It's a number
+from -180 to 180. Without one, as in the example's stations, it's 0. If your axis reads 2.5° at true
+north, write:
+
+    "antenna": { "azimuth": [-90, 450], "elevation": [5, 90], "azimuth_offset": 2.5 }
+
+A satellite that's due east is now sent as 92.5°, and the example's table begins at -61.39° instead of
+-63.89°. If the axis reads 355.75° at true north, write -4.25, and that table begins at -68.14°. The sum
+is exact, and isn't reduced to 0°–360°. There's no offset for elevation.
+
+- The skyline stays as it was surveyed, from true north. An offset doesn't move the hills, or when the
+  satellite clears them.
+- The stops, a request's position and a reply's samples are all what the axis reads, so every choice is
+  made with the offset already added. A table may then start on another turn or follow another part of
+  the pass, and another pass may be the next within reach. With -30, the example's table can't begin at
+  -93.89°, which is past the stop, so it begins at 266.11°.
 
 ## The protocol
 
@@ -152,7 +198,7 @@ A reply begins with `APR1`, the id, and a byte of status:
 | Status | Meaning | What follows |
 |-|-|-|
 | 0 | A pass | See below |
-| 1 | No pass that the antenna can reach in time, and that does more than [graze](#passes-that-only-graze), in the next 24 hours or before the orbit data expires | The last time that was searched (8) |
+| 1 | No pass that the antenna can reach in time, and that does more than [graze](#how-a-pass-is-chosen), in the next 24 hours or before the orbit data expires | The last time that was searched (8) |
 | 2 | The request is malformed | |
 | 3 | The satellite is unknown | |
 | 4 | The station is unknown | |
@@ -163,7 +209,7 @@ A pass goes on with:
 
 | Bytes | Field |
 |-|-|
-| 1 | Flags. 1: the pass was cut short, after 18 hours or because the orbit data expires. 2: the antenna doesn't follow every second of it. 4: it follows fewer seconds than if it had no top speeds, which always comes with 2. 8: the path between samples crosses the skyline |
+| 1 | The sum of the flags below |
 | 2 | The number of samples, which is at least 1 |
 | 8 | Rise: the first second that's clear of the skyline, or the time asked if it's already up |
 | 8 | Set: the last such second |
@@ -173,9 +219,16 @@ An azimuth is what the axis reads, with the offset and the cable's turns in it, 
 0°–360°. Move steadily from each sample to the next. For the following pass, ask from a second after
 the set.
 
-**Flag 8 is set exactly when one of those moves touches the skyline or goes under it,** at any instant.
-That can happen when a small packet cuts a corner, across seconds that the antenna doesn't follow, or
-at a mast so thin that it's crossed between two seconds, which doesn't end the pass.
+| Flag | Meaning |
+|-|-|
+| 1 | The pass was cut short, after 18 hours or because the orbit data expires |
+| 2 | The table is partial: the antenna doesn't follow every second of the pass |
+| 4 | The antenna follows fewer seconds than if it had no top speeds. This always comes with 2 |
+| 8 | The path between samples crosses the skyline |
+
+**Flag 8 is set exactly when a move between samples touches the skyline or goes under it,** at any
+instant. That can happen when a small packet cuts a corner, across seconds that the antenna doesn't
+follow, or at a mast so thin that it's crossed between two seconds, which doesn't end the pass.
 - It's judged on the samples as they're sent, the way that the axis really turns, with the offset taken
   off. So a packet of another size may get another answer.
 - It's only a warning, and changes no sample, time or other flag.
@@ -189,7 +242,7 @@ clock. They end with the reply's bytes. They leave two gaps:
   as it's sent. That arithmetic is only tested.
 - The move from the request's position to the first sample can cut through a hill, with no flag.
 
-Proved of every table:
+These things are proved of every table:
 - Every sample is within the rotation limits. With the offset taken off, it faces the satellite at its
   time, and is above the skyline.
 - Flag 8 is set exactly when, at some instant of a steady move from one sample to the next, the antenna
@@ -206,7 +259,7 @@ Proved of every table:
   satellite's highest point and the set.
 - No sample or set time is past the orbit's age limit.
 
-Proved of how much of a pass is followed:
+These are proved of how much of a pass is followed:
 - The table is partial exactly when the antenna can't stay on the satellite for the whole pass: within
   its limits and top speeds, and swinging at most half a turn in any second.
 - The antenna never unwinds during a table. Across seconds that are too high or too low, it swings at
@@ -216,11 +269,11 @@ Proved of how much of a pass is followed:
 - Of the ways to follow one stretch of the pass without unwinding, the table's has the most seconds.
   Ties go to the one that stays furthest from the azimuth stops, and then to the lowest starting
   azimuth.
-- With top speeds, a way counts just the seconds that are [taken along it](#top-speeds), and a tie
-  that's left goes to the earliest start. An antenna that held back to gain more later might follow
-  more. Flag 4 is set exactly when the best way without speeds would have more seconds.
+- With top speeds, a way counts just the seconds that are taken along it, and a tie that's left goes to
+  the earliest start. An antenna that held back to gain more later might follow more. Flag 4 is set
+  exactly when the best way without speeds would have more seconds.
 
-Proved of requests and replies:
+These are proved of requests and replies:
 - A datagram is read, and its reply is written, as the protocol above says, with the right id, status
   and flags.
 - A well-formed request for a known satellite and station is refused in just two cases. It gets status
@@ -230,30 +283,36 @@ Proved of requests and replies:
   datagram or than 1,200 bytes.
 - Working out a reply always ends, and no number overflows and no index is out of range.
 
-Proved, if the search is right to skip time while the satellite is far below the skyline:
+The search for a pass skips time while the satellite is far below the skyline. These are proved only if
+it's right to do so:
 - The pass is the next one that the antenna can reach in time, however brief, unless all of it
   grazes. Status 1 means that there's none up to the time given.
 - The satellite is hidden in the second before the rise, unless it was already up at the time asked or
   has been up for over 18 hours.
 
-Only tested:
-- The orbital arithmetic. The built server agrees with a separate numerical integration to within its
-  rounding, and its parts match textbook examples.
-- That the search is right to skip time. That's tried at every second of the fastest, slowest and most
+The rest is only tested:
+- The orbital arithmetic agrees with a separate numerical integration to within its rounding, in the
+  built server, and its parts match textbook examples.
+- The search is right to skip time. That's tried at every second of the fastest, slowest and most
   stretched orbits, and by comparing the search with one that skips nothing.
-- Which other samples thinning keeps. It stops early only if nothing is missed by over 0.01°, and a
+- Thinning chooses its other samples well. It stops early only if nothing is missed by over 0.01°, and a
   full packet's table follows the test passes to within 0.03°.
-- Which way is taken when two from the same start tie on everything above.
-- That moving the offset, the stops and the position by the same angle adds just that angle to each
-  azimuth, and that an offset of 0 gets the same replies as none.
-- Reading the two files, and reloading each by itself, also while stations are asking. That's tried on
-  drawn runs of edits, mistakes, removals, hung disks and signals, and of edits that keep a file's size
-  and date.
-- That each datagram which arrives is taken up just once, with its real sender, and that its reply is
-  then sent, also under load.
+- The last ties between ways are settled as they should be. Those are the tie that goes to the earliest
+  start without top speeds, and any tie between two ways from the same start.
+- Moving the offset, the stops and the position by the same angle adds just that angle to each azimuth,
+  and an offset of 0 gets the same replies as none.
+- The two files are read correctly, and each is reloaded by itself, also while stations are asking.
+  That's tried on drawn runs of edits, mistakes, removals, hung disks and signals, and of edits that keep
+  a file's size and date.
+- Each datagram that arrives is taken up just once, with its real sender, and its reply is then sent,
+  also under load.
 
-Checked at run time, where a failure would drop just that request: that Kepler's equation converges,
-and that the angles and the time to skip are finite and in range.
+The server checks at run time that Kepler's equation converges, and that the angles and the time to skip
+are finite and in range. A failure would drop just that request.
+
+`stet prove` checks the proofs, and `stet test --scripts` runs the tests.
+
+## What it costs to run
 
 With 30,000 satellites and 1,000 stations the server starts in 37 MB. A usual request takes under half
 a millisecond, with top speeds or without. The costliest that we could build takes about 60 ms without
