@@ -100,12 +100,10 @@ fn Antenna.best_onward(
     invariant chase.is_unbeaten_before(points, onwards, at + 1, best)
 
     spec next = at + 1
-    proof one_step_arrives(chase, points, at, behind)
     behind = @turns_after(behind, points[at], points[at + 1])
     at = max(at + 1, min(chance, leg_ends[at + 1]))
     proof skipping_changes_nothing(chase, points, next, at)
     for turns in -max_turns..max_turns + 1 {
-      invariant best.score.size < points.size - from
       invariant every other in -max_turns..max_turns + 1 {
         behind[other + max_turns]
           == if other < turns {

@@ -226,7 +226,7 @@ proof fn move_has_a_margin(
   }
 
   if slope.start * instant.whole <= azimuth < slope.end * instant.whole {
-    prove from.azimuth < slope.end by { mul_monotonic(from.azimuth, to.azimuth, instant.done) }
+    prove from.azimuth < slope.end
 
     clear_sample_has_a_margin(left, right, mount, turn, from)
     clear_sample_has_a_margin(left, right, mount, turn, to)  // Either end may be over the slope.

@@ -62,18 +62,6 @@ spec fn Antenna.leads_to(
     }
 }
 
-proof fn one_step_arrives(chase: Chase, points: [Waypoint], at: Int, behind: TurnSet) {
-  require 0 <= chase.from <= at < points.size - 1
-  require every turns in -max_turns..max_turns + 1 {
-    behind[turns + max_turns] == chase.is_behind(points, at, turns)
-  }
-
-  claim every next in -max_turns..max_turns + 1 {
-    chase.antenna.leads_to(behind, max_turns + 1, points[at], points[at + 1], next)
-      == chase.arrives(points, at + 1, next)
-  }
-}
-
 spec fn could_be_in_time(speed: Speed, from: Waypoint, to: Waypoint) -> Bool {
   apart = (to.bearing - from.bearing).abs()
   min(apart, full_turn - apart) <= speed.azimuth * (to.time - from.time)
@@ -423,7 +411,6 @@ proof fn no_run_beats_the_best_start(
     no_run_beats_its_outlook(antenna, speed, points, onwards, run, first)
     last = last_taken(speed, run)
     prove antenna.is_chosen(speed, points, onwards, first + last, turns_of(run[last]))
-    prove score_after(onwards, first + last, turns_of(run[last])) >= empty_score.pair()
     prove antenna.is_no_better_start(speed, origin, points, onwards, first, turns_of(run[0]), start)
   }
 }
